@@ -1,0 +1,74 @@
+// These tests run the real main on a simulated network and clock.
+import server/scenarios { checkpoint, send_sigterm, wait, write_bytes }
+
+fn with_server(scenario: fn()) {
+  scenarios.run(main, settings: ["--listen", "127.0.0.1:8090"], scenario)
+}
+
+// Sends text on the named connection, which stays open, and returns what arrives within a second.
+fn send(connection: Str, text: Str) -> Text {
+  write_bytes(connection, text, 1s).bytes().utf8_lossy()
+}
+
+fn expect_refusal(connection: Str, text: Str, reason: Str) {
+  reply = write_bytes(connection, text, 1s)
+  expect reply.bytes().utf8_lossy() == "error {reason}\n"
+  expect reply.is_closed()
+}
+
+const three_sites = "station A north 100\nstation B south 40\nstation C east 1\n"
+
+test "a session starts once its stations are declared" with scenarios {
+  with_server(() => {
+    expect send("a", "{three_sites}\r\n\nset trigger 2.5\r\n") == ""
+    expect send("a", "start\n") == "ready\n"
+  })
+}
+
+test "a bad setup is refused with its reason" with scenarios {
+  bad_name = "a name is 1 to 64 letters, digits, dots, dashes or underscores"
+  cases: List<(Text, Text)> = [
+    ("hello", "expected set NAME VALUE, station NAME SITE RATE or start"),
+    ("set color 1", "unknown setting"),
+    ("set sites 1", "expected 2 to 256 sites"),
+    ("set spread -1", "expected 0 to 86400000 ms"),
+    ("set lead 1.5", "expected a whole number"),
+    ("set short 0", "expected 1 to 3600000 ms"),
+    ("set trigger high", "expected a number"),
+    ("set release 0.5", "expected a ratio from 1 to 1000"),
+    ("set short 30000", "long has to be more than short"),
+    ("set release 3", "trigger has to be more than release"),
+    ("station A west 100", "A is already declared"),
+    ("station D west 0", "the rate has to divide 1000"),
+    ("station D west 30", "the rate has to divide 1000"),
+    ("station D/1 west 100", bad_name),
+    ("station D {"w".repeat(65)} 100", bad_name),
+    ("station D east 100\nset sites 4", "an event needs 4 sites, and the stations are at 3"),
+    (List.filled_by(254, i => "station S{i} west 1").join("\n"), "more than 256 stations"),
+  ]
+
+  with_server(() => {
+    for i, (lines, reason) in cases {
+      expect_refusal("client-{i}", "{three_sites}{lines}\nstart\n", reason)
+    }
+  })
+}
+
+test "a silent client is told why it's dropped" with scenarios {
+  with_server(() => {
+    expect send("a", three_sites) == ""
+    wait(60s)
+    expect_refusal("a", "", "silent for too long")
+  })
+}
+
+test "a shutdown doesn't wait for an idle client" with scenarios {
+  with_server(() => {
+    expect send("a", three_sites) == ""
+    since = checkpoint()
+    send_sigterm()
+    expect since.exit_codes() == [0]
+    expect checkpoint().at - since.at < 1000
+    expect_refusal("a", "", "the server is shutting down")
+  })
+}

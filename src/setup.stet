@@ -1,0 +1,102 @@
+// What an analyst says before the samples: the stations, and how to judge them. Every time and
+// length of time in this program is in milliseconds.
+
+pub const max_stations = 256
+const hour = 3_600_000
+
+pub type Span = Int where 0 <= it <= 24 * hour
+pub type Window = Int where 1 <= it <= hour
+pub type Ratio = F64 where 1.0 <= it <= 1000.0
+pub type SiteCount = Int where 2 <= it <= max_stations
+
+// The time from one of a station's samples to the next.
+pub type Period = Int where 1 <= it <= 1000
+
+pub data Settings {
+  sites: SiteCount = 3,       // how many separate sites an event needs
+  spread: Span = 10_000,      // how far apart their onsets may be
+  short: Window = 1000,       // the window for recent shaking
+  long: Window = 30_000,      // the window for the background
+  trigger: Ratio = 3.0,       // recent shaking over the background, to begin a trigger
+  release: Ratio = 1.5,       // the same, to end it
+  longest: Window = 180_000,  // a trigger is ended after this long
+  lead: Span = 10_000,        // how long a clip runs before the first onset
+  tail: Span = 5000,          // how long it runs after the last trigger ends
+}
+
+pub data StationInfo { name: Text, site: Text, period: Period }
+
+pub type Setup {
+  pub readonly settings: Settings = Settings {},
+  pub readonly stations: List<StationInfo> = [],
+}
+
+pub fn Setup.new() -> Setup { Setup {} }
+
+// Why a client's line can't be accepted. It's sent to the client, and ends the session.
+pub data Refusal { reason: Text }
+
+pub fn refuse(take reason: Text) -> never fails Refusal { fail Refusal { reason } }
+
+pub fn Setup.set(edit self, name: Str, value: Str) fails Refusal {
+  match name {
+    "sites" => @settings.sites = site_count(value)
+    "spread" => @settings.spread = span(value)
+    "short" => @settings.short = window(value)
+    "long" => @settings.long = window(value)
+    "trigger" => @settings.trigger = ratio(value)
+    "release" => @settings.release = ratio(value)
+    "longest" => @settings.longest = window(value)
+    "lead" => @settings.lead = span(value)
+    "tail" => @settings.tail = span(value)
+    else => refuse("unknown setting")
+  }
+}
+
+fn site_count(text: Str) -> SiteCount fails Refusal {
+  SiteCount.of(whole_number(text)) else refuse("expected 2 to {max_stations} sites")
+}
+
+fn span(text: Str) -> Span fails Refusal {
+  Span.of(whole_number(text)) else refuse("expected 0 to {24 * hour} ms")
+}
+
+fn window(text: Str) -> Window fails Refusal {
+  Window.of(whole_number(text)) else refuse("expected 1 to {hour} ms")
+}
+
+fn ratio(text: Str) -> Ratio fails Refusal {
+  number = text.to_float() else refuse("expected a number")
+  Ratio.of(number) else refuse("expected a ratio from 1 to 1000")
+}
+
+pub fn whole_number(text: Str) -> Int fails Refusal {
+  text.to_int() else refuse("expected a whole number")
+}
+
+// `rate` is in samples a second.
+pub fn Setup.add_station(edit self, name: Str, site: Str, rate: Int) fails Refusal {
+  if not is_name(name) or not is_name(site) {
+    refuse("a name is 1 to 64 letters, digits, dots, dashes or underscores")
+  }
+
+  if not (1 <= rate <= 1000) or 1000 % rate != 0 { refuse("the rate has to divide 1000") }
+  if @stations.any(station => station.name == name) { refuse("{name} is already declared") }
+  if @stations.size >= max_stations { refuse("more than {max_stations} stations") }
+  @stations.push(StationInfo { name, site, period: 1000 / rate })
+}
+
+fn is_name(text: Str) -> Bool {
+  1 <= text.size <= 64 and text.bytes.all(c => c.is_letter() or c.is_digit() or "._-".has(c))
+}
+
+// Refuses a setup whose parts don't fit together. They can come in any order, so this is last.
+pub fn Setup.check(self) fails Refusal {
+  if @settings.long <= @settings.short { refuse("long has to be more than short") }
+  if @settings.trigger <= @settings.release { refuse("trigger has to be more than release") }
+
+  site_total = Set.of(@stations.map(station => station.site)).size
+  if site_total < @settings.sites {
+    refuse("an event needs {@settings.sites} sites, and the stations are at {site_total}")
+  }
+}
