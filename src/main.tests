@@ -36,7 +36,8 @@ test "a bad setup is refused with its reason" with scenarios {
     ("set short 0", "expected 1 to 3600000 ms"),
     ("set trigger high", "expected a number"),
     ("set release 0.5", "expected a ratio from 1 to 1000"),
-    ("set short 30000", "long has to be more than short"),
+    ("set short 6001", "long has to be at least 5 times short"),
+    ("set short 999", "short is less than one sample of C"),
     ("set release 3", "trigger has to be more than release"),
     ("station A west 100", "A is already declared"),
     ("station D west 0", "the rate has to divide 1000"),

@@ -92,7 +92,12 @@ fn is_name(text: Str) -> Bool {
 
 // Refuses a setup whose parts don't fit together. They can come in any order, so this is last.
 pub fn Setup.check(self) fails Refusal {
-  if @settings.long <= @settings.short { refuse("long has to be more than short") }
+  // A background of just a sample or two would make triggers out of noise after each gap.
+  if @settings.long < 5 * @settings.short { refuse("long has to be at least 5 times short") }
+  if @stations.first_where(station => station.period > @settings.short) is some(slow) {
+    refuse("short is less than one sample of {slow.name}")
+  }
+
   if @settings.trigger <= @settings.release { refuse("trigger has to be more than release") }
 
   site_total = Set.of(@stations.map(station => station.site)).size

@@ -1,0 +1,112 @@
+// Finds the disturbances in one station's signal, by comparing a short average of its shaking with
+// a long one (STA/LTA).
+import ./sample { Sample, start_of_time }
+import ./setup { Period, Settings }
+
+// A digitizer can't show less than one count. Without this floor, a single count would be an
+// infinite ratio on a flat signal.
+const min_background = 1.0
+
+// A disturbance at one station, from `onset` until just before `end`.
+pub data Trigger { onset: Int, end: Int }
+
+pub type Detector {
+  settings: Settings,
+  period: Period,
+  pub readonly expected: Int = start_of_time,  // when the next sample is due
+  resumed_at: Int = start_of_time,             // the time of the first sample since the last gap
+  pub readonly onset: Int? = none,             // of the trigger that hasn't ended yet
+  offset: F64 = 0.0,                           // the value that the signal swings around
+  recent: F64 = 0.0,
+  background: F64 = 0.0,
+}
+  // A trigger only begins after a whole long window of unbroken signal.
+  claim if @onset is some(onset) { @resumed_at + @settings.long <= onset < @expected }
+
+pub fn Detector.new(settings: Settings, period: Period) -> Detector {
+  Detector { settings, period }
+}
+
+// Takes the next sample, and returns the trigger that it ends, if any.
+pub fn Detector.feed(edit self, sample: Sample) -> Trigger? {
+  require sample.time >= @expected
+
+  claim @expected == sample.time + @period
+
+  // Any missing sample is a gap, and the sample after a gap is never part of a trigger.
+  claim if sample.time == old @expected {
+    @resumed_at == old @resumed_at
+  } else {
+    @resumed_at == sample.time and @onset is none
+  }
+
+  // A trigger is returned just when it stops being open, and it never reaches into a gap.
+  claim match old @onset {
+    some(onset) => if @onset is none {
+      result == Trigger { onset, end: old @expected }
+    } else {
+      result is none and @onset == onset
+    }
+    none => result is none and (@onset is none or @onset == sample.time)
+  }
+
+  // The background is frozen from a trigger's first sample to its last.
+  claim if @onset is not none { identical(@background, old @background) }
+
+  if sample.time > @expected { return @resume(sample) }
+
+  elapsed = sample.time - @resumed_at
+  short_weight = weight(@period, @settings.short, elapsed)
+  swing = F64(sample.value) - @offset
+  @offset += swing * short_weight
+  @recent += (swing.abs() - @recent) * short_weight
+  @expected = sample.time + @period
+
+  ratio = @recent / max(@background, min_background)
+  if @onset is some(onset) {
+    if ratio > @settings.release {
+      if sample.time - onset < @settings.longest { return none }
+
+      // Shaking that lasts this long is the new background, or the trigger might never end.
+      @background = @recent
+    }
+
+    @onset = none
+    return Trigger { onset, end: sample.time }
+  }
+
+  if elapsed >= @settings.long and ratio >= @settings.trigger {
+    @onset = sample.time
+  } else {
+    @background += (swing.abs() - @background) * weight(@period, @settings.long, elapsed)
+  }
+
+  none
+}
+
+// Forgets all that was learned, since a sensor may come back with another offset or gain.
+fn Detector.resume(edit self, sample: Sample) -> Trigger? {
+  ended = @interrupt()
+  self = Detector {
+    settings: @settings,
+    period: @period,
+    expected: sample.time + @period,
+    resumed_at: sample.time,
+    offset: F64(sample.value),
+  }
+
+  ended
+}
+
+// Ends the open trigger, if any, because the sample that's due will never come.
+pub fn Detector.interrupt(edit self) -> Trigger? {
+  onset = try @onset
+  @onset = none
+  Trigger { onset, end: @expected }
+}
+
+// One sample's share of a moving average. Until the window has filled, it's a plain mean, so that
+// the background doesn't start out too low.
+fn weight(period: Period, window: Int, elapsed: Int) -> F64 {
+  F64(period) / F64(min(window, elapsed))
+}

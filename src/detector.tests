@@ -1,0 +1,85 @@
+import random
+
+// Ten samples a second, with a short window of 1 s and a long one of 10 s.
+const settings: Settings = Settings { long: 10_000, longest: 60_000 }
+
+// A stretch of signal that swings by `size` around `offset`. Its times are in seconds.
+data Stretch { from: Int, to: Int, size: Int, offset: Int = 0 }
+
+fn triggers_in(stretches: [Stretch]) -> List<Trigger> {
+  var detector = Detector(settings, 100), found = List<Trigger>()
+  for stretch in stretches {
+    for tick in stretch.from * 10..stretch.to * 10 {
+      value = i32(stretch.offset + if tick % 2 == 0 { stretch.size } else { -stretch.size })
+      if detector.feed(Sample { time: tick * 100, value }) is some(ended) { found.push(ended) }
+    }
+  }
+
+  if detector.interrupt() is some(ended) { found.push(ended) }
+  found
+}
+
+fn shaking(from: Int, to: Int, size: Int, offset: Int = 0) -> Stretch {
+  Stretch { from, to, size, offset }
+}
+
+test "a burst triggers at its first sample, whatever the sensor's offset" {
+  offset = each(0, 2_000_000_000, -2_000_000_000)
+  found = triggers_in([
+    shaking(0, 20, 10, offset),
+    shaking(20, 23, 1000, offset),
+    shaking(23, 60, 10, offset),
+  ])
+
+  // The short average needs 50 samples to fall from 96 times the background to 1.5.
+  expect found == [Trigger { onset: 20_000, end: 27_900 }]
+}
+
+test "shaking is judged against the station's own background" {
+  expect triggers_in([shaking(0, 20, 1000), shaking(20, 30, 2000)]) == []
+  expect triggers_in([shaking(0, 20, 10), shaking(20, 30, 100)]).size == 1
+}
+
+test "wind that rises slowly doesn't trigger" {
+  expect triggers_in(List.filled_by(200, i => shaking(i * 5, i * 5 + 5, 10 + i * 5))) == []
+}
+
+test "one count on a flat signal doesn't trigger" {
+  expect triggers_in([shaking(0, 20, 0), shaking(20, 30, 1)]) == []
+}
+
+test "a trigger outlasts the long window, since the background is frozen" {
+  [found] = triggers_in([shaking(0, 20, 10), shaking(20, 70, 100), shaking(70, 90, 10)])
+    else panic("expected one trigger")
+  expect 70_000 < found.end < 73_000
+}
+
+test "a lasting rise becomes the background, and a quake on top of it still triggers" {
+  found = triggers_in([shaking(0, 20, 10), shaking(20, 85, 1000), shaking(85, 86, 100_000)])
+  expect found == [Trigger { onset: 20_000, end: 80_000 }, Trigger { onset: 85_000, end: 86_000 }]
+}
+
+test "a gap ends a trigger at the first missing sample" {
+  found = triggers_in([shaking(0, 20, 10), shaking(20, 22, 1000), shaking(23, 60, 1000)])
+  expect found == [Trigger { onset: 20_000, end: 22_000 }]
+}
+
+test "a station triggers again once it has learned its background after a gap" {
+  found = triggers_in([shaking(0, 20, 10), shaking(21, 31, 10), shaking(31, 32, 1000)])
+  expect found == [Trigger { onset: 31_000, end: 32_000 }]
+}
+
+test "a signal that resumes at any level doesn't trigger" (size: u16, offset: i16, gap: u8) {
+  resumed = 21 + Int(gap)
+  expect triggers_in([shaking(0, 20, 2), shaking(resumed, resumed + 30, size, offset)]) == []
+}
+
+test "an hour of random noise doesn't trigger with the usual settings" {
+  var detector = Detector(Settings {}, 10), rng = random.new(1)
+  for tick in 0..360_000 {
+    value = i32(5000 + rng.below(100) + rng.below(100))
+    expect detector.feed(Sample { time: tick * 10, value }) is none
+  }
+
+  expect detector.onset is none
+}

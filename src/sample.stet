@@ -1,0 +1,12 @@
+// Times are milliseconds on the analyst's own clock, which all of a session's stations share.
+
+pub const max_time = 1_000_000_000_000_000
+
+pub type Time = Int where -max_time <= it <= max_time
+
+// No sample, trigger or clip reaches either of these.
+pub const start_of_time = -2 * max_time
+pub const end_of_time = 2 * max_time
+
+// `value` is in the digitizer's counts.
+pub data Sample { time: Time, value: i32 }
