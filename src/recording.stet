@@ -1,0 +1,117 @@
+// The samples of one station that a clip may still need. A clip takes its samples out, so no later
+// clip can repeat them.
+import ./sample { Sample, start_of_time }
+
+pub type Recording {
+  pub readonly held: Deque<Sample> = Deque(),
+  pub readonly latest: Int = start_of_time,  // the time of the last sample that was added
+  peak_size: Size = 0,                       // the most that `held` has had since it last shrank
+  clipped: ProofOnly<List<Sample>> = proof_only([]),
+}
+  // Through all the clips so far, and on through what's held, no time comes twice.
+  claim is_in_order(@clipped + @held.items())
+  claim every sample in @clipped + @held.items() { sample.time <= @latest }
+
+pub spec fn is_in_order(samples: [Sample]) -> Bool {
+  every i in 0..samples.size {
+    every j in i + 1..samples.size { samples[i].time < samples[j].time }
+  }
+}
+
+pub fn Recording.new() -> Recording { Recording {} }
+
+pub fn Recording.add(edit self, sample: Sample) {
+  require sample.time > @latest
+  claim @held.items() == old @held.items() + [sample]
+
+  @held.push_back(sample)
+  @latest = sample.time
+  @peak_size = max(@peak_size, @held.size)
+}
+
+// Removes and returns the samples from `from` until just before `to`, and forgets earlier ones.
+pub fn Recording.cut(edit self, from: Int, to: Int) -> List<Sample> {
+  require from <= to
+  claim result == old @held.items().filter(sample => from <= sample.time < to)
+  claim @held.items() == old @held.items().filter(sample => sample.time >= to)
+  claim @clipped == old @clipped + result
+
+  spec whole = @held.items()
+  @forget_before(from)
+  samples = remove_before(edit @held, to)
+  proof filter_twice(whole, from, to)
+  @clipped = proof_only(@clipped + samples)
+  samples
+}
+
+pub fn Recording.forget_before(edit self, time: Int) {
+  claim @held.items() == old @held.items().filter(sample => sample.time >= time)
+  claim @clipped == old @clipped
+
+  spec whole = @held.items()
+  prove is_in_order(whole) by { parts_in_order(@clipped, whole) }
+  forgotten = remove_before(edit @held, time)
+  proof middle_removed(@clipped, forgotten, @held.items())
+
+  // Otherwise each station in turn could keep the memory of a session's largest backlog.
+  if @held.size < @peak_size / 4 {
+    @held.shrink_to_fit()
+    @peak_size = @held.size
+  }
+}
+
+fn remove_before(edit held: Deque<Sample>, time: Int) -> List<Sample> {
+  proved require is_in_order(held.items())
+  claim result + held.items() == old held.items()
+  claim result == old held.items().filter(sample => sample.time < time)
+  claim held.items() == old held.items().filter(sample => sample.time >= time)
+
+  var removed = List<Sample>()
+  while held.first() is some(sample) and sample.time < time {
+    invariant removed + held.items() == old held.items()
+    invariant every earlier in removed { earlier.time < time }
+
+    removed.push(sample)
+    held.pop_front()
+  }
+
+  proof parts_in_order(removed, held.items())
+  proof split_at_time(removed, held.items(), time)
+  removed
+}
+
+proof fn parts_in_order(a: [Sample], b: [Sample]) {
+  require is_in_order(a + b)
+  claim is_in_order(b)
+  prove every i in 0..b.size { (a + b)[a.size + i] == b[i] }
+}
+
+proof fn middle_removed(a: [Sample], b: [Sample], c: [Sample]) {
+  require is_in_order(a + (b + c))
+  claim is_in_order(a + c)
+  prove every i in 0..(a + c).size {
+    (a + c)[i] == (a + (b + c))[if i < a.size { i } else { i + b.size }]
+  }
+}
+
+proof fn split_at_time(a: [Sample], b: [Sample], time: Int) {
+  require every sample in a { sample.time < time }
+  require every sample in b { sample.time >= time }
+  claim (a + b).filter(sample => sample.time < time) == a
+  claim (a + b).filter(sample => sample.time >= time) == b
+
+  filter_all(a, sample => sample.time < time)
+  filter_none(b, sample => sample.time < time)
+  filter_none(a, sample => sample.time >= time)
+  filter_all(b, sample => sample.time >= time)
+}
+
+proof fn filter_twice(samples: [Sample], from: Int, to: Int) {
+  require from <= to
+  claim samples.filter(sample => sample.time >= from).filter(sample => sample.time < to)
+    == samples.filter(sample => from <= sample.time < to)
+  claim samples.filter(sample => sample.time >= from).filter(sample => sample.time >= to)
+    == samples.filter(sample => sample.time >= to)
+
+  if samples.size > 0 { filter_twice(samples[..samples.size - 1], from, to) }
+}
