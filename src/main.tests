@@ -55,6 +55,68 @@ test "a bad setup is refused with its reason" with scenarios {
   })
 }
 
+// One sample a second. A and A2 are at one site.
+const small_network = """
+  set sites 2
+  set spread 2000
+  set long 5000
+  set lead 2000
+  set tail 1000
+  station A north 1
+  station A2 north 1
+  station B south 1
+  start
+
+  """
+
+fn start_session(connection: Str) { expect send(connection, small_network) == "ready\n" }
+
+test "a trigger is reported once every station is past its spread" with scenarios {
+  with_server(() => {
+    start_session("a")
+    expect send("a", "data A 0 0 1 0 1 0 1 90 1 1 0 1 0\ndata A2 20000\n") == ""
+    expect send("a", "data B 0 0 1 0 1 0 1 0 1\n") == ""
+    expect send("a", "data B 8000 0\n") == "lone A north 6000 8000\n"
+  })
+}
+
+test "end reports a trigger that's still open, and closes the connection" with scenarios {
+  with_server(() => {
+    start_session("a")
+    reply = write_bytes("a", "data B -7000 0 1 0 1 0 1 90\nend\n", 1s)
+    expect reply.bytes().utf8_lossy() == "lone B south -1000 0\nend 1\n"
+    expect reply.is_closed()
+  })
+}
+
+test "samples that are sent again are ignored, and the rest of their line is used" with scenarios {
+  with_server(() => {
+    start_session("a")
+    expect send("a", "data A 0 0 1 0 1 0 1\ndata A 4000 500 -500 90\n") == "ignored A 4000 2\n"
+    expect send("a", "end\n") == "lone A north 6000 7000\nend 1\n"
+  })
+}
+
+test "a bad data line is refused with its reason" with scenarios {
+  cases: List<(Text, Text)> = [
+    ("set sites 3", "expected data STATION TIME VALUE... or end"),
+    ("data A", "expected data STATION TIME VALUE... or end"),
+    ("data Z 0 1", "unknown station"),
+    ("data A 0 1.5", "expected a whole number"),
+    ("data A 0 2147483648", "a sample has to fit in 32 bits"),
+    ("data A 500 1", "A's times have to be multiples of 1000"),
+    ("data A -1000000000001000 1", "the time is out of range"),
+    ("data A 1000000000000000 1 2", "the time is out of range"),
+  ]
+
+  with_server(() => {
+    for i, (line, reason) in cases {
+      start_session("client-{i}")
+      expect_refusal("client-{i}", "{line}\nend\n", reason)
+    }
+  })
+}
+
 test "a silent client is told why it's dropped" with scenarios {
   with_server(() => {
     expect send("a", three_sites) == ""

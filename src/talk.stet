@@ -1,7 +1,9 @@
 // Handles one connection, which is one analyst's session. Sessions share nothing.
 import net
 import server/listener
+import ./sample { Time }
 import ./setup { Refusal, Setup, refuse, whole_number }
+import ./watch { Watch }
 
 const max_line_size = 1 << 20
 
@@ -18,8 +20,34 @@ pub fn handle_connection(edit connection: listener.Connection) fails listener.En
 }
 
 fn run_session(edit connection: listener.Connection) {
-  _ = read_setup(edit connection)
+  var session = Watch(read_setup(edit connection))
   connection.send("ready\n")
+  loop {
+    line = read_command(edit connection)
+    words = line.words().list()
+    match words {
+      ["data", name, start, ..] => {
+        time = Time.of(whole_number(start)) else refuse("the time is out of range")
+        ignored = session.receive(name, time, words[3..].map(word => parse_value(word)))
+        if ignored > 0 { connection.send("ignored {name} {time} {ignored}\n") }
+        send_reports(edit connection, edit session)
+      }
+      ["end"] => break
+      else => refuse("expected data STATION TIME VALUE... or end")
+    }
+  }
+
+  session.finish()
+  send_reports(edit connection, edit session)
+  connection.send("end {session.lone_count}\n")
+}
+
+fn parse_value(word: Str) -> i32 fails Refusal {
+  i32.of(whole_number(word)) else refuse("a sample has to fit in 32 bits")
+}
+
+fn send_reports(edit connection: listener.Connection, edit session: Watch) {
+  while session.next_report() is some(due) { connection.send(due.lines()) }
 }
 
 fn read_setup(edit connection: listener.Connection) -> Setup {
@@ -29,13 +57,10 @@ fn read_setup(edit connection: listener.Connection) -> Setup {
     match line.words().list() {
       ["set", name, value] => declared.set(name, value)
       ["station", name, site, rate] => declared.add_station(name, site, whole_number(rate))
-      ["start"] => break
+      ["start"] => return declared
       else => refuse("expected set NAME VALUE, station NAME SITE RATE or start")
     }
   }
-
-  declared.check()
-  declared
 }
 
 // Returns the next line that isn't blank.

@@ -1,0 +1,47 @@
+// Puts a session's streams together. Triggers are judged in the order of their onsets, and only
+// once no sample that's still to come could change the verdict. So the reports don't depend on how
+// the streams were interleaved.
+import ./report { Report }
+import ./sample { Time, end_of_time }
+import ./setup { Refusal, Settings, Setup, refuse }
+import ./station { Station }
+
+pub type Watch { settings: Settings, stations: List<Station>, pub readonly lone_count: Int = 0 }
+
+pub fn Watch.new(declared: Setup) -> Watch fails Refusal {
+  declared.check()
+  settings = declared.settings
+  Watch { settings, stations: declared.stations.map(info => Station(info, settings)) }
+}
+
+// Takes a station's consecutive samples, and returns how many at the front were ignored.
+pub fn Watch.receive(edit self, name: Str, start: Time, values: [i32]) -> Int fails Refusal {
+  index = @stations.find_where(each => each.info.name == name) else refuse("unknown station")
+  @stations[index].receive(start, values)
+}
+
+// Ends every stream, so that all the remaining reports are due.
+pub fn Watch.finish(edit self) {
+  for edit each in @stations { each.skip_to(end_of_time) }
+}
+
+// Returns none if nothing more can be said until more samples come.
+pub fn Watch.next_report(edit self) -> Report? {
+  var settled = end_of_time, onset = end_of_time, earliest = 0
+  for index, each in @stations {
+    settled = min(settled, each.settled_until())
+    if each.next_onset() is some(time) and time < onset {
+      onset = time
+      earliest = index
+    }
+  }
+
+  if onset + @settings.spread < settled { @judge(earliest) } else { none }
+}
+
+// Judges the earliest of all the triggers, which is at the station with this index.
+fn Watch.judge(edit self, index: Int) -> Report {
+  trigger = @stations[index].pop_trigger()
+  @lone_count += 1
+  :lone(@stations[index].info, trigger)
+}
