@@ -84,7 +84,7 @@ test "end reports a trigger that's still open, and closes the connection" with s
   with_server(() => {
     start_session("a")
     reply = write_bytes("a", "data B -7000 0 1 0 1 0 1 90\nend\n", 1s)
-    expect reply.bytes().utf8_lossy() == "lone B south -1000 0\nend 1\n"
+    expect reply.bytes().utf8_lossy() == "lone B south -1000 0\nend 0 1\n"
     expect reply.is_closed()
   })
 }
@@ -93,7 +93,7 @@ test "samples that are sent again are ignored, and the rest of their line is use
   with_server(() => {
     start_session("a")
     expect send("a", "data A 0 0 1 0 1 0 1\ndata A 4000 500 -500 90\n") == "ignored A 4000 2\n"
-    expect send("a", "end\n") == "lone A north 6000 7000\nend 1\n"
+    expect send("a", "end\n") == "lone A north 6000 7000\nend 0 1\n"
   })
 }
 

@@ -39,7 +39,7 @@ fn run_session(edit connection: listener.Connection) {
 
   session.finish()
   send_reports(edit connection, edit session)
-  connection.send("end {session.lone_count}\n")
+  connection.send("end {session.event_count} {session.lone_count}\n")
 }
 
 fn parse_value(word: Str) -> i32 fails Refusal {

@@ -1,12 +1,20 @@
 // Puts a session's streams together. Triggers are judged in the order of their onsets, and only
 // once no sample that's still to come could change the verdict. So the reports don't depend on how
 // the streams were interleaved.
+import ./agreement
+import ./event { Event }
 import ./report { Report }
 import ./sample { Time, end_of_time }
 import ./setup { Refusal, Settings, Setup, refuse }
 import ./station { Station }
 
-pub type Watch { settings: Settings, stations: List<Station>, pub readonly lone_count: Int = 0 }
+pub type Watch {
+  settings: Settings,
+  stations: List<Station>,
+  current: Event? = none,
+  pub readonly event_count: Int = 0,
+  pub readonly lone_count: Int = 0,
+}
 
 pub fn Watch.new(declared: Setup) -> Watch fails Refusal {
   declared.check()
@@ -36,12 +44,36 @@ pub fn Watch.next_report(edit self) -> Report? {
     }
   }
 
-  if onset + @settings.spread < settled { @judge(earliest) } else { none }
+  // Every trigger that begins before this has been judged.
+  now = min(settled, onset)
+  if @current is some(open) and open.is_over(now, @settings) {
+    @current = none
+    return :done(open.number, open.to)
+  }
+
+  if onset + @settings.spread < settled { @judge(earliest, onset) } else { none }
 }
 
 // Judges the earliest of all the triggers, which is at the station with this index.
-fn Watch.judge(edit self, index: Int) -> Report {
+fn Watch.judge(edit self, index: Int, onset: Int) -> Report {
+  if agreement.find(@stations, onset, @settings) is some(agreed) {
+    if edit @current is some(open) {
+      open.renew(agreed)
+    } else {
+      // The trigger stays where it is, to be the event's first onset.
+      @event_count += 1
+      begun = Event(@event_count, onset, agreed, @settings)
+      @current = begun
+      return :event(begun.number, begun.from, agreed.sites)
+    }
+  }
+
   trigger = @stations[index].pop_trigger()
+  if edit @current is some(open) and onset <= open.agreed_until {
+    open.add(trigger, @settings)
+    return :onset(open.number, @stations[index].info, trigger)
+  }
+
   @lone_count += 1
   :lone(@stations[index].info, trigger)
 }

@@ -1,0 +1,97 @@
+// Each station sends one sample a second, and its site is the first letter of its name. A spike at
+// second n is a trigger from n to n + 2.
+const names: List<Text> = ["a1", "a2", "a3", "b1", "c1", "d1"]
+
+fn new_watch(changes: [(Str, Str)] = []) -> Watch {
+  var declared = Setup()
+  for (name, value) in [("spread", "4000"), ("long", "5000"), ("lead", "3000"), ("tail", "1000")] {
+    declared.set(name, value)
+  }
+
+  for (name, value) in changes { declared.set(name, value) }
+  for name in names { declared.add_station(name, name[..1], 1) }
+  Watch(declared)
+}
+
+fn Watch.due_lines(edit self) -> List<Text> {
+  var text = ""
+  while @next_report() is some(due) { text.add(due.lines()) }
+  text.lines().map(line => "{line}")
+}
+
+// Sends a station's seconds from `from` until just before `to`.
+fn Watch.play(edit self, name: Str, from: Int, to: Int, spikes: [(Str, Int)]) -> Int {
+  values = List.filled_by(to - from, i => {
+    i32(if spikes.has((name, from + i)) { 90 } else { (from + i) % 2 })
+  })
+
+  @receive(name, from * 1000, values)
+}
+
+fn verdicts(spikes: [(Str, Int)], changes: [(Str, Str)] = []) -> List<Text> {
+  var session = new_watch(changes)
+  for name in names { expect session.play(name, 0, 100, spikes) == 0 }
+  session.finish()
+  session.due_lines()
+}
+
+test "three sites within the spread are an event, and its last onset may be at the very edge" {
+  expect verdicts([("c1", 10), ("a1", 10), ("b1", 14)]) == [
+    "event 1 7000 a b c",
+    "onset 1 a1 a 10000 12000",
+    "onset 1 c1 c 10000 12000",
+    "onset 1 b1 b 14000 16000",
+    "done 1 17000",
+  ]
+}
+
+test "triggers that are further apart than the spread are dismissed" {
+  expect verdicts([("a1", 10), ("b1", 12), ("c1", 15)])
+    == ["lone a1 a 10000 12000", "lone b1 b 12000 14000", "lone c1 c 15000 17000"]
+}
+
+test "a site counts once, however many of its sensors trigger and however often" {
+  lines = verdicts([("a1", 10), ("a2", 10), ("a3", 11), ("b1", 11), ("a1", 14)])
+  expect lines.size == 5 and lines.all(line => line.starts_with("lone "))
+}
+
+test "a train just before a quake doesn't use up the quake's triggers" {
+  expect verdicts([("d1", 10), ("a1", 13), ("b1", 15), ("c1", 17)]) == [
+    "lone d1 d 10000 12000",
+    "event 1 10000 a b c",
+    "onset 1 a1 a 13000 15000",
+    "onset 1 b1 b 15000 17000",
+    "onset 1 c1 c 17000 19000",
+    "done 1 20000",
+  ]
+}
+
+test "a far site joins the event if it agrees with the later onsets" {
+  lines = verdicts([("a1", 10), ("b1", 12), ("c1", 14), ("d1", 16), ("a2", 19)])
+  expect lines[4..] == ["onset 1 d1 d 16000 18000", "lone a2 a 19000 21000", "done 1 19000"]
+}
+
+test "quakes are one event only if their clips would overlap" {
+  second = each(15, 16)
+  lines =
+    verdicts([("a1", 10), ("b1", 10), ("c1", 10), ("a2", second), ("d1", second)], [("sites", "2")])
+
+  bounds = lines.filter(line => not line.starts_with("onset "))
+  expect bounds
+    == if second == 15 {
+      ["event 1 7000 a b c", "done 1 18000"]
+    } else {
+      ["event 1 7000 a b c", "done 1 13000", "event 2 13000 a d", "done 2 19000"]
+    }
+}
+
+test "a gap at every site isn't an event" {
+  var session = new_watch()
+  for name in names {
+    expect session.play(name, 0, 20, []) == 0
+    expect session.receive(name, 21_000, List.filled_by(20, i => i32(5000 + i % 2 * 400))) == 0
+  }
+
+  session.finish()
+  expect session.due_lines() == []
+}
