@@ -97,6 +97,24 @@ test "samples that are sent again are ignored, and the rest of their line is use
   })
 }
 
+test "an event's clip comes back as soon as no later event could overlap it" with scenarios {
+  with_server(() => {
+    start_session("a")
+    expect send("a", "data A 0 0 1 0 1 0 1 90 1 1 0 1\ndata A2 0 7 7 7 7 7 8\ndata A2 20000\n")
+      == ""
+    expect send("a", "data B 0 4 5 4 5 4 5 4 -70 4 5 4 5\n")
+      == "event 1 4000 north south\nonset 1 A north 6000 8000\nonset 1 B south 7000 9000\n"
+    expect send("a", "data A 11000 0\n").lines() == [
+      "clip 1 A 4000 0 1 90 1 1 0",
+      "clip 1 A2 4000 7 8",
+      "clip 1 B 4000 4 5 4 -70 4 5",
+      "done 1 10000",
+    ]
+
+    expect send("a", "end\n") == "end 1 0\n"
+  })
+}
+
 test "a bad data line is refused with its reason" with scenarios {
   cases: List<(Text, Text)> = [
     ("set sites 3", "expected data STATION TIME VALUE... or end"),

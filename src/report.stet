@@ -1,11 +1,13 @@
 // What the server tells the analyst, and how it's written.
 import ./detector { Trigger }
+import ./sample { Sample }
 import ./setup { StationInfo }
 
 // `number` says which event the report is about.
 pub type Report =
   | event(number: Int, from: Int, sites: Set<Text>)
   | onset(number: Int, station: StationInfo, trigger: Trigger)
+  | clip(number: Int, station: StationInfo, samples: List<Sample>)
   | done(number: Int, to: Int)
   | lone(station: StationInfo, trigger: Trigger)
 
@@ -13,6 +15,7 @@ pub fn Report.lines(self) -> Text {
   match self {
     :event(number, from, sites) => "event {number} {from} {sites.keys().sorted().join(" ")}\n"
     :onset(number, station, trigger) => "onset {number} {describe(station, trigger)}\n"
+    :clip(number, station, samples) => clip_lines(number, station, samples)
     :done(number, to) => "done {number} {to}\n"
     :lone(station, trigger) => "lone {describe(station, trigger)}\n"
   }
@@ -20,4 +23,21 @@ pub fn Report.lines(self) -> Text {
 
 fn describe(station: StationInfo, trigger: Trigger) -> Text {
   "{station.name} {station.site} {trigger.onset} {trigger.end}"
+}
+
+// Writes a line for each unbroken run of samples, so that a gap stays a gap.
+fn clip_lines(number: Int, station: StationInfo, samples: [Sample]) -> Text {
+  var text = ""
+  for i, each in samples {
+    if i == 0 or each.time != samples[i - 1].time + station.period {
+      if i > 0 { text.push('\n') }
+      text.add("clip {number} {station.name} {each.time}")
+    }
+
+    text.push(' ')
+    text.add_int(each.value)
+  }
+
+  if not samples.is_empty() { text.push('\n') }
+  text
 }

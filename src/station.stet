@@ -1,5 +1,6 @@
-// One station's stream, and its triggers that haven't been judged yet.
+// One station's stream: its recent samples, and its triggers that haven't been judged yet.
 import ./detector { Detector, Trigger }
+import ./recording { Recording }
 import ./sample { Sample, Time, max_time, start_of_time }
 import ./setup { Refusal, Settings, StationInfo, refuse }
 
@@ -7,6 +8,7 @@ pub type Station {
   pub readonly info: StationInfo,
   pub readonly triggers: Deque<Trigger> = Deque(),  // those that have ended, oldest first
   pub readonly known_until: Int = start_of_time,    // each earlier time is a sample or a gap
+  pub readonly recording: Recording = Recording(),
   detector: Detector,
 }
 
@@ -17,6 +19,19 @@ pub fn Station.new(info: StationInfo, settings: Settings) -> Station {
 // Takes consecutive samples, of which the first is at `start`. Returns how many at the front were
 // ignored, because the stream is already past their times.
 pub fn Station.receive(edit self, start: Time, values: [i32]) -> Int fails Refusal {
+  // The other samples are kept exactly as they came, each at its own time.
+  claim if succeeds {
+    0 <= result <= values.size
+      and is_extended(old @held(), @held(), start, @info.period, values, result)
+  }
+
+  // Just those that the stream was already past are ignored.
+  claim if succeeds {
+    every i in 0..values.size {
+      (i < result) == (start + i * @info.period < old @known_until)
+    }
+  }
+
   period = @info.period
 
   // If times could drift, each millisecond of drift would be a gap, and leave the station deaf.
@@ -26,17 +41,45 @@ pub fn Station.receive(edit self, start: Time, values: [i32]) -> Int fails Refus
 
   if start + (values.size - 1) * period > max_time { refuse("the time is out of range") }
 
-  @skip_to(start)
   var ignored = 0
-  for i, value in values {
-    time = start + i * period
-    if time < @known_until { ignored += 1 } else { @add(Sample { time, value }) }
+  while ignored < values.size and start + ignored * period < @known_until {
+    invariant every i in 0..ignored { start + i * period < @known_until }
+
+    ignored += 1
+  }
+
+  @skip_to(start)
+  for i in ignored..values.size {
+    invariant is_extended(old @held(), @held(), start, period, values[..i], ignored)
+
+    @add(Sample { time: start + i * period, value: values[i] })
   }
 
   ignored
 }
 
+pub spec fn Station.held(self) -> [Sample] { @recording.held.items() }
+
+// Whether `after` is `before` and then all of a line's values but the first `ignored`.
+pub spec fn is_extended(
+  before: [Sample],
+  after: [Sample],
+  start: Int,
+  period: Int,
+  values: [i32],
+  ignored: Int,
+) -> Bool {
+  0 <= ignored <= values.size
+    and after.size == before.size + values.size - ignored
+    and after[..before.size] == before
+    and every i in ignored..values.size {
+      kept = after[before.size + i - ignored]
+      kept.time == start + i * period and kept.value == values[i]
+    }
+}
+
 fn Station.add(edit self, sample: Sample) {
+  @recording.add(sample)
   if @detector.feed(sample) is some(trigger) { @triggers.push_back(trigger) }
   @known_until = @detector.expected
 }
@@ -56,3 +99,11 @@ pub fn Station.next_onset(self) -> Int? { @triggers.first()?.onset }
 pub fn Station.pop_trigger(edit self) -> Trigger {
   @triggers.pop_front() else panic("the station has a trigger")
 }
+
+pub fn Station.has_sample_before(self, time: Int) -> Bool {
+  @recording.held.first() is some(oldest) and oldest.time < time
+}
+
+pub fn Station.cut(edit self, from: Int, to: Int) -> List<Sample> { @recording.cut(from, to) }
+
+pub fn Station.forget_before(edit self, time: Int) { @recording.forget_before(time) }

@@ -46,12 +46,38 @@ pub fn Watch.next_report(edit self) -> Report? {
 
   // Every trigger that begins before this has been judged.
   now = min(settled, onset)
-  if @current is some(open) and open.is_over(now, @settings) {
-    @current = none
-    return :done(open.number, open.to)
+  if edit @current is some(open) {
+    if next_clip(edit open, edit @stations, now, @settings) is some(clip) { return clip }
+    if open.is_over(now, @settings) {
+      done = Report.done(open.number, open.to)
+      @current = none
+      return done
+    }
   }
 
-  if onset + @settings.spread < settled { @judge(earliest, onset) } else { none }
+  if onset + @settings.spread < settled { return @judge(earliest, onset) }
+
+  // With no event under way, only the lead-in of a future one is worth keeping.
+  if @current is none { @forget_before(now - @settings.lead) }
+  none
+}
+
+fn Watch.forget_before(edit self, time: Int) {
+  for edit each in @stations { each.forget_before(time) }
+}
+
+// Returns one station's share of the piece of the clip that's ready, if there is one.
+fn next_clip(edit open: Event, edit stations: [Station], now: Int, settings: Settings) -> Report? {
+  while open.ready_piece(now, settings) is some(end) {
+    if edit stations.first_where(each => each.has_sample_before(end)) is some(found) {
+      samples = found.cut(open.sent_until, end)
+      return :clip(open.number, found.info, samples)
+    }
+
+    open.mark_sent(end)
+  }
+
+  none
 }
 
 // Judges the earliest of all the triggers, which is at the station with this index.
@@ -63,6 +89,7 @@ fn Watch.judge(edit self, index: Int, onset: Int) -> Report {
       // The trigger stays where it is, to be the event's first onset.
       @event_count += 1
       begun = Event(@event_count, onset, agreed, @settings)
+      @forget_before(begun.from)
       @current = begun
       return :event(begun.number, begun.from, agreed.sites)
     }

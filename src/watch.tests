@@ -28,11 +28,15 @@ fn Watch.play(edit self, name: Str, from: Int, to: Int, spikes: [(Str, Int)]) ->
   @receive(name, from * 1000, values)
 }
 
-fn verdicts(spikes: [(Str, Int)], changes: [(Str, Str)] = []) -> List<Text> {
+fn all_lines(spikes: [(Str, Int)], changes: [(Str, Str)] = []) -> List<Text> {
   var session = new_watch(changes)
   for name in names { expect session.play(name, 0, 100, spikes) == 0 }
   session.finish()
   session.due_lines()
+}
+
+fn verdicts(spikes: [(Str, Int)], changes: [(Str, Str)] = []) -> List<Text> {
+  all_lines(spikes, changes).filter(line => not line.starts_with("clip "))
 }
 
 test "three sites within the spread are an event, and its last onset may be at the very edge" {
@@ -94,4 +98,44 @@ test "a gap at every site isn't an event" {
 
   session.finish()
   expect session.due_lines() == []
+}
+
+test "clips that touch share no sample, and include the stations that didn't trigger" {
+  lines = all_lines([("a1", 10), ("b1", 10), ("a2", 16), ("d1", 16)], [("sites", "2")])
+  expect lines.filter(line => line.starts_with("clip ") and line.contains(" a")) == [
+    "clip 1 a1 7000 1 0 1 90 1 0",
+    "clip 1 a2 7000 1 0 1 0 1 0",
+    "clip 1 a3 7000 1 0 1 0 1 0",
+    "clip 2 a1 13000 1 0 1 0 1 0",
+    "clip 2 a2 13000 1 0 1 90 1 0",
+    "clip 2 a3 13000 1 0 1 0 1 0",
+  ]
+}
+
+test "a clip leaves a gap unfilled, and keeps the most extreme values" {
+  var session = new_watch()
+  for name in ["a1", "b1", "c1"] { expect session.play(name, 0, 20, [(name, 10)]) == 0 }
+  expect session.receive("d1", 6000, [5, -2147483648]) == 0
+  expect session.receive("d1", 11_000, [2147483647, 6, 7]) == 0
+  session.finish()
+  expect session.due_lines().filter(line => line.contains("d1"))
+    == ["clip 1 d1 7000 -2147483648", "clip 1 d1 11000 2147483647 6"]
+}
+
+test "a long swarm is sent as it goes, and quiet time keeps only a lead-in" {
+  var session = new_watch(), sent = 0
+  for second in 0..1000 {
+    is_spike = 10 <= second <= 500 and second % 5 == 0
+    for name in names {
+      expect session.receive(name, second * 1000, [if is_spike { 90 } else { 0 }]) == 0
+    }
+
+    for line in session.due_lines() {
+      if line.starts_with("clip 1 a1 ") { sent += line.words().count() - 4 }
+    }
+
+    expect session.stations[0].recording.held.size <= if second < 520 { 70 } else { 3 }
+  }
+
+  expect session.event_count == 1 and sent == 503 - 7
 }
