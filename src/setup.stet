@@ -22,6 +22,7 @@ pub data Settings {
   longest: Window = 180_000,  // a trigger is ended after this long
   lead: Span = 10_000,        // how long a clip runs before the first onset
   tail: Span = 5000,          // how long it runs after the last trigger ends
+  wait: Span = 60_000,        // how far a station may fall behind before it counts as having a gap
 }
 
 pub data StationInfo { name: Text, site: Text, period: Period }
@@ -49,6 +50,7 @@ pub fn Setup.set(edit self, name: Str, value: Str) fails Refusal {
     "longest" => @settings.longest = window(value)
     "lead" => @settings.lead = span(value)
     "tail" => @settings.tail = span(value)
+    "wait" => @settings.wait = span(value)
     else => refuse("unknown setting")
   }
 }

@@ -7,7 +7,8 @@ import ./setup { Refusal, Settings, StationInfo, refuse }
 pub type Station {
   pub readonly info: StationInfo,
   pub readonly triggers: Deque<Trigger> = Deque(),  // those that have ended, oldest first
-  pub readonly known_until: Int = start_of_time,    // each earlier time is a sample or a gap
+  pub readonly known_until: Int = start_of_time,  // each earlier time is a sample or a gap
+  pub readonly heard_at: Int = start_of_time,  // the latest time at which one of its lines began
   pub readonly recording: Recording = Recording(),
   detector: Detector,
 }
@@ -48,6 +49,7 @@ pub fn Station.receive(edit self, start: Time, values: [i32]) -> Int fails Refus
     ignored += 1
   }
 
+  @heard_at = max(@heard_at, start)
   @skip_to(start)
   for i in ignored..values.size {
     invariant is_extended(old @held(), @held(), start, period, values[..i], ignored)

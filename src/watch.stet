@@ -4,7 +4,7 @@
 import ./agreement
 import ./event { Event }
 import ./report { Report }
-import ./sample { Time, end_of_time }
+import ./sample { Time, end_of_time, start_of_time }
 import ./setup { Refusal, Settings, Setup, refuse }
 import ./station { Station }
 
@@ -25,7 +25,25 @@ pub fn Watch.new(declared: Setup) -> Watch fails Refusal {
 // Takes a station's consecutive samples, and returns how many at the front were ignored.
 pub fn Watch.receive(edit self, name: Str, start: Time, values: [i32]) -> Int fails Refusal {
   index = @stations.find_where(each => each.info.name == name) else refuse("unknown station")
-  @stations[index].receive(start, values)
+  ignored = @stations[index].receive(start, values)
+
+  // A dead station mustn't hold up the rest.
+  horizon = network_time(@stations) - @settings.wait
+  for edit each in @stations { each.skip_to(horizon) }
+  ignored
+}
+
+// The latest time at which two separate sites have each begun a line. It takes two, or one site's
+// wrong clock would make all the others late. It goes by where lines begin, so that lines that come
+// in order of time are never late, however long they are.
+fn network_time(stations: [Station]) -> Int {
+  leader = stations.max_by(each => each.heard_at) else panic("a session has stations")
+  var time = start_of_time
+  for each in stations {
+    if each.heard_at > time and each.info.site != leader.info.site { time = each.heard_at }
+  }
+
+  time
 }
 
 // Ends every stream, so that all the remaining reports are due.

@@ -139,3 +139,30 @@ test "a long swarm is sent as it goes, and quiet time keeps only a lead-in" {
 
   expect session.event_count == 1 and sent == 503 - 7
 }
+
+test "a dead station holds up an event only for the wait, and then its old samples are ignored" {
+  var session = new_watch([("wait", "20000")])
+  for name in ["a1", "b1", "c1"] { expect session.play(name, 0, 34, [(name, 10)]) == 0 }
+  for name in ["a1", "b1", "c1"] { expect session.play(name, 34, 36, []) == 0 }
+  expect session.due_lines() == []
+
+  for name in ["a1", "b1", "c1"] { expect session.play(name, 36, 40, []) == 0 }
+  lines = session.due_lines()
+  expect lines.first() == "event 1 7000 a b c" and lines.last() == "done 1 13000"
+  expect session.play("d1", 0, 40, []) == 16
+}
+
+test "a station that dies during a trigger doesn't hold up the rest" {
+  var session = new_watch()
+  expect session.play("d1", 0, 11, [("d1", 10)]) == 0
+  for name in ["a1", "b1"] { expect session.play(name, 80, 81, []) == 0 }
+  expect session.due_lines() == ["lone d1 d 10000 11000"]
+}
+
+test "one site's clock that's far in the future makes no other site late" {
+  var session = new_watch()
+  for name in ["a1", "a2"] { expect session.receive(name, 900_000_000_000_000, [1]) == 0 }
+  for name in ["b1", "c1", "d1"] { expect session.play(name, 0, 20, [(name, 10)]) == 0 }
+  session.finish()
+  expect session.due_lines().first() == "event 1 7000 b c d"
+}
