@@ -1,4 +1,5 @@
 // These tests run the real main on a simulated network and clock.
+import tasks
 import server/scenarios { checkpoint, send_sigterm, wait, write_bytes }
 
 fn with_server(scenario: fn()) {
@@ -131,6 +132,43 @@ test "a bad data line is refused with its reason" with scenarios {
     for i, (line, reason) in cases {
       start_session("client-{i}")
       expect_refusal("client-{i}", "{line}\nend\n", reason)
+    }
+  })
+}
+
+test "an event that's under way is still reported if the session is cut short" with scenarios {
+  reason = each("unknown station", "silent for too long", "the server is shutting down")
+  with_server(() => {
+    start_session("a")
+    expect send("a", "data A 0 0 1 0 1 0 1 90\ndata B 0 4 5 4 5 4 5 -70\n") == ""
+    match reason {
+      "silent for too long" => wait(60s)
+      "the server is shutting down" => send_sigterm()
+      else => {}
+    }
+
+    expect send("a", if reason == "unknown station" { "data Z 0\n" } else { "" }).lines() == [
+      "event 1 4000 north south",
+      "onset 1 A north 6000 7000",
+      "onset 1 B south 6000 7000",
+      "clip 1 A 4000 0 1 90",
+      "clip 1 B 4000 4 5 -70",
+      "done 1 8000",
+      "error {reason}",
+    ]
+  })
+}
+
+test "sessions that run at once don't mix their stations" with scenarios {
+  with_server(() => {
+    replies = simulate(only: [], () => tasks.map_index(3, i => {
+      start_session("client-{i}")
+      _ = send("client-{i}", "data A {i * 1000} 0 1 0 1 0 1 90\n")
+      send("client-{i}", "end\n")
+    }))
+
+    for i, reply in replies {
+      expect reply == "lone A north {6000 + i * 1000} {7000 + i * 1000}\nend 0 1\n"
     }
   })
 }

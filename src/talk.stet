@@ -15,13 +15,30 @@ pub const options: listener.Options = listener.Options {
 pub fn handle_connection(edit connection: listener.Connection) fails listener.EndReason {
   // A bad line closes the connection, since results that skipped it couldn't be trusted.
   run_session(edit connection) catch Refusal(refusal) {
-    connection.send("error {refusal.reason}\n")
+    send(edit connection, "error {refusal.reason}\n")
   }
 }
 
 fn run_session(edit connection: listener.Connection) {
   var session = Watch(read_setup(edit connection))
-  connection.send("ready\n")
+  send(edit connection, "ready\n")
+
+  // A quake may be just what cuts the input off, so what's known is reported however it stops.
+  read_samples(edit connection, edit session) catch stop {
+    // A shutdown cancels this task, and then it can only send as a cleanup.
+    if stop is not listener.EndReason(:aborted) {
+      as_cleanup(() => finish(edit connection, edit session))
+    }
+
+    fail stop
+  }
+
+  finish(edit connection, edit session)
+  send(edit connection, "end {session.event_count} {session.lone_count}\n")
+}
+
+// Returns at the line `end`.
+fn read_samples(edit connection: listener.Connection, edit session: Watch) {
   loop {
     line = read_command(edit connection)
     words = line.words().list()
@@ -29,17 +46,19 @@ fn run_session(edit connection: listener.Connection) {
       ["data", name, start, ..] => {
         time = Time.of(whole_number(start)) else refuse("the time is out of range")
         ignored = session.receive(name, time, words[3..].map(word => parse_value(word)))
-        if ignored > 0 { connection.send("ignored {name} {time} {ignored}\n") }
+        if ignored > 0 { send(edit connection, "ignored {name} {time} {ignored}\n") }
         send_reports(edit connection, edit session)
       }
-      ["end"] => break
+      ["end"] => return
       else => refuse("expected data STATION TIME VALUE... or end")
     }
   }
+}
 
+fn finish(edit connection: listener.Connection, edit session: Watch) {
   session.finish()
   send_reports(edit connection, edit session)
-  connection.send("end {session.event_count} {session.lone_count}\n")
+  connection.mark_idle()  // Otherwise a failure from here on resets the connection.
 }
 
 fn parse_value(word: Str) -> i32 fails Refusal {
@@ -47,8 +66,10 @@ fn parse_value(word: Str) -> i32 fails Refusal {
 }
 
 fn send_reports(edit connection: listener.Connection, edit session: Watch) {
-  while session.next_report() is some(due) { connection.send(due.lines()) }
+  while session.next_report() is some(due) { send(edit connection, due.lines()) }
 }
+
+fn send(edit connection: listener.Connection, lines: Str) { connection.send(lines) }
 
 fn read_setup(edit connection: listener.Connection) -> Setup {
   var declared = Setup()
