@@ -1,5 +1,6 @@
 // Handles one connection, which is one analyst's session. Sessions share nothing.
 import net
+import tasks
 import server/listener
 import ./sample { Time }
 import ./setup { Refusal, Setup, refuse, whole_number }
@@ -7,9 +8,17 @@ import ./watch { Watch }
 
 const max_line_size = 1 << 20
 
+// That's over six minutes of the largest network at 100 samples a second, and 16 bytes for each.
+const max_held_samples = 10_000_000
+
+// How much more a client can send while it isn't reading its reports.
+const max_unread_input = 64 << 20
+
 pub const options: listener.Options = listener.Options {
   shutdown_timeout: 4s,
   files_per_connection: 0,
+  memory_per_connection: 512 << 20,
+  limits: tasks.Limits { cpu: :per_slice(10s), memory: 1 << 30 },
 }
 
 pub fn handle_connection(edit connection: listener.Connection) fails listener.EndReason {
@@ -48,6 +57,9 @@ fn read_samples(edit connection: listener.Connection, edit session: Watch) {
         ignored = session.receive(name, time, words[3..].map(word => parse_value(word)))
         if ignored > 0 { send(edit connection, "ignored {name} {time} {ignored}\n") }
         send_reports(edit connection, edit session)
+        if session.held_samples() > max_held_samples {
+          refuse("more than {max_held_samples} samples are waiting")
+        }
       }
       ["end"] => return
       else => refuse("expected data STATION TIME VALUE... or end")
@@ -69,7 +81,9 @@ fn send_reports(edit connection: listener.Connection, edit session: Watch) {
   while session.next_report() is some(due) { send(edit connection, due.lines()) }
 }
 
-fn send(edit connection: listener.Connection, lines: Str) { connection.send(lines) }
+fn send(edit connection: listener.Connection, lines: Str) {
+  connection.send_while_reading(lines, max_unread_input)
+}
 
 fn read_setup(edit connection: listener.Connection) -> Setup {
   var declared = Setup()

@@ -46,6 +46,8 @@ fn network_time(stations: [Station]) -> Int {
   time
 }
 
+pub fn Watch.held_samples(self) -> Int { @stations.sum(each => each.recording.held.size) }
+
 // Ends every stream, so that all the remaining reports are due.
 pub fn Watch.finish(edit self) {
   for edit each in @stations { each.skip_to(end_of_time) }
