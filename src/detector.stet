@@ -32,6 +32,7 @@ pub fn Detector.feed(edit self, sample: Sample) -> Trigger? {
   require sample.time >= @expected
 
   claim @expected == sample.time + @period
+  claim identical(@settings, old @settings) and @period == old @period
 
   // Any missing sample is a gap, and the sample after a gap is never part of a trigger.
   claim if sample.time == old @expected {

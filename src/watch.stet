@@ -53,8 +53,18 @@ pub fn Watch.finish(edit self) {
   for edit each in @stations { each.skip_to(end_of_time) }
 }
 
+// Whether `sites` are enough, and each has a trigger within the spread after an event's lead-in.
+spec fn is_agreed(session: Watch, from: Int, sites: Set<Text>) -> Bool {
+  first = from + session.settings.lead
+  sites.size >= session.settings.sites and every site in sites {
+    agreement.is_shaking(site, session.stations, first, first + session.settings.spread)
+  }
+}
+
 // Returns none if nothing more can be said until more samples come.
 pub fn Watch.next_report(edit self) -> Report? {
+  claim if result is some(:event(_, from, sites)) { is_agreed(old self, from, sites) }
+
   var settled = end_of_time, onset = end_of_time, earliest = 0
   for index, each in @stations {
     settled = min(settled, each.settled_until())
@@ -102,6 +112,14 @@ fn next_clip(edit open: Event, edit stations: [Station], now: Int, settings: Set
 
 // Judges the earliest of all the triggers, which is at the station with this index.
 fn Watch.judge(edit self, index: Int, onset: Int) -> Report {
+  claim if result is :event(_, from, sites) { is_agreed(old self, from, sites) }
+
+  // A trigger is never dismissed if it's the first of an agreement, or within an earlier one.
+  claim if result is :lone(_, _) {
+    agreement.find(old @stations, onset, @settings) is none
+      and not (old @current is some(open) and onset <= open.agreed_until)
+  }
+
   if agreement.find(@stations, onset, @settings) is some(agreed) {
     if edit @current is some(open) {
       open.renew(agreed)
