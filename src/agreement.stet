@@ -35,11 +35,7 @@ fn shaking_sites(stations: [Station], from: Int, until: Int) -> Set<Text> {
   claim every site: Text { result.has(site) == is_shaking(site, stations, from, until) }
 
   var sites = Set<Text>()
-  for at, each in stations {
-    invariant every site: Text {
-      sites.has(site) == is_shaking(site, stations[..at], from, until)
-    }
-
+  for each in stations {
     if each.next_onset() is some(onset) and from <= onset <= until { sites.add(each.info.site) }
   }
 

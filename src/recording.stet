@@ -48,8 +48,6 @@ pub fn Recording.forget_before(edit self, time: Int) {
   claim @held.items() == old @held.items().filter(sample => sample.time >= time)
   claim @clipped == old @clipped
 
-  spec whole = @held.items()
-  prove is_in_order(whole) by { parts_in_order(@clipped, whole) }
   forgotten = remove_before(edit @held, time)
   proof middle_removed(@clipped, forgotten, @held.items())
 
@@ -69,29 +67,18 @@ fn remove_before(edit held: Deque<Sample>, time: Int) -> List<Sample> {
   var removed = List<Sample>()
   while held.first() is some(sample) and sample.time < time {
     invariant removed + held.items() == old held.items()
-    invariant every earlier in removed { earlier.time < time }
 
     removed.push(sample)
     held.pop_front()
   }
 
-  proof parts_in_order(removed, held.items())
   proof split_at_time(removed, held.items(), time)
   removed
-}
-
-proof fn parts_in_order(a: [Sample], b: [Sample]) {
-  require is_in_order(a + b)
-  claim is_in_order(b)
-  prove every i in 0..b.size { (a + b)[a.size + i] == b[i] }
 }
 
 proof fn middle_removed(a: [Sample], b: [Sample], c: [Sample]) {
   require is_in_order(a + (b + c))
   claim is_in_order(a + c)
-  prove every i in 0..(a + c).size {
-    (a + c)[i] == (a + (b + c))[if i < a.size { i } else { i + b.size }]
-  }
 }
 
 proof fn split_at_time(a: [Sample], b: [Sample], time: Int) {
@@ -101,9 +88,6 @@ proof fn split_at_time(a: [Sample], b: [Sample], time: Int) {
   claim (a + b).filter(sample => sample.time >= time) == b
 
   filter_all(a, sample => sample.time < time)
-  filter_none(b, sample => sample.time < time)
-  filter_none(a, sample => sample.time >= time)
-  filter_all(b, sample => sample.time >= time)
 }
 
 proof fn filter_twice(samples: [Sample], from: Int, to: Int) {

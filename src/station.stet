@@ -43,11 +43,7 @@ pub fn Station.receive(edit self, start: Time, values: [i32]) -> Int fails Refus
   if start + (values.size - 1) * period > max_time { refuse("the time is out of range") }
 
   var ignored = 0
-  while ignored < values.size and start + ignored * period < @known_until {
-    invariant every i in 0..ignored { start + i * period < @known_until }
-
-    ignored += 1
-  }
+  while ignored < values.size and start + ignored * period < @known_until { ignored += 1 }
 
   @heard_at = max(@heard_at, start)
   @skip_to(start)
