@@ -20,3 +20,16 @@
 5. A disturbance doesn't raise the background that it's measured against while its trigger lasts.
 6. How I interleave the stations or split their lines doesn't change the results, as long as no
    station falls more than `wait` behind. If samples aren't used, I'm told.
+
+## Other rules
+- A background of less than one count is taken as one, so a flat signal doesn't trigger on a flicker.
+- A gap ends an open trigger at the first missing sample. Its onset still counts.
+- An onset exactly `spread` after another agrees with it.
+- If a sample is sent twice, the first value stands.
+- One site's wrong clock can't make other sites late. But a station's time never goes back, so after
+  a line from the far future, that station's samples are ignored for the rest of the session.
+- While only one site is sending, nothing can be judged, and its samples count toward the limit.
+- A `lone` line can come between an event's lines. The event's clip may still hold its samples.
+- Names are 1 to 64 letters, digits, dots, dashes or underscores, and their case matters.
+- Times lie within 10^15 ms of zero, and may be negative. `short`, `long` and `longest` go up to an
+  hour, the other lengths of time up to a day, and ratios up to 1000.

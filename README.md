@@ -2,3 +2,123 @@
 
 A TCP server that watches ground motion from several stations, and returns only the stretches where
 separate sites shook together.
+
+You stream in samples. You get back a clip of each event, with its lead-in and onset times, and one
+line for each lone trigger that was dismissed. Each connection is a session of its own, and nothing
+is saved. There's no sign-in or encryption, so listen only on a network that you trust.
+
+## Running it
+
+    stet build
+    tmp/main --listen 127.0.0.1:9000
+
+Then, in bash:
+
+```bash
+exec 3<>/dev/tcp/127.0.0.1/9000
+cat >&3 <<END
+set sites 2
+set spread 2000
+set long 5000
+set lead 2000
+set tail 1000
+station YK1 yellowknife 1
+station YK2 yellowknife 1
+station HAY hay-river 1
+start
+data YK1 0 0 1 0 1 0 1 90 1 1 0 1 0 1 0 1 90 1 0 1 0
+data YK2 0 7 8 7 8 7 8 60 7 8 7 8 7 8 7 8 7 8 7 8 7
+data HAY 0 4 5 4 5 4 5 4 5 4 5 4 5 4 5 4 5 -70 4 5 4
+end
+END
+cat <&3
+```
+
+Both of Yellowknife's sensors shake at 6 s, but they're one site. At 15 s, Hay River agrees:
+
+```text
+ready
+lone YK1 yellowknife 6000 8000
+lone YK2 yellowknife 6000 8000
+event 1 13000 hay-river yellowknife
+onset 1 YK1 yellowknife 15000 17000
+onset 1 HAY hay-river 16000 18000
+clip 1 YK1 13000 0 1 90 1 0 1
+clip 1 YK2 13000 8 7 8 7 8 7
+clip 1 HAY 13000 5 4 5 -70 4 5
+done 1 19000
+end 1 2
+```
+
+## The protocol
+It's lines of text. Times are whole milliseconds on a clock that your stations share, such as Unix
+time. A stretch of time includes its start and leaves out its end.
+
+| You send | Meaning |
+|-|-|
+| `set NAME VALUE` | Changes a setting, before `start`. |
+| `station NAME SITE RATE` | Declares a sensor, before `start`. SITE is its group. RATE is in samples a second, and has to divide 1000. |
+| `start` | Ends the setup. The reply is `ready`. |
+| `data STATION TIME VALUE...` | Consecutive samples, as 32-bit counts. The first is at TIME, which has to be a multiple of the station's sample period. Any time that you skip is a gap. With no values, it just says that nothing more will come from before TIME. |
+| `end` | Ends every stream. The server reports what's left, and closes. |
+| A blank line | Keeps the session open, which otherwise ends after 60 s of silence. |
+
+| You get | Meaning |
+|-|-|
+| `event N FROM SITE...` | Event N has begun, because these sites agreed. Its clip starts at FROM. |
+| `onset N STATION SITE ONSET END` | A trigger that's part of the event. |
+| `clip N STATION TIME VALUE...` | An unbroken run of a station's samples. Every station is clipped, whether it triggered or not. A long clip comes a minute at a time. |
+| `done N TO` | The event is complete, and its clip ends at TO. |
+| `lone STATION SITE ONSET END` | A trigger that was dismissed. |
+| `ignored STATION TIME COUNT` | The first COUNT samples of your line weren't used, since they were repeats or too late. |
+| `end EVENTS LONE` | The totals, in reply to `end`. |
+| `error REASON` | The session stopped early, and is closed. What had arrived was reported first, as if the streams ended there. |
+
+| Setting | Default | Meaning |
+|-|-|-|
+| `sites` | 3 | How many separate sites an event needs, at least 2. |
+| `spread` | 10000 | How far apart their onsets may be. |
+| `short` | 1000 | The window for recent shaking, at least one sample of each station. |
+| `long` | 30000 | The window for the background, at least 5 times `short`. |
+| `trigger` | 3 | Recent shaking over the background, to begin a trigger. |
+| `release` | 1.5 | The same, to end it. It's at least 1, and less than `trigger`. |
+| `longest` | 180000 | A trigger ends after this long, and its shaking becomes the background. |
+| `lead` | 10000 | How long a clip runs before the first onset. |
+| `tail` | 5000 | How long it runs after the last trigger ends. |
+| `wait` | 60000 | How far a station may fall behind two separate sites before it counts as having a gap. |
+
+A session can have 256 stations, lines of 1 MiB, and 10 million samples waiting to be judged or
+clipped. Read while you send: the server takes up to 64 MiB more from a client that isn't reading.
+
+## How it decides
+**Triggers.** Shaking is a sample's distance from the signal's recent mean, so a sensor's offset
+doesn't matter. A trigger begins when the short average of that reaches `trigger` times the long
+one. That sample is the onset, so a gentle arrival is timed a little late. The long average stays
+frozen until the trigger ends. At the start and after any gap, a station learns its background for
+`long` before it can trigger.
+
+**Events.** A trigger is part of an event if it falls in any stretch of `spread` that has onsets
+from `sites` separate sites. Otherwise it's lone. Events whose clips would overlap are one event.
+
+**Order.** Send lines roughly in order of their TIME. A trigger is judged once every station is past
+its spread and the triggers in it have ended. To send one whole station after another, set `wait`
+to the length of the recording.
+
+## What's proved, and what's tested
+Proved, for every input:
+- An event is begun only for at least `sites` separate sites, each with a trigger that begins within
+  the spread.
+- A station keeps the samples that it accepts unchanged and at their own times, and ignores just
+  those that its stream is already past. A cut for a clip is exactly the kept samples in its stretch
+  of time, and no two cuts share a sample.
+- Any missing sample is a gap, and no trigger begins until `long` after the signal resumes.
+- The background doesn't change from a trigger's first sample to its last.
+
+Only tested:
+- The averages and thresholds, that no event is missed, which later triggers join an event, where a
+  clip begins and ends, and that interleaving doesn't change the reports. These are compared with a
+  slow model on 300 random sessions.
+- Reading and writing the lines, giving up on a dead station, and sessions that are cut short.
+- The largest sizes, on the built server, where every clipped sample is compared with the original.
+
+All the tests use made-up signals. The default thresholds haven't been tuned on real recordings.
