@@ -44,7 +44,7 @@ event 1 13000 hay-river yellowknife
 onset 1 YK1 yellowknife 15000 17000
 onset 1 HAY hay-river 16000 18000
 clip 1 YK1 13000 0 1 90 1 0 1
-clip 1 YK2 13000 8 7 8 7 8 7
+clip 1 YK2 13000 7 8 7 8 7 8
 clip 1 HAY 13000 5 4 5 -70 4 5
 done 1 19000
 end 1 2
@@ -111,14 +111,16 @@ Proved, for every input:
 - A station keeps the samples that it accepts unchanged and at their own times, and ignores just
   those that its stream is already past. A cut for a clip is exactly the kept samples in its stretch
   of time, and no two cuts share a sample.
-- Any missing sample is a gap, and no trigger begins until `long` after the signal resumes.
+- A station's detector takes any missing sample as a gap, and begins no trigger until `long` after
+  the signal resumes.
 - The background doesn't change from a trigger's first sample to its last.
 
 Only tested:
 - The averages and thresholds, that no event is missed, which later triggers join an event, where a
   clip begins and ends, and that interleaving doesn't change the reports. These are compared with a
   slow model on 300 random sessions.
-- Reading and writing the lines, giving up on a dead station, and sessions that are cut short.
+- Reading and writing the lines, handing samples to the detector and its triggers on, giving up on a
+  dead station, and sessions that are cut short.
 - The largest sizes, on the built server, where every clipped sample is compared with the original.
 
 All the tests use made-up signals. The default thresholds haven't been tuned on real recordings.
