@@ -51,6 +51,15 @@ pub fn Detector.feed(edit self, sample: Sample) -> Trigger? {
     none => result is none and (@onset is none or @onset == sample.time)
   }
 
+  // A trigger begins and ends just at the thresholds that were set.
+  claim if sample.time == old @expected {
+    level = @recent / max(old @background, 1.0)
+    (@onset is not none) == match old @onset {
+      none => level >= @settings.trigger and sample.time >= @resumed_at + @settings.long
+      some(onset) => level > @settings.release and sample.time < onset + @settings.longest
+    }
+  }
+
   // The background is frozen from a trigger's first sample to its last.
   claim if @onset is not none { identical(@background, old @background) }
 

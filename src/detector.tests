@@ -6,8 +6,8 @@ const settings: Settings = Settings { long: 10_000, longest: 60_000 }
 // A stretch of signal that swings by `size` around `offset`. Its times are in seconds.
 data Stretch { from: Int, to: Int, size: Int, offset: Int = 0 }
 
-fn triggers_in(stretches: [Stretch]) -> List<Trigger> {
-  var detector = Detector(settings, 100), found = List<Trigger>()
+fn triggers_in(stretches: [Stretch], chosen: Settings = settings) -> List<Trigger> {
+  var detector = Detector(chosen, 100), found = List<Trigger>()
   for stretch in stretches {
     for tick in stretch.from * 10..stretch.to * 10 {
       value = i32(stretch.offset + if tick % 2 == 0 { stretch.size } else { -stretch.size })
@@ -33,6 +33,35 @@ test "a burst triggers at its first sample, whatever the sensor's offset" {
 
   // The short average needs 50 samples to fall from 96 times the background to 1.5.
   expect found == [Trigger { onset: 20_000, end: 27_900 }]
+}
+
+test "a trigger begins at the ratio that was set" {
+  // The background rises too, so these peak at about 2.2 and 4 times it.
+  weak = [shaking(0, 20, 10), shaking(20, 30, 30)]
+  strong = [shaking(0, 20, 10), shaking(20, 30, 100)]
+  expect triggers_in(weak) == []
+  expect triggers_in(weak, Settings { ..settings, trigger: 1.8 }).size == 1
+  expect triggers_in(strong).size == 1
+  expect triggers_in(strong, Settings { ..settings, trigger: 5.0 }) == []
+}
+
+test "a trigger ends at the ratio that was set" {
+  // The short average's excess over the background falls by a tenth with each sample.
+  (release, end) = each((2.5, 26_900), (1.5, 27_900), (1.2, 28_800))
+  burst = [shaking(0, 20, 10), shaking(20, 23, 1000), shaking(23, 60, 10)]
+  expect triggers_in(burst, Settings { ..settings, release }) == [Trigger { onset: 20_000, end }]
+}
+
+test "a ratio that's exactly at a threshold begins a trigger, or ends it" {
+  // With a short window of one sample, recent shaking is just the latest step.
+  var detector = Detector(Settings { short: 100, long: 500, trigger: 4.0, release: 2.0 }, 100)
+  values: List<i32> = [0, 0, 0, 0, 0, 4, 7, 9, 9]
+  var found = List<Trigger>()
+  for tick, value in values {
+    if detector.feed(Sample { time: tick * 100, value }) is some(ended) { found.push(ended) }
+  }
+
+  expect found == [Trigger { onset: 500, end: 700 }]
 }
 
 test "shaking is judged against the station's own background" {

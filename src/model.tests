@@ -5,7 +5,17 @@ import random
 import ./setup { Setup }
 import ./watch { Watch }
 
-data Rules { sites: Int, spread: Int, short: Int, long: Int, longest: Int, lead: Int, tail: Int }
+data Rules {
+  sites: Int,
+  spread: Int,
+  short: Int,
+  long: Int,
+  trigger: F64,
+  release: F64,
+  longest: Int,
+  lead: Int,
+  tail: Int,
+}
 
 data Point { time: Int, value: i32 }
 data Stream { name: Text, site: Text, period: Int, points: List<Point> }
@@ -37,9 +47,10 @@ fn shakes_in(run: [Point], stream: Stream, rules: Rules) -> List<Shake> {
 
     if is_open {
       edit shake = shakes[shakes.size - 1]
-      is_open = ratio > 1.5 and point.time < shake.onset + rules.longest
-      if is_open { shake.end += stream.period } else if ratio > 1.5 { background = recent }
-    } else if age >= rules.long and ratio >= 3.0 {
+      is_shaking = ratio > rules.release
+      is_open = is_shaking and point.time < shake.onset + rules.longest
+      if is_open { shake.end += stream.period } else if is_shaking { background = recent }
+    } else if age >= rules.long and ratio >= rules.trigger {
       is_open = true
       end = point.time + stream.period
       shakes.push(Shake { name: stream.name, site: stream.site, onset: point.time, end })
@@ -119,7 +130,7 @@ fn facts_in(output: Str, streams: [Stream]) -> List<Text> {
   facts
 }
 
-fn pick(edit rng: random.Rng, choices: [Int]) -> Int { choices[rng.below(choices.size)] }
+fn pick<T: Copy>(edit rng: random.Rng, choices: [T]) -> T { choices[rng.below(choices.size)] }
 
 fn random_rules(edit rng: random.Rng) -> Rules {
   Rules {
@@ -127,6 +138,8 @@ fn random_rules(edit rng: random.Rng) -> Rules {
     spread: pick(edit rng, [0, 1000, 2500, 8000, 70_000]),
     short: pick(edit rng, [1000, 1200]),
     long: pick(edit rng, [6000, 15_000]),
+    trigger: pick(edit rng, [2.25, 3.0, 8.0]),
+    release: pick(edit rng, [1.0, 1.5, 2.0]),
     longest: pick(edit rng, [1, 4000, 180_000]),
     lead: pick(edit rng, [0, 1000, 4300, 65_000]),
     tail: pick(edit rng, [0, 2000, 9100]),
@@ -172,6 +185,8 @@ fn server_output(streams: [Stream], rules: Rules, edit rng: random.Rng) -> Text 
     declared.set(name, "{value}")
   }
 
+  declared.set("trigger", "{rules.trigger}")
+  declared.set("release", "{rules.release}")
   for stream in streams {
     declared.add_station(stream.name, stream.site, 1000 / stream.period)
   }
