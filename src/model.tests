@@ -15,14 +15,52 @@ data Rules {
   longest: Int,
   lead: Int,
   tail: Int,
+  wait: Int,
 }
 
 data Point { time: Int, value: i32 }
 data Stream { name: Text, site: Text, period: Int, points: List<Point> }
+data Line { station: Int, start: Int, values: List<i32> }
 data Shake { name: Text, site: Text, onset: Int, end: Int }
 
 // The stretch of time that belongs to one event, and the sites that began it.
 data Quake { from: Int, to: Int, agreed_until: Int, sites: List<Text> }
+
+// How far each line's start is behind two separate sites, going by the lines before it.
+fn lags(streams: [Stream], lines: [Line]) -> List<Int> {
+  var fronts = Map<Text, Int>(), found = List<Int>()
+  for line in lines {
+    second = fronts.values().sorted().reversed().get(1) else line.start
+    found.push(second - line.start)
+    edit front = fronts.get_or_insert(streams[line.station].site, line.start)
+    front = max(front, line.start)
+  }
+
+  found
+}
+
+// The streams as they stand after these lines, and what's said of the samples that aren't used.
+fn take_in(streams: [Stream], lines: [Line], rules: Rules) -> (List<Stream>, List<Text>) {
+  var used = streams.map(stream => Stream { ..stream, points: [] }), notices = List<Text>()
+  var latest_start = List.filled(streams.size, Int.min_value())
+  for n, lag in lags(streams, lines) {
+    line = lines[n]
+    edit stream = used[line.station]
+    var unused = 0
+    for i, value in line.values {
+      time = line.start + i * stream.period
+      is_late = lag - i * stream.period > rules.wait
+      is_passed =
+        time < latest_start[line.station] or (stream.points.last() is some(p) and time <= p.time)
+      if is_late or is_passed { unused += 1 } else { stream.points.push(Point { time, value }) }
+    }
+
+    latest_start[line.station] = max(latest_start[line.station], line.start)
+    if unused > 0 { notices.push("ignored {stream.name} {line.start} {unused}") }
+  }
+
+  (used, notices)
+}
 
 fn unbroken_runs(stream: Stream) -> List<List<Point>> {
   var runs = List<List<Point>>()
@@ -67,8 +105,9 @@ fn sites_from(start: Int, shakes: [Shake], rules: Rules) -> List<Text> {
   Set.of(inside.map(shake => shake.site)).keys().sorted()
 }
 
-// Every line that a session should get, with a line for each sample of a clip, in no order.
-fn expected_facts(streams: [Stream], rules: Rules) -> List<Text> {
+// Every line that a session should get, with a line for each sample of a clip, sorted.
+fn expected_facts(sent: [Stream], lines: [Line], rules: Rules) -> List<Text> {
+  (streams, notices) = take_in(sent, lines, rules)
   shakes = streams
     .flat_map(stream => unbroken_runs(stream).flat_map(run => shakes_in(run, stream, rules)))
     .sorted_by(shake => shake.onset)
@@ -108,7 +147,7 @@ fn expected_facts(streams: [Stream], rules: Rules) -> List<Text> {
     }
   }
 
-  facts
+  (facts + notices).sorted()
 }
 
 fn facts_in(output: Str, streams: [Stream]) -> List<Text> {
@@ -127,7 +166,7 @@ fn facts_in(output: Str, streams: [Stream]) -> List<Text> {
     }
   }
 
-  facts
+  facts.sorted()
 }
 
 fn pick<T: Copy>(edit rng: random.Rng, choices: [T]) -> T { choices[rng.below(choices.size)] }
@@ -143,6 +182,7 @@ fn random_rules(edit rng: random.Rng) -> Rules {
     longest: pick(edit rng, [1, 4000, 180_000]),
     lead: pick(edit rng, [0, 1000, 4300, 65_000]),
     tail: pick(edit rng, [0, 2000, 9100]),
+    wait: 180_000,
   }
 }
 
@@ -169,54 +209,100 @@ fn random_streams(edit rng: random.Rng) -> List<Stream> {
   })
 }
 
-// Sends the streams in lines of random lengths and in a random order, some of them twice.
-fn server_output(streams: [Stream], rules: Rules, edit rng: random.Rng) -> Text {
-  var declared = Setup()
-  for (name, value) in [
-    ("sites", rules.sites),
-    ("spread", rules.spread),
-    ("short", rules.short),
-    ("long", rules.long),
-    ("longest", rules.longest),
-    ("lead", rules.lead),
-    ("tail", rules.tail),
-    ("wait", 180_000),
-  ] {
-    declared.set(name, "{value}")
+// Cuts the streams into lines of random lengths, in a random order that keeps each station's own.
+fn random_lines(streams: [Stream], edit rng: random.Rng) -> List<Line> {
+  var lines = List<Line>(), sent = List.filled(streams.size, 0)
+  longest_line = pick(edit rng, [3, 20, 1000])
+  while any i in 0..streams.size { sent[i] < streams[i].points.size } {
+    station = rng.below(streams.size)
+    stream = streams[station]
+    if sent[station] == stream.points.size { continue }
+
+    limit = min(sent[station] + 1 + rng.below(longest_line), stream.points.size)
+    start = stream.points[sent[station]].time
+    var values = List<i32>()
+    for point in stream.points[sent[station]..limit] {
+      if point.time == start + values.size * stream.period { values.push(point.value) }
+    }
+
+    sent[station] += values.size
+    lines.push(Line { station, start, values })
   }
 
-  declared.set("trigger", "{rules.trigger}")
-  declared.set("release", "{rules.release}")
+  lines
+}
+
+// Sends some of the lines twice in a row.
+fn with_repeats(lines: [Line], edit rng: random.Rng) -> List<Line> {
+  lines.flat_map(line => List.filled(if rng.below(10) == 0 { 2 } else { 1 }, line))
+}
+
+// What a bad link makes of the lines. They come roughly in order of time, but a station may stall,
+// and a line may be lost, held up, sent again with other values or stamped with a wrong time.
+fn with_mishaps(lines: [Line], streams: [Stream], edit rng: random.Rng) -> List<Line> {
+  delays = streams.map(_ => pick(edit rng, [0, 0, 0, 0, 1000, 5000, 5250, 30_000]))
+  var arrivals = List<(Int, Line)>()
+  for line in lines.sorted_by(line => line.start) {
+    period = streams[line.station].period
+    due = line.start + delays[line.station]
+    match rng.below(max(lines.size / 8, 40)) {
+      0 => {}
+      1 => arrivals.push((due + pick(edit rng, [1000, 5000, 40_000]), line))
+      2..=9 => {
+        // These values would trigger. They may begin before the line, or run on past it.
+        start = line.start + pick(edit rng, [-2, 0, 0, 1]) * period
+        values = List.filled_by(line.values.size + rng.below(2), i => i32(i % 2 * 50_000 - 9000))
+        arrivals.extend([(due, line), (due + rng.below(2) * 3000, Line { ..line, start, values })])
+      }
+      10 => {
+        start = line.start + pick(edit rng, [-4000, 0, line.values.size * period, 8000])
+        arrivals.extend([(due, line), (due, Line { ..line, start, values: [] })])
+      }
+      11 if rng.below(8) == 0 => arrivals.push((due, Line { ..line, start: 900_000_000_000_000 }))
+      else => arrivals.push((due, line))
+    }
+  }
+
+  arrivals.sorted_by(arrival => arrival.0).map(arrival => arrival.1)
+}
+
+fn Rules.named_values(self) -> List<(Text, Text)> {
+  [
+    ("sites", "{@sites}"),
+    ("spread", "{@spread}"),
+    ("short", "{@short}"),
+    ("long", "{@long}"),
+    ("trigger", "{@trigger}"),
+    ("release", "{@release}"),
+    ("longest", "{@longest}"),
+    ("lead", "{@lead}"),
+    ("tail", "{@tail}"),
+    ("wait", "{@wait}"),
+  ]
+}
+
+fn server_output(streams: [Stream], lines: [Line], rules: Rules) -> Text {
+  var declared = Setup()
+  for (name, value) in rules.named_values() { declared.set(name, value) }
   for stream in streams {
     declared.add_station(stream.name, stream.site, 1000 / stream.period)
   }
 
-  var session = Watch(declared), output = "", sent = List.filled(streams.size, 0)
-  longest_line = pick(edit rng, [3, 20, 1000])
-  while any i in 0..streams.size { sent[i] < streams[i].points.size } {
-    index = rng.below(streams.size)
-    stream = streams[index]
-    if sent[index] == stream.points.size { continue }
-
-    limit = min(sent[index] + 1 + rng.below(longest_line), stream.points.size)
-    start = stream.points[sent[index]].time
-    var values = List<i32>()
-    for point in stream.points[sent[index]..limit] {
-      if point.time == start + values.size * stream.period { values.push(point.value) }
-    }
-
-    sent[index] += values.size
-    expect session.receive(stream.name, start, values) == 0
-    if rng.below(10) == 0 {
-      expect session.receive(stream.name, start, values) == values.size
-    }
-
+  var session = Watch(declared), output = ""
+  for line in lines {
+    name = streams[line.station].name
+    ignored = session.receive(name, line.start, line.values)
+    if ignored > 0 { output.add("ignored {name} {line.start} {ignored}\n") }
     while session.next_report() is some(due) { output.add(due.lines()) }
   }
 
   session.finish()
   while session.next_report() is some(due) { output.add(due.lines()) }
   output
+}
+
+fn without_notices(output: Str) -> List<Str> {
+  output.lines().filter(line => not line.starts_with("ignored "))
 }
 
 test "the reports match the model's, byte for byte the same however the input is interleaved" {
@@ -226,9 +312,13 @@ test "the reports match the model's, byte for byte the same however the input is
     var rng = random.new(u64(seed))
     rules = random_rules(edit rng)
     streams = random_streams(edit rng)
-    output = server_output(streams, rules, edit rng)
-    expect facts_in(output, streams).sorted() == expected_facts(streams, rules).sorted()
-    expect server_output(streams, rules, edit rng) == output
+    lines = with_repeats(random_lines(streams, edit rng), edit rng)
+    expect take_in(streams, lines, rules).0 == streams
+
+    output = server_output(streams, lines, rules)
+    expect facts_in(output, streams) == expected_facts(streams, lines, rules)
+    expect server_output(streams, random_lines(streams, edit rng), rules).lines()
+      == without_notices(output)
 
     events += output.count("event ")
     dismissed += output.count("lone ")
@@ -236,4 +326,50 @@ test "the reports match the model's, byte for byte the same however the input is
 
   // The sessions have to be lively enough to show something.
   expect events > 200 and dismissed > 200
+}
+
+test "a station that's exactly `wait` behind changes nothing, and one that's further is told" {
+  set_time_limit(120s)
+  var edges = 0
+  for seed in 0..100 {
+    var rng = random.new(u64(1000 + seed))
+    rules = random_rules(edit rng)
+    streams = random_streams(edit rng)
+    lines = random_lines(streams, edit rng)
+    in_order = lines.sorted_by(line => line.start)
+    output = server_output(streams, in_order, Rules { ..rules, wait: 0 })
+    expect facts_in(output, streams) == expected_facts(streams, in_order, rules)
+
+    wait = max(lags(streams, lines).max() else 0, 0)
+    expect server_output(streams, lines, Rules { ..rules, wait }) == output
+    if wait == 0 { continue }
+
+    too_short = Rules { ..rules, wait: wait - 1 }
+    late_output = server_output(streams, lines, too_short)
+    expect late_output.contains("ignored ")
+    expect facts_in(late_output, streams) == expected_facts(streams, lines, too_short)
+    edges += 1
+  }
+
+  expect edges > 80
+}
+
+test "late, lost and conflicting lines are used or ignored just as the model says" {
+  set_time_limit(120s)
+  var events = 0, dismissed = 0, late = 0, repeated = 0
+  for seed in 0..200 {
+    var rng = random.new(u64(2000 + seed))
+    rules = Rules { ..random_rules(edit rng), wait: pick(edit rng, [0, 1000, 4999, 5000, 29_000]) }
+    streams = random_streams(edit rng)
+    lines = with_mishaps(random_lines(streams, edit rng), streams, edit rng)
+    output = server_output(streams, lines, rules)
+    expect facts_in(output, streams) == expected_facts(streams, lines, rules)
+
+    events += output.count("event ")
+    dismissed += output.count("lone ")
+    late += lags(streams, lines).count(lag => lag > rules.wait)
+    repeated += take_in(streams, lines, Rules { ..rules, wait: 1 << 60 }).1.size
+  }
+
+  expect events > 100 and dismissed > 100 and late > 1000 and repeated > 1000
 }
