@@ -1,6 +1,7 @@
 // These tests run the real main on a simulated network and clock.
 import tasks
 import server/scenarios { checkpoint, send_sigterm, wait, write_bytes }
+import ./model
 
 fn with_server(scenario: fn()) {
   scenarios.run(main, settings: ["--listen", "127.0.0.1:8090"], scenario)
@@ -136,6 +137,14 @@ test "a bad data line is refused with its reason" with scenarios {
   })
 }
 
+test "a line that isn't text is refused" with scenarios {
+  with_server(() => {
+    start_session("a")
+    reply = write_bytes("a", concat(["data A 0 1 ", [0xff], "\n"]), 1s)
+    expect reply.bytes().utf8_lossy() == "error expected text\n" and reply.is_closed()
+  })
+}
+
 test "an event that's under way is still reported if the session is cut short" with scenarios {
   reason = each("unknown station", "silent for too long", "the server is shutting down")
   with_server(() => {
@@ -170,6 +179,26 @@ test "sessions that run at once don't mix their stations" with scenarios {
     for i, reply in replies {
       expect reply == "lone A north {6000 + i * 1000} {7000 + i * 1000}\nend 0 1\n"
     }
+  })
+}
+
+test "random sessions get the model's lines, several at once and however they're split"
+    with scenarios {
+  set_time_limit(120s)
+  with_server(() => {
+    replies = tasks.map_index(24, max_tasks: 4, seed => {
+      session = model.Session(seed, uses_defaults: seed % 2 == 0)
+      var reply = ""
+      for piece in session.input.bytes.chunks(300 + seed * 97) {
+        reply.add(write_bytes("client-{seed}", piece, 200ms).bytes().utf8_lossy())
+      }
+
+      session.expect_reply(reply)
+      reply
+    })
+
+    all = replies.join("")
+    expect all.count("event ") > 10 and all.count("lone ") > 10 and all.count("ignored ") > 10
   })
 }
 

@@ -18,6 +18,19 @@ data Rules {
   wait: Int,
 }
 
+const default_rules: Rules = Rules {
+  sites: 3,
+  spread: 10_000,
+  short: 1000,
+  long: 30_000,
+  trigger: 3.0,
+  release: 1.5,
+  longest: 180_000,
+  lead: 10_000,
+  tail: 5000,
+  wait: 60_000,
+}
+
 data Point { time: Int, value: i32 }
 data Stream { name: Text, site: Text, period: Int, points: List<Point> }
 data Line { station: Int, start: Int, values: List<i32> }
@@ -299,6 +312,47 @@ fn server_output(streams: [Stream], lines: [Line], rules: Rules) -> Text {
   session.finish()
   while session.next_report() is some(due) { output.add(due.lines()) }
   output
+}
+
+// A random session with mishaps, as a client would write it.
+pub type Session { streams: List<Stream>, lines: List<Line>, rules: Rules, pub input: Text }
+
+// If it `uses_defaults`, it sets nothing, and is judged by the defaults in README.md.
+pub fn Session.new(seed: Int, uses_defaults: Bool) -> Session {
+  var rng = random.new(u64(seed)), input = ""
+  rules = if uses_defaults {
+    default_rules
+  } else {
+    Rules { ..random_rules(edit rng), wait: pick(edit rng, [1000, 29_000]) }
+  }
+
+  streams = random_streams(edit rng)
+  lines = with_mishaps(random_lines(streams, edit rng), streams, edit rng)
+  if not uses_defaults {
+    for (name, value) in rules.named_values() { input.add("set {name} {value}\n") }
+  }
+
+  for stream in streams {
+    input.add("station {stream.name} {stream.site} {1000 / stream.period}\n")
+  }
+
+  input.add("start\n")
+  for line in lines {
+    values = line.values.map(value => " {value}").join("")
+    input.add("data {streams[line.station].name} {line.start}{values}")
+    input.add(pick(edit rng, ["\n", "\n", "\r\n", "\n\n"]))
+  }
+
+  input.add("end\n")
+  Session { streams, lines, rules, input }
+}
+
+pub fn Session.expect_reply(self, reply: Str) {
+  facts = expected_facts(@streams, @lines, @rules)
+  events = facts.count(fact => fact.starts_with("event "))
+  dismissed = facts.count(fact => fact.starts_with("lone "))
+  reports = reply.strip_prefix("ready\n")?.strip_suffix("end {events} {dismissed}\n")
+  expect reports is some(text) and facts_in(text, @streams) == facts
 }
 
 fn without_notices(output: Str) -> List<Str> {
