@@ -1,6 +1,6 @@
 // Finds the disturbances in one station's signal, by comparing a short average of its shaking with
 // a long one (STA/LTA).
-import ./sample { Sample, start_of_time }
+import ./sample { Sample, is_unbroken, start_of_time }
 import ./setup { Period, Settings }
 
 // A digitizer can't show less than one count. Without this floor, a single count would be an
@@ -11,17 +11,39 @@ const min_background = 1.0
 pub data Trigger { onset: Int, end: Int }
 
 pub type Detector {
-  settings: Settings,
-  period: Period,
+  pub readonly settings: Settings,
+  pub readonly period: Period,
   pub readonly expected: Int = start_of_time,  // when the next sample is due
   resumed_at: Int = start_of_time,             // the time of the first sample since the last gap
   pub readonly onset: Int? = none,             // of the trigger that hasn't ended yet
   offset: F64 = 0.0,                           // the value that the signal swings around
   recent: F64 = 0.0,
   background: F64 = 0.0,
+  pub readonly fed: ProofOnly<List<Sample>> = proof_only([]),
+  pub readonly found: ProofOnly<List<Trigger>> = proof_only([]),  // every trigger that has ended
 }
   // A trigger only begins after a whole long window of unbroken signal.
   claim if @onset is some(onset) { @resumed_at + @settings.long <= onset < @expected }
+  claim is_unbroken(@fed, @period, @resumed_at, @expected)
+
+  // No sample is missing during a trigger, or for a long window before it.
+  claim every trigger in @found {
+    is_unbroken(@fed, @period, trigger.onset - @settings.long, trigger.end)
+  }
+
+  // Triggers come one after another, so none is found twice.
+  claim are_apart(@found)
+  claim every trigger in @found { trigger.onset < trigger.end <= (@onset else @expected) }
+
+pub spec fn are_apart(triggers: [Trigger]) -> Bool {
+  every i in 0..triggers.size {
+    every j in i + 1..triggers.size { triggers[i].end <= triggers[j].onset }
+  }
+}
+
+spec fn listed(trigger: Trigger?) -> [Trigger] {
+  if trigger is some(ended) { [ended] } else { [] }
+}
 
 pub fn Detector.new(settings: Settings, period: Period) -> Detector {
   Detector { settings, period }
@@ -33,6 +55,7 @@ pub fn Detector.feed(edit self, sample: Sample) -> Trigger? {
 
   claim @expected == sample.time + @period
   claim identical(@settings, old @settings) and @period == old @period
+  claim @fed == old @fed + [sample] and @found == old @found + listed(result)
 
   // Any missing sample is a gap, and the sample after a gap is never part of a trigger.
   claim if sample.time == old @expected {
@@ -71,6 +94,7 @@ pub fn Detector.feed(edit self, sample: Sample) -> Trigger? {
   @offset += swing * short_weight
   @recent += (swing.abs() - @recent) * short_weight
   @expected = sample.time + @period
+  @fed = proof_only(@fed + [sample])
 
   ratio = @recent / max(@background, min_background)
   if @onset is some(onset) {
@@ -81,8 +105,10 @@ pub fn Detector.feed(edit self, sample: Sample) -> Trigger? {
       @background = @recent
     }
 
+    ended = Trigger { onset, end: sample.time }
     @onset = none
-    return Trigger { onset, end: sample.time }
+    @found = proof_only(@found + [ended])
+    return ended
   }
 
   if elapsed >= @settings.long and ratio >= @settings.trigger {
@@ -96,6 +122,8 @@ pub fn Detector.feed(edit self, sample: Sample) -> Trigger? {
 
 // Forgets all that was learned, since a sensor may come back with another offset or gain.
 fn Detector.resume(edit self, sample: Sample) -> Trigger? {
+  proved require sample.time > @expected
+
   ended = @interrupt()
   self = Detector {
     settings: @settings,
@@ -103,6 +131,8 @@ fn Detector.resume(edit self, sample: Sample) -> Trigger? {
     expected: sample.time + @period,
     resumed_at: sample.time,
     offset: F64(sample.value),
+    fed: proof_only(@fed + [sample]),
+    found: @found,
   }
 
   ended
@@ -110,9 +140,13 @@ fn Detector.resume(edit self, sample: Sample) -> Trigger? {
 
 // Ends the open trigger, if any, because the sample that's due will never come.
 pub fn Detector.interrupt(edit self) -> Trigger? {
-  onset = try @onset
+  claim @onset is none and @found == old @found + listed(result)
+  claim result == (old @onset).map(onset => Trigger { onset, end: @expected })
+
+  ended = Trigger { onset: try @onset, end: @expected }
   @onset = none
-  Trigger { onset, end: @expected }
+  @found = proof_only(@found + [ended])
+  ended
 }
 
 // One sample's share of a moving average. Until the window has filled, it's a plain mean, so that

@@ -6,6 +6,7 @@ pub type Recording {
   pub readonly held: Deque<Sample> = Deque(),
   pub readonly latest: Int = start_of_time,  // the time of the last sample that was added
   peak_size: Size = 0,                       // the most that `held` has had since it last shrank
+  pub readonly added: ProofOnly<List<Sample>> = proof_only([]),
   clipped: ProofOnly<List<Sample>> = proof_only([]),
 }
   // Through all the clips so far, and on through what's held, no time comes twice.
@@ -22,9 +23,10 @@ pub fn Recording.new() -> Recording { Recording {} }
 
 pub fn Recording.add(edit self, sample: Sample) {
   require sample.time > @latest
-  claim @held.items() == old @held.items() + [sample]
+  claim @held.items() == old @held.items() + [sample] and @added == old @added + [sample]
 
   @held.push_back(sample)
+  @added = proof_only(@added + [sample])
   @latest = sample.time
   @peak_size = max(@peak_size, @held.size)
 }

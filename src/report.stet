@@ -11,6 +11,14 @@ pub type Report =
   | done(number: Int, to: Int)
   | lone(station: StationInfo, trigger: Trigger)
 
+// The trigger that a report gives for this station, if any.
+pub spec fn triggers_in(report: Report?, station: StationInfo) -> [Trigger] {
+  match report {
+    some(:onset(_, named, trigger)) | some(:lone(named, trigger)) if named == station => [trigger]
+    else => []
+  }
+}
+
 pub fn Report.lines(self) -> Text {
   match self {
     :event(number, from, sites) => "event {number} {from} {sites.keys().sorted().join(" ")}\n"

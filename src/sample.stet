@@ -10,3 +10,12 @@ pub const end_of_time = 2 * max_time
 
 // `value` is in the digitizer's counts.
 pub data Sample { time: Time, value: i32 }
+
+// Whether there's no gap from `from` until just before `to`. A sample stands for one `period`.
+pub spec fn is_unbroken(samples: [Sample], period: Int, from: Int, to: Int) -> Bool {
+  every time in from..to { has_sample_at(samples, period, time) }
+}
+
+pub spec fn has_sample_at(samples: [Sample], period: Int, time: Int) -> Bool {
+  any sample in samples { sample.time <= time < sample.time + period }
+}

@@ -31,6 +31,9 @@ pub type Setup {
   pub readonly settings: Settings = Settings {},
   pub readonly stations: List<StationInfo> = [],
 }
+  claim every i in 0..@stations.size {
+    every j in 0..i { @stations[i].name != @stations[j].name }
+  }
 
 pub fn Setup.new() -> Setup { Setup {} }
 

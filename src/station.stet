@@ -10,8 +10,18 @@ pub type Station {
   pub readonly known_until: Int = start_of_time,  // each earlier time is a sample or a gap
   pub readonly heard_at: Int = start_of_time,  // the latest time at which one of its lines began
   pub readonly recording: Recording = Recording(),
-  detector: Detector,
+  pub readonly detector: Detector,
+  pub readonly judged: ProofOnly<List<Trigger>> = proof_only([]),  // those that have left the queue
 }
+  // The detector sees just the samples that are accepted, at the station's own rate.
+  claim @detector.fed == @recording.added and @detector.period == @info.period
+
+  // The queue passes on just the detector's triggers, each once and in order.
+  claim @judged + @triggers.items() == @detector.found
+
+  // A trigger is only open while no sample is missing.
+  claim @detector.expected <= @known_until
+  claim @detector.onset is none or @detector.expected == @known_until
 
 pub fn Station.new(info: StationInfo, settings: Settings) -> Station {
   Station { info, detector: Detector(settings, info.period) }
@@ -24,6 +34,7 @@ pub fn Station.receive(edit self, start: Time, values: [i32]) -> Int fails Refus
   claim if succeeds {
     0 <= result <= values.size
       and is_extended(old @held(), @held(), start, @info.period, values, result)
+      and is_extended(old @accepted(), @accepted(), start, @info.period, values, result)
   }
 
   // Just those that the stream was already past are ignored.
@@ -49,6 +60,7 @@ pub fn Station.receive(edit self, start: Time, values: [i32]) -> Int fails Refus
   @skip_to(start)
   for i in ignored..values.size {
     invariant is_extended(old @held(), @held(), start, period, values[..i], ignored)
+    invariant is_extended(old @accepted(), @accepted(), start, period, values[..i], ignored)
 
     @add(Sample { time: start + i * period, value: values[i] })
   }
@@ -57,6 +69,9 @@ pub fn Station.receive(edit self, start: Time, values: [i32]) -> Int fails Refus
 }
 
 pub spec fn Station.held(self) -> [Sample] { @recording.held.items() }
+
+// Every sample that it has taken in, including those that it no longer holds.
+pub spec fn Station.accepted(self) -> [Sample] { @recording.added }
 
 // Whether `after` is `before` and then all of a line's values but the first `ignored`.
 pub spec fn is_extended(
@@ -95,7 +110,9 @@ pub fn Station.settled_until(self) -> Int { @detector.onset else @known_until }
 pub fn Station.next_onset(self) -> Int? { @triggers.first()?.onset }
 
 pub fn Station.pop_trigger(edit self) -> Trigger {
-  @triggers.pop_front() else panic("the station has a trigger")
+  trigger = @triggers.pop_front() else panic("the station has a trigger")
+  @judged = proof_only(@judged + [trigger])
+  trigger
 }
 
 pub fn Station.has_sample_before(self, time: Int) -> Bool {

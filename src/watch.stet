@@ -2,10 +2,11 @@
 // once no sample that's still to come could change the verdict. So the reports don't depend on how
 // the streams were interleaved.
 import ./agreement
+import ./detector { Trigger }
 import ./event { Event }
-import ./report { Report }
-import ./sample { Time, end_of_time, start_of_time }
-import ./setup { Refusal, Settings, Setup, refuse }
+import ./report { Report, triggers_in }
+import ./sample { Time, end_of_time, is_unbroken, start_of_time }
+import ./setup { Refusal, Settings, Setup, StationInfo, refuse }
 import ./station { Station }
 
 pub type Watch {
@@ -15,8 +16,39 @@ pub type Watch {
   pub readonly event_count: Int = 0,
   pub readonly lone_count: Int = 0,
 }
+  // Each station has a name of its own, and detects by the session's settings.
+  claim every i in 0..@stations.size {
+    every j in 0..i { @stations[i].info.name != @stations[j].info.name }
+  }
+
+  claim every each in @stations { identical(each.detector.settings, @settings) }
+
+  // No trigger leaves a station except in a report.
+  claim every method except [next_report, judge] { hands_out(old @stations, @stations, none) }
+
+// Whether what has left the stations between `before` and `after` is just what's in `report`.
+spec fn hands_out(before: [Station], after: [Station], report: Report?) -> Bool {
+  after.size == before.size and every i in 0..before.size {
+    after[i].info == before[i].info
+      and after[i].judged == before[i].judged + triggers_in(report, before[i].info)
+  }
+}
+
+// Whether that station's detector found `trigger`, with no gap in it or for a long window before.
+spec fn Watch.has_detected(self, station: StationInfo, trigger: Trigger) -> Bool {
+  any each in @stations {
+    each.info == station
+      and each.detector.found.has(trigger)
+      and is_unbroken(each.accepted(), station.period, trigger.onset - @settings.long, trigger.end)
+  }
+}
 
 pub fn Watch.new(declared: Setup) -> Watch fails Refusal {
+  claim if succeeds {
+    identical(result.settings, declared.settings)
+      and result.stations.map(each => each.info) == declared.stations
+  }
+
   declared.check()
   settings = declared.settings
   Watch { settings, stations: declared.stations.map(info => Station(info, settings)) }
@@ -64,6 +96,12 @@ spec fn is_agreed(session: Watch, from: Int, sites: Set<Text>) -> Bool {
 // Returns none if nothing more can be said until more samples come.
 pub fn Watch.next_report(edit self) -> Report? {
   claim if result is some(:event(_, from, sites)) { is_agreed(old self, from, sites) }
+  claim hands_out(old @stations, @stations, result)
+
+  // A gap never counts as a trigger.
+  claim if result is some(:onset(_, station, trigger) | :lone(station, trigger)) {
+    (old self).has_detected(station, trigger)
+  }
 
   var settled = end_of_time, onset = end_of_time, earliest = 0
   for index, each in @stations {
@@ -113,6 +151,10 @@ fn next_clip(edit open: Event, edit stations: [Station], now: Int, settings: Set
 // Judges the earliest of all the triggers, which is at the station with this index.
 fn Watch.judge(edit self, index: Int, onset: Int) -> Report {
   claim if result is :event(_, from, sites) { is_agreed(old self, from, sites) }
+  claim hands_out(old @stations, @stations, result)
+  claim if result is :onset(_, station, trigger) | :lone(station, trigger) {
+    (old self).has_detected(station, trigger)
+  }
 
   // A trigger is never dismissed if it's the first of an agreement, or within an earlier one.
   claim if result is :lone(_, _) {
