@@ -19,6 +19,11 @@ pub spec fn triggers_in(report: Report?, station: StationInfo) -> [Trigger] {
   }
 }
 
+// The samples that a report gives for this station.
+pub spec fn samples_in(report: Report?, station: StationInfo) -> [Sample] {
+  if report is some(:clip(_, named, samples)) and named == station { samples } else { [] }
+}
+
 pub fn Report.lines(self) -> Text {
   match self {
     :event(number, from, sites) => "event {number} {from} {sites.keys().sorted().join(" ")}\n"

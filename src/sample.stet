@@ -11,6 +11,14 @@ pub const end_of_time = 2 * max_time
 // `value` is in the digitizer's counts.
 pub data Sample { time: Time, value: i32 }
 
+pub spec fn since(samples: [Sample], from: Int) -> [Sample] {
+  samples.filter(sample => sample.time >= from)
+}
+
+pub spec fn between(samples: [Sample], from: Int, to: Int) -> [Sample] {
+  samples.filter(sample => from <= sample.time < to)
+}
+
 // Whether there's no gap from `from` until just before `to`. A sample stands for one `period`.
 pub spec fn is_unbroken(samples: [Sample], period: Int, from: Int, to: Int) -> Bool {
   every time in from..to { has_sample_at(samples, period, time) }

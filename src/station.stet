@@ -44,6 +44,8 @@ pub fn Station.receive(edit self, start: Time, values: [i32]) -> Int fails Refus
     }
   }
 
+  claim @has_grown_from(old self)
+
   period = @info.period
 
   // If times could drift, each millisecond of drift would be a gap, and leave the station deaf.
@@ -59,6 +61,7 @@ pub fn Station.receive(edit self, start: Time, values: [i32]) -> Int fails Refus
   @heard_at = max(@heard_at, start)
   @skip_to(start)
   for i in ignored..values.size {
+    invariant @has_grown_from(old self)
     invariant is_extended(old @held(), @held(), start, period, values[..i], ignored)
     invariant is_extended(old @accepted(), @accepted(), start, period, values[..i], ignored)
 
@@ -72,6 +75,32 @@ pub spec fn Station.held(self) -> [Sample] { @recording.held.items() }
 
 // Every sample that it has taken in, including those that it no longer holds.
 pub spec fn Station.accepted(self) -> [Sample] { @recording.added }
+
+// Every sample that has gone into a clip.
+pub spec fn Station.clipped(self) -> [Sample] { @recording.clipped }
+
+// Whether no trigger that's queued, open or still to come begins before `time`.
+pub spec fn Station.is_judged_until(self, time: Int) -> Bool {
+  time <= @settled_until() and every trigger in @triggers.items() { time <= trigger.onset }
+}
+
+// Whether it has only taken in samples and gaps since it was `before`, and handed nothing out.
+pub spec fn Station.has_grown_from(self, before: Station) -> Bool {
+  queued = before.triggers.items()
+  @info == before.info
+    and identical(@detector.settings, before.detector.settings)
+    and @judged == before.judged
+    and @clipped() == before.clipped()
+    and @recording.whole_from == before.recording.whole_from
+    and @known_until >= before.known_until
+    and @settled_until() >= before.settled_until()
+    and queued.is_prefix_of(@triggers.items())
+    and every i in queued.size..@triggers.size {
+      @triggers.items()[i].onset >= before.settled_until()
+    }
+    and before.held().is_prefix_of(@held())
+    and every i in before.held().size..@held().size { @held()[i].time >= before.known_until }
+}
 
 // Whether `after` is `before` and then all of a line's values but the first `ignored`.
 pub spec fn is_extended(
@@ -99,6 +128,8 @@ fn Station.add(edit self, sample: Sample) {
 
 // Takes whatever hasn't arrived from before `time` to be a gap.
 pub fn Station.skip_to(edit self, time: Int) {
+  claim @has_grown_from(old self) and @known_until == max(old @known_until, time)
+
   if time <= @known_until { return }
   @known_until = time
   if @detector.interrupt() is some(trigger) { @triggers.push_back(trigger) }

@@ -4,10 +4,13 @@
 import ./agreement
 import ./detector { Trigger }
 import ./event { Event }
-import ./report { Report, triggers_in }
-import ./sample { Time, end_of_time, is_unbroken, start_of_time }
+import ./recording
+import ./report { Report, samples_in, triggers_in }
+import ./sample { Time, between, end_of_time, is_unbroken, since, start_of_time }
 import ./setup { Refusal, Settings, Setup, StationInfo, refuse }
 import ./station { Station }
+
+part watch_rules
 
 pub type Watch {
   settings: Settings,
@@ -15,6 +18,7 @@ pub type Watch {
   current: Event? = none,
   pub readonly event_count: Int = 0,
   pub readonly lone_count: Int = 0,
+  judged_until: ProofOnly<Int> = proof_only(start_of_time),
 }
   // Each station has a name of its own, and detects by the session's settings.
   claim every i in 0..@stations.size {
@@ -23,25 +27,21 @@ pub type Watch {
 
   claim every each in @stations { identical(each.detector.settings, @settings) }
 
-  // No trigger leaves a station except in a report.
-  claim every method except [next_report, judge] { hands_out(old @stations, @stations, none) }
+  claim @judged_until <= end_of_time
+  claim every each in @stations { each.is_judged_until(@judged_until) }
 
-// Whether what has left the stations between `before` and `after` is just what's in `report`.
-spec fn hands_out(before: [Station], after: [Station], report: Report?) -> Bool {
-  after.size == before.size and every i in 0..before.size {
-    after[i].info == before[i].info
-      and after[i].judged == before[i].judged + triggers_in(report, before[i].info)
+  // Nothing is forgotten that the event under way needs, or the lead-in of one that's to come.
+  claim match @current {
+    some(open) => open.from <= open.sent_until <= min(open.to, @judged_until)
+      and open.from <= @judged_until - @settings.lead
+      and every each in @stations { is_clipping(each, open) }
+    none => every each in @stations { can_clip_from(each, @judged_until - @settings.lead) }
   }
-}
 
-// Whether that station's detector found `trigger`, with no gap in it or for a long window before.
-spec fn Watch.has_detected(self, station: StationInfo, trigger: Trigger) -> Bool {
-  any each in @stations {
-    each.info == station
-      and each.detector.found.has(trigger)
-      and is_unbroken(each.accepted(), station.period, trigger.onset - @settings.long, trigger.end)
+  // No trigger or clip leaves a station, and no event begins or ends, except in a report.
+  claim every method except [next_report, judge] {
+    hands_out(old @stations, @stations, none) and @current == old @current
   }
-}
 
 pub fn Watch.new(declared: Setup) -> Watch fails Refusal {
   claim if succeeds {
@@ -85,18 +85,25 @@ pub fn Watch.finish(edit self) {
   for edit each in @stations { each.skip_to(end_of_time) }
 }
 
-// Whether `sites` are enough, and each has a trigger within the spread after an event's lead-in.
-spec fn is_agreed(session: Watch, from: Int, sites: Set<Text>) -> Bool {
-  first = from + session.settings.lead
-  sites.size >= session.settings.sites and every site in sites {
-    agreement.is_shaking(site, session.stations, first, first + session.settings.spread)
-  }
-}
-
 // Returns none if nothing more can be said until more samples come.
 pub fn Watch.next_report(edit self) -> Report? {
   claim if result is some(:event(_, from, sites)) { is_agreed(old self, from, sites) }
-  claim hands_out(old @stations, @stations, result)
+  claim hands_out(old @stations, @stations, result) and has_same_input(old @stations, @stations)
+  claim follows(old @current, result, @current, @settings)
+
+  claim if result is some(:clip(_, station, _)) {
+    any each in @stations { each.info == station }
+  }
+
+  // An event's clip begins empty.
+  claim if result is some(:event(_, from, _)) {
+    every each in @stations { since(each.clipped(), from) == [] }
+  }
+
+  // It's only done once it has every sample of its stretch of time, and no more can be accepted.
+  claim if result is some(:done(_, to)) and old @current is some(open) {
+    every each in @stations { has_whole_clip(each, open.from, to) }
+  }
 
   // A gap never counts as a trigger.
   claim if result is some(:onset(_, station, trigger) | :lone(station, trigger)) {
@@ -114,9 +121,15 @@ pub fn Watch.next_report(edit self) -> Report? {
 
   // Every trigger that begins before this has been judged.
   now = min(settled, onset)
+  @judged_until = proof_only(now)
   if edit @current is some(open) {
     if next_clip(edit open, edit @stations, now, @settings) is some(clip) { return clip }
     if open.is_over(now, @settings) {
+      prove every each in @stations { has_whole_clip(each, open.from, open.to) } by {
+        recording.clipped_so_far(each.recording, open.from, open.to)
+        filter_none(each.held(), sample => open.from <= sample.time < open.to)
+      }
+
       done = Report.done(open.number, open.to)
       @current = none
       return done
@@ -130,12 +143,51 @@ pub fn Watch.next_report(edit self) -> Report? {
   none
 }
 
+// Even before it's done, a clip is the accepted samples from its start, with none left out.
+pub proof fn clip_is_faithful(session: Watch) {
+  claim if session.current is some(open) {
+    every each in session.stations {
+      since(each.clipped(), open.from).is_prefix_of(between(each.accepted(), open.from, open.to))
+    }
+  }
+
+  if session.current is some(open) {
+    prove every each in session.stations {
+      since(each.clipped(), open.from).is_prefix_of(between(each.accepted(), open.from, open.to))
+    } by {
+      recording.clipped_so_far(each.recording, open.from, open.to)
+    }
+  }
+}
+
 fn Watch.forget_before(edit self, time: Int) {
+  proved require @current is none and time <= @judged_until - @settings.lead
+  claim has_same_input(old @stations, @stations)
+  claim every each in @stations {
+    every sample in each.held() { sample.time >= time }
+  }
+
   for edit each in @stations { each.forget_before(time) }
 }
 
 // Returns one station's share of the piece of the clip that's ready, if there is one.
 fn next_clip(edit open: Event, edit stations: [Station], now: Int, settings: Settings) -> Report? {
+  proved require every i in 0..stations.size {
+    every j in 0..i { stations[i].info.name != stations[j].info.name }
+  }
+
+  proved require every each in stations { is_clipping(each, open) }
+  claim every each in stations { is_clipping(each, open) }
+  claim hands_out(old stations, stations, result) and has_same_input(old stations, stations)
+  claim is_same_clip(old open, open, old open.to) and open.agreed_until == old open.agreed_until
+  claim old open.sent_until <= open.sent_until <= max(old open.sent_until, min(open.to, now))
+  claim match result {
+    some(report) => report is :clip(number, station, _)
+      and number == open.number
+      and any each in stations { each.info == station }
+    none => open.ready_piece(now, settings) is none
+  }
+
   while open.ready_piece(now, settings) is some(end) {
     if edit stations.first_where(each => each.has_sample_before(end)) is some(found) {
       samples = found.cut(open.sent_until, end)
@@ -150,8 +202,16 @@ fn next_clip(edit open: Event, edit stations: [Station], now: Int, settings: Set
 
 // Judges the earliest of all the triggers, which is at the station with this index.
 fn Watch.judge(edit self, index: Int, onset: Int) -> Report {
+  proved require 0 <= index < @stations.size and @stations[index].next_onset() == onset
+  proved require onset == @judged_until
   claim if result is :event(_, from, sites) { is_agreed(old self, from, sites) }
-  claim hands_out(old @stations, @stations, result)
+  claim hands_out(old @stations, @stations, result) and has_same_input(old @stations, @stations)
+  claim follows(old @current, result, @current, @settings)
+  claim if result is :event(_, from, _) {
+    every each in @stations { can_clip_from(each, from) }
+  }
+
+  claim result is not (:clip(_, _, _) | :done(_, _))
   claim if result is :onset(_, station, trigger) | :lone(station, trigger) {
     (old self).has_detected(station, trigger)
   }

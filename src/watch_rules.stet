@@ -1,0 +1,76 @@
+// The terms that a Watch's claims are written in. None of this runs.
+part of watch
+
+// Whether `sites` are enough, and each has a trigger within the spread after an event's lead-in.
+spec fn is_agreed(session: Watch, from: Int, sites: Set<Text>) -> Bool {
+  first = from + session.settings.lead
+  sites.size >= session.settings.sites and every site in sites {
+    agreement.is_shaking(site, session.stations, first, first + session.settings.spread)
+  }
+}
+
+// Whether what has left the stations between `before` and `after` is just what's in `report`.
+spec fn hands_out(before: [Station], after: [Station], report: Report?) -> Bool {
+  after.size == before.size and every i in 0..before.size {
+    after[i].info == before[i].info
+      and after[i].judged == before[i].judged + triggers_in(report, before[i].info)
+      and after[i].clipped() == before[i].clipped() + samples_in(report, before[i].info)
+  }
+}
+
+// Whether the stations have taken in nothing between `before` and `after`.
+spec fn has_same_input(before: [Station], after: [Station]) -> Bool {
+  after.size == before.size and every i in 0..before.size {
+    identical(after[i].detector, before[i].detector)
+      and after[i].known_until == before[i].known_until
+      and after[i].heard_at == before[i].heard_at
+  }
+}
+
+// Whether that station's detector found `trigger`, with no gap in it or for a long window before.
+spec fn Watch.has_detected(self, station: StationInfo, trigger: Trigger) -> Bool {
+  any each in @stations {
+    each.info == station
+      and each.detector.found.has(trigger)
+      and is_unbroken(each.accepted(), station.period, trigger.onset - @settings.long, trigger.end)
+  }
+}
+
+// Whether a clip could begin at `from`, since nothing from there on is forgotten or clipped.
+spec fn can_clip_from(station: Station, from: Int) -> Bool {
+  station.recording.whole_from <= from and every sample in station.clipped() { sample.time < from }
+}
+
+// Whether a station has forgotten none of an event's clip, and sent none from beyond its end.
+spec fn is_clipping(station: Station, open: Event) -> Bool {
+  station.recording.whole_from <= open.from
+    and every sample in station.clipped() { sample.time < open.to }
+    and every sample in station.held() { sample.time >= open.sent_until }
+}
+
+// Whether its clips from `from` on are just its samples until `to`, and it can accept no others.
+spec fn has_whole_clip(station: Station, from: Int, to: Int) -> Bool {
+  since(station.clipped(), from) == between(station.accepted(), from, to)
+    and to <= station.known_until
+}
+
+// Whether `report` may come while `before` is under way, and leaves `after` under way.
+spec fn follows(before: Event?, report: Report?, after: Event?, settings: Settings) -> Bool {
+  match (before, report, after) {
+    (none, none | some(:lone(_, _)), none) => true
+    (none, some(:event(number, from, _)), some(begun)) =>
+      begun.number == number and begun.from == from and begun.to == from + settings.lead
+    (some(was), none | some(:lone(_, _)), some(open)) => is_same_clip(was, open, was.to)
+    (some(was), some(:clip(number, _, _)), some(open)) =>
+      number == was.number and is_same_clip(was, open, was.to)
+    (some(was), some(:onset(number, _, trigger)), some(open)) => number == was.number
+      and was.from <= trigger.onset - settings.lead
+      and is_same_clip(was, open, max(was.to, trigger.end + settings.tail))
+    (some(was), some(:done(number, to)), none) => number == was.number and to == was.to
+    else => false
+  }
+}
+
+spec fn is_same_clip(was: Event, open: Event, to: Int) -> Bool {
+  open.number == was.number and open.from == was.from and open.to == to
+}
