@@ -15,6 +15,21 @@ pub spec fn is_shaking(site: Text, stations: [Station], from: Int, until: Int) -
   }
 }
 
+// Whether enough sites have a trigger that begins within the spread after `start`. This goes by all
+// the triggers that have ended, whether or not they've been judged.
+pub spec fn is_agreement(stations: [Station], start: Int, settings: Settings) -> Bool {
+  opaque
+  any sites: Set<Text> {
+    sites.size >= settings.sites and every site in sites {
+      has_triggered(site, stations, start, start + settings.spread)
+    }
+  }
+}
+
+pub spec fn has_triggered(site: Text, stations: [Station], from: Int, until: Int) -> Bool {
+  any each in stations { each.info.site == site and each.has_onset(from, until) }
+}
+
 // Looks for agreement within the spread after `first`, which is the earliest onset that's waiting.
 pub fn find(stations: [Station], first: Int, settings: Settings) -> Agreement? {
   claim if result is some(found) {
@@ -26,8 +41,29 @@ pub fn find(stations: [Station], first: Int, settings: Settings) -> Agreement? {
   claim (result is none)
     == (shaking_sites(stations, first, first + settings.spread).size < settings.sites)
 
+  // What it finds is an agreement, and it misses none whose triggers are all still waiting.
+  claim if result is not none { is_agreement(stations, first, settings) }
+  claim every start: Int {
+    if start <= first
+        and is_agreement(stations, start, settings)
+        and every each in stations { each.is_waiting_from(start, first) } {
+      result is not none
+    }
+  }
+
   until = first + settings.spread
   sites = shaking_sites(stations, first, until)
+  prove every site in sites { has_triggered(site, stations, first, until) }
+  prove every start: Int {
+    if start <= first
+        and is_agreement(stations, start, settings)
+        and every each in stations { each.is_waiting_from(start, first) } {
+      sites.size >= settings.sites
+    }
+  } by {
+    none_is_missed(stations, start, first, settings, sites)
+  }
+
   if sites.size >= settings.sites { Agreement { sites, until } } else { none }
 }
 
@@ -40,4 +76,61 @@ fn shaking_sites(stations: [Station], from: Int, until: Int) -> Set<Text> {
   }
 
   sites
+}
+
+// New triggers undo no agreement, and make none that ends before they begin.
+pub proof fn same_agreements(
+  before: [Station],
+  after: [Station],
+  settings: Settings,
+  new_from: Int,
+) {
+  require after.size == before.size and every i in 0..before.size {
+    (was, found) = (before[i].detector.found, after[i].detector.found)
+    after[i].info == before[i].info
+      and was.is_prefix_of(found)
+      and every j in was.size..found.size { found[j].onset >= new_from }
+  }
+
+  claim every start: Int {
+    if is_agreement(before, start, settings) { is_agreement(after, start, settings) }
+  }
+
+  claim every start: Int {
+    if start + settings.spread < new_from and is_agreement(after, start, settings) {
+      is_agreement(before, start, settings)
+    }
+  }
+}
+
+proof fn none_is_missed(
+  stations: [Station],
+  start: Int,
+  first: Int,
+  settings: Settings,
+  shaking: Set<Text>,
+) {
+  require start <= first and is_agreement(stations, start, settings)
+  require every each in stations { each.is_waiting_from(start, first) }
+  require every site: Text {
+    shaking.has(site) == is_shaking(site, stations, first, first + settings.spread)
+  }
+
+  claim shaking.size >= settings.sites
+
+  prove every each in stations {
+    if each.has_onset(start, start + settings.spread) {
+      each.next_onset() is some(onset) and first <= onset <= start + settings.spread
+    }
+  }
+
+  prove every sites: Set<Text> {
+    if every site in sites {
+      has_triggered(site, stations, start, start + settings.spread)
+    } {
+      sites.size <= shaking.size
+    }
+  } by {
+    pigeonhole(sites.keys(), site => site, shaking.keys())
+  }
 }

@@ -84,6 +84,17 @@ pub spec fn Station.is_judged_until(self, time: Int) -> Bool {
   time <= @settled_until() and every trigger in @triggers.items() { time <= trigger.onset }
 }
 
+// Whether it has a trigger that has ended, and that began from `from` to `until`, inclusive.
+pub spec fn Station.has_onset(self, from: Int, until: Int) -> Bool {
+  any trigger in @detector.found { from <= trigger.onset <= until }
+}
+
+// Whether its triggers from `start` on are all still queued, and none is queued from before
+// `first`.
+pub spec fn Station.is_waiting_from(self, start: Int, first: Int) -> Bool {
+  @is_judged_until(first) and every trigger in @judged { trigger.onset < start }
+}
+
 // Whether it has only taken in samples and gaps since it was `before`, and handed nothing out.
 pub spec fn Station.has_grown_from(self, before: Station) -> Bool {
   queued = before.triggers.items()

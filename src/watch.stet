@@ -1,7 +1,7 @@
 // Puts a session's streams together. Triggers are judged in the order of their onsets, and only
 // once no sample that's still to come could change the verdict. So the reports don't depend on how
 // the streams were interleaved.
-import ./agreement
+import ./agreement { is_agreement, same_agreements }
 import ./detector { Trigger }
 import ./event { Event }
 import ./recording
@@ -19,6 +19,8 @@ pub type Watch {
   pub readonly event_count: Int = 0,
   pub readonly lone_count: Int = 0,
   judged_until: ProofOnly<Int> = proof_only(start_of_time),
+  last_judged: ProofOnly<Int> = proof_only(2 * start_of_time),   // that trigger's onset
+  agreed_until: ProofOnly<Int> = proof_only(2 * start_of_time),  // outlasts the event's own
 }
   // Each station has a name of its own, and detects by the session's settings.
   claim every i in 0..@stations.size {
@@ -27,7 +29,7 @@ pub type Watch {
 
   claim every each in @stations { identical(each.detector.settings, @settings) }
 
-  claim @judged_until <= end_of_time
+  claim start_of_time <= @judged_until <= end_of_time
   claim every each in @stations { each.is_judged_until(@judged_until) }
 
   // Nothing is forgotten that the event under way needs, or the lead-in of one that's to come.
@@ -36,6 +38,21 @@ pub type Watch {
       and open.from <= @judged_until - @settings.lead
       and every each in @stations { is_clipping(each, open) }
     none => every each in @stations { can_clip_from(each, @judged_until - @settings.lead) }
+  }
+
+  // Triggers are judged in order, each once every trigger in its spread is known.
+  claim @last_judged <= @judged_until and every each in @stations {
+    @last_judged + @settings.spread < each.settled_until()
+      and every trigger in each.judged { trigger.onset <= @last_judged }
+  }
+
+  // No agreement has been passed over, and the event under way rests on a real one.
+  claim covers_agreements(@stations, @settings, @last_judged, @agreed_until)
+  claim match @current {
+    some(open) => open.agreed_until == @agreed_until
+      and @agreed_until - @settings.spread <= @judged_until
+      and is_agreement(@stations, @agreed_until - @settings.spread, @settings)
+    none => @agreed_until < @judged_until
   }
 
   // No trigger or clip leaves a station, and no event begins or ends, except in a report.
@@ -62,6 +79,7 @@ pub fn Watch.receive(edit self, name: Str, start: Time, values: [i32]) -> Int fa
   // A dead station mustn't hold up the rest.
   horizon = network_time(@stations) - @settings.wait
   for edit each in @stations { each.skip_to(horizon) }
+  proof same_agreements(old @stations, @stations, @settings, @last_judged + @settings.spread + 1)
   ignored
 }
 
@@ -83,6 +101,7 @@ pub fn Watch.held_samples(self) -> Int { @stations.sum(each => each.recording.he
 // Ends every stream, so that all the remaining reports are due.
 pub fn Watch.finish(edit self) {
   for edit each in @stations { each.skip_to(end_of_time) }
+  proof same_agreements(old @stations, @stations, @settings, @last_judged + @settings.spread + 1)
 }
 
 // Returns none if nothing more can be said until more samples come.
@@ -90,6 +109,9 @@ pub fn Watch.next_report(edit self) -> Report? {
   claim if result is some(:event(_, from, sites)) { is_agreed(old self, from, sites) }
   claim hands_out(old @stations, @stations, result) and has_same_input(old @stations, @stations)
   claim follows(old @current, result, @current, @settings)
+
+  // A trigger is part of an event just if it falls in an agreement, and that verdict is final.
+  claim if result is some(report) { (old self).is_right_verdict(report) }
 
   claim if result is some(:clip(_, station, _)) {
     any each in @stations { each.info == station }
@@ -112,6 +134,8 @@ pub fn Watch.next_report(edit self) -> Report? {
 
   var settled = end_of_time, onset = end_of_time, earliest = 0
   for index, each in @stations {
+    invariant every i in 0..index { settled <= @stations[i].settled_until() }
+
     settled = min(settled, each.settled_until())
     if each.next_onset() is some(time) and time < onset {
       onset = time
@@ -168,6 +192,7 @@ fn Watch.forget_before(edit self, time: Int) {
   }
 
   for edit each in @stations { each.forget_before(time) }
+  proof same_agreements(old @stations, @stations, @settings, end_of_time)
 }
 
 // Returns one station's share of the piece of the clip that's ready, if there is one.
@@ -179,6 +204,10 @@ fn next_clip(edit open: Event, edit stations: [Station], now: Int, settings: Set
   proved require every each in stations { is_clipping(each, open) }
   claim every each in stations { is_clipping(each, open) }
   claim hands_out(old stations, stations, result) and has_same_input(old stations, stations)
+  claim every start: Int {
+    is_agreement(stations, start, settings) == is_agreement(old stations, start, settings)
+  }
+
   claim is_same_clip(old open, open, old open.to) and open.agreed_until == old open.agreed_until
   claim old open.sent_until <= open.sent_until <= max(old open.sent_until, min(open.to, now))
   claim match result {
@@ -204,6 +233,8 @@ fn next_clip(edit open: Event, edit stations: [Station], now: Int, settings: Set
 fn Watch.judge(edit self, index: Int, onset: Int) -> Report {
   proved require 0 <= index < @stations.size and @stations[index].next_onset() == onset
   proved require onset == @judged_until
+  proved require every each in @stations { onset + @settings.spread < each.settled_until() }
+  claim (old self).is_right_verdict(result)
   claim if result is :event(_, from, sites) { is_agreed(old self, from, sites) }
   claim hands_out(old @stations, @stations, result) and has_same_input(old @stations, @stations)
   claim follows(old @current, result, @current, @settings)
@@ -222,20 +253,34 @@ fn Watch.judge(edit self, index: Int, onset: Int) -> Report {
       and not (old @current is some(open) and onset <= open.agreed_until)
   }
 
+  prove every start: Int {
+    if start > @last_judged {
+      every each in @stations { each.is_waiting_from(start, onset) }
+    }
+  }
+
   if agreement.find(@stations, onset, @settings) is some(agreed) {
     if edit @current is some(open) {
       open.renew(agreed)
+      @agreed_until = proof_only(agreed.until)
     } else {
       // The trigger stays where it is, to be the event's first onset.
       @event_count += 1
       begun = Event(@event_count, onset, agreed, @settings)
       @forget_before(begun.from)
       @current = begun
+      @agreed_until = proof_only(agreed.until)
+      proof same_agreements(old @stations, @stations, @settings, end_of_time)
       return :event(begun.number, begun.from, agreed.sites)
     }
   }
 
+  prove covers_agreements(old @stations, @settings, onset, @agreed_until)
   trigger = @stations[index].pop_trigger()
+  prove trigger.onset == onset
+  prove (old self).is_in_agreement(trigger) == (onset <= @agreed_until)
+  @last_judged = proof_only(onset)
+  proof same_agreements(old @stations, @stations, @settings, end_of_time)
   if edit @current is some(open) and onset <= open.agreed_until {
     open.add(trigger, @settings)
     return :onset(open.number, @stations[index].info, trigger)

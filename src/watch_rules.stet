@@ -74,3 +74,32 @@ spec fn follows(before: Event?, report: Report?, after: Event?, settings: Settin
 spec fn is_same_clip(was: Event, open: Event, to: Int) -> Bool {
   open.number == was.number and open.from == was.from and open.to == to
 }
+
+// Whether an onset falls in some agreement, or a lone trigger in none. Either way, every trigger
+// that could agree with it has to have ended.
+spec fn Watch.is_right_verdict(self, report: Report) -> Bool {
+  match report {
+    :onset(_, _, trigger) => @is_in_agreement(trigger) and @is_past_spread(trigger)
+    :lone(_, trigger) => not @is_in_agreement(trigger) and @is_past_spread(trigger)
+    else => true
+  }
+}
+
+spec fn Watch.is_in_agreement(self, trigger: Trigger) -> Bool {
+  any start in trigger.onset - @settings.spread..=trigger.onset {
+    is_agreement(@stations, start, @settings)
+  }
+}
+
+spec fn Watch.is_past_spread(self, trigger: Trigger) -> Bool {
+  every each in @stations { trigger.onset + @settings.spread < each.settled_until() }
+}
+
+// Whether every agreement that starts by `last` ends by `until`.
+spec fn covers_agreements(stations: [Station], settings: Settings, last: Int, until: Int) -> Bool {
+  every start: Int {
+    if start <= last and is_agreement(stations, start, settings) {
+      start + settings.spread <= until
+    }
+  }
+}
