@@ -1,6 +1,6 @@
 // Finds the disturbances in one station's signal, by comparing a short average of its shaking with
 // a long one (STA/LTA).
-import ./sample { Sample, is_unbroken, start_of_time }
+import ./sample { Sample, is_unbroken, max_time, start_of_time }
 import ./setup { Period, Settings }
 
 // A digitizer can't show less than one count. Without this floor, a single count would be an
@@ -25,6 +25,7 @@ pub type Detector {
   // A trigger only begins after a whole long window of unbroken signal.
   claim if @onset is some(onset) { @resumed_at + @settings.long <= onset < @expected }
   claim is_unbroken(@fed, @period, @resumed_at, @expected)
+  claim @expected <= max_time + @period
 
   // No sample is missing during a trigger, or for a long window before it.
   claim every trigger in @found {

@@ -2,6 +2,7 @@
 // length of time in this program is in milliseconds.
 
 pub const max_stations = 256
+pub const max_period = 1000
 const hour = 3_600_000
 
 pub type Span = Int where 0 <= it <= 24 * hour
@@ -10,7 +11,7 @@ pub type Ratio = F64 where 1.0 <= it <= 1000.0
 pub type SiteCount = Int where 2 <= it <= max_stations
 
 // The time from one of a station's samples to the next.
-pub type Period = Int where 1 <= it <= 1000
+pub type Period = Int where 1 <= it <= max_period
 
 pub data Settings {
   sites: SiteCount = 3,       // how many separate sites an event needs

@@ -6,8 +6,8 @@ import ./detector { Trigger }
 import ./event { Event }
 import ./recording
 import ./report { Report, samples_in, triggers_in }
-import ./sample { Time, between, end_of_time, is_unbroken, since, start_of_time }
-import ./setup { Refusal, Settings, Setup, StationInfo, refuse }
+import ./sample { Time, between, end_of_time, is_unbroken, max_time, since, start_of_time }
+import ./setup { Refusal, Settings, Setup, StationInfo, max_period, refuse }
 import ./station { Station }
 
 part watch_rules
@@ -38,6 +38,11 @@ pub type Watch {
       and open.from <= @judged_until - @settings.lead
       and every each in @stations { is_clipping(each, open) }
     none => every each in @stations { can_clip_from(each, @judged_until - @settings.lead) }
+  }
+
+  // An event ends well before the end of time.
+  claim if @current is some(open) {
+    max(open.to - @settings.tail, open.agreed_until - @settings.spread) <= max_time + max_period
   }
 
   // Triggers are judged in order, each once every trigger in its spread is known.
@@ -100,6 +105,9 @@ pub fn Watch.held_samples(self) -> Int { @stations.sum(each => each.recording.he
 
 // Ends every stream, so that all the remaining reports are due.
 pub fn Watch.finish(edit self) {
+  claim @has_ended()
+  claim every i in 0..@stations.size { @stations[i].accepted() == (old @stations)[i].accepted() }
+
   for edit each in @stations { each.skip_to(end_of_time) }
   proof same_agreements(old @stations, @stations, @settings, @last_judged + @settings.spread + 1)
 }
@@ -132,16 +140,21 @@ pub fn Watch.next_report(edit self) -> Report? {
     (old self).has_detected(station, trigger)
   }
 
-  var settled = end_of_time, onset = end_of_time, earliest = 0
-  for index, each in @stations {
-    invariant every i in 0..index { settled <= @stations[i].settled_until() }
-
-    settled = min(settled, each.settled_until())
-    if each.next_onset() is some(time) and time < onset {
-      onset = time
-      earliest = index
+  // No verdict is held back, and once the streams have ended, nothing is left unreported.
+  claim if result is none {
+    every each in @stations {
+      every trigger in each.triggers.items() { not @is_past_spread(trigger) }
     }
   }
+
+  claim if result is none and (old self).has_ended() {
+    @current is none and every each in @stations {
+      each.judged == each.detector.found and each.detector.onset is none
+    }
+  }
+
+  settled = settled_until(@stations)
+  (earliest, onset) = earliest_trigger(@stations)
 
   // Every trigger that begins before this has been judged.
   now = min(settled, onset)
@@ -162,9 +175,47 @@ pub fn Watch.next_report(edit self) -> Report? {
 
   if onset + @settings.spread < settled { return @judge(earliest, onset) }
 
+  // Once the streams have ended, any trigger that was left would just have been judged.
+  prove if (old self).has_ended() { settled == end_of_time }
+  prove if (old self).has_ended() {
+    onset == end_of_time and every each in old @stations { each.triggers.is_empty() }
+  }
+
   // With no event under way, only the lead-in of a future one is worth keeping.
   if @current is none { @forget_before(now - @settings.lead) }
   none
+}
+
+// Every trigger that begins before this time has ended, at every station.
+fn settled_until(stations: [Station]) -> Int {
+  claim result <= end_of_time and every each in stations { result <= each.settled_until() }
+  claim result == end_of_time or any each in stations { result == each.settled_until() }
+
+  var settled = end_of_time
+  for each in stations { settled = min(settled, each.settled_until()) }
+  settled
+}
+
+// The index of the station whose queued trigger is earliest, and its onset or else `end_of_time`.
+fn earliest_trigger(stations: [Station]) -> (Int, Int) {
+  claim every each in stations {
+    every trigger in each.triggers.items() { result.1 <= trigger.onset <= max_time + max_period }
+  }
+
+  claim result.1 == end_of_time
+    or (0 <= result.0 < stations.size
+      and stations[result.0].next_onset() == result.1
+      and result.1 <= max_time + max_period)
+
+  var earliest = 0, onset = end_of_time
+  for index, each in stations {
+    if each.next_onset() is some(time) and time < onset {
+      onset = time
+      earliest = index
+    }
+  }
+
+  (earliest, onset)
 }
 
 // Even before it's done, a clip is the accepted samples from its start, with none left out.

@@ -95,6 +95,10 @@ spec fn Watch.is_past_spread(self, trigger: Trigger) -> Bool {
   every each in @stations { trigger.onset + @settings.spread < each.settled_until() }
 }
 
+spec fn Watch.has_ended(self) -> Bool {
+  every each in @stations { each.known_until >= end_of_time }
+}
+
 // Whether every agreement that starts by `last` ends by `until`.
 spec fn covers_agreements(stations: [Station], settings: Settings, last: Int, until: Int) -> Bool {
   every start: Int {
