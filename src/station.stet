@@ -45,6 +45,12 @@ pub fn Station.receive(edit self, start: Time, values: [i32]) -> Int fails Refus
   }
 
   claim @has_grown_from(old self)
+  claim fails == not is_valid_line(start, values.size, @info.period)
+  claim if fails { identical(self, old self) }
+  claim if succeeds {
+    @heard_at == max(old @heard_at, start)
+      and @known_until <= max(old @known_until, start + values.size * @info.period)
+  }
 
   period = @info.period
 
@@ -62,6 +68,7 @@ pub fn Station.receive(edit self, start: Time, values: [i32]) -> Int fails Refus
   @skip_to(start)
   for i in ignored..values.size {
     invariant @has_grown_from(old self)
+    invariant @known_until <= max(old @known_until, start + i * period)
     invariant is_extended(old @held(), @held(), start, period, values[..i], ignored)
     invariant is_extended(old @accepted(), @accepted(), start, period, values[..i], ignored)
 
@@ -69,6 +76,10 @@ pub fn Station.receive(edit self, start: Time, values: [i32]) -> Int fails Refus
   }
 
   ignored
+}
+
+pub spec fn is_valid_line(start: Int, count: Int, period: Int) -> Bool {
+  period > 0 and start % period == 0 and start + (count - 1) * period <= max_time
 }
 
 pub spec fn Station.held(self) -> [Sample] { @recording.held.items() }

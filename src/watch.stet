@@ -8,7 +8,7 @@ import ./recording
 import ./report { Report, samples_in, triggers_in }
 import ./sample { Time, between, end_of_time, is_unbroken, max_time, since, start_of_time }
 import ./setup { Refusal, Settings, Setup, StationInfo, max_period, refuse }
-import ./station { Station }
+import ./station { Station, is_extended, is_valid_line }
 
 part watch_rules
 
@@ -78,6 +78,38 @@ pub fn Watch.new(declared: Setup) -> Watch fails Refusal {
 
 // Takes a station's consecutive samples, and returns how many at the front were ignored.
 pub fn Watch.receive(edit self, name: Str, start: Time, values: [i32]) -> Int fails Refusal {
+  claim succeeds == any each in old @stations {
+    each.info.name == name and is_valid_line(start, values.size, each.info.period)
+  }
+
+  claim if fails { identical(self, old self) }
+
+  // The samples go to the station that's named, and to no other.
+  claim if succeeds {
+    every i, was in old @stations {
+      if was.info.name == name {
+        takes_line(was, @stations[i], start, values, result)
+      } else {
+        @stations[i].accepted() == was.accepted() and @stations[i].heard_at == was.heard_at
+      }
+    }
+  }
+
+  // Unless its own line takes it there, a station is only moved on to `wait` behind two sites.
+  claim every i, was in old @stations {
+    until = @stations[i].known_until
+    until == was.known_until
+      or (was.info.name == name and until <= start + values.size * was.info.period)
+      or two_sites_reached(@stations, until + @settings.wait)
+  }
+
+  // No station is waited for any longer than that.
+  claim every time: Int {
+    if succeeds and two_sites_reached(@stations, time) {
+      every each in @stations { each.known_until >= time - @settings.wait }
+    }
+  }
+
   index = @stations.find_where(each => each.info.name == name) else refuse("unknown station")
   ignored = @stations[index].receive(start, values)
 
@@ -92,9 +124,19 @@ pub fn Watch.receive(edit self, name: Str, start: Time, values: [i32]) -> Int fa
 // wrong clock would make all the others late. It goes by where lines begin, so that lines that come
 // in order of time are never late, however long they are.
 fn network_time(stations: [Station]) -> Int {
+  claim result == start_of_time or two_sites_reached(stations, result)
+  claim every time: Int {
+    if two_sites_reached(stations, time) { time <= result }
+  }
+
   leader = stations.max_by(each => each.heard_at) else panic("a session has stations")
   var time = start_of_time
-  for each in stations {
+  for index, each in stations {
+    invariant time == start_of_time or two_sites_reached(stations, time)
+    invariant every i in 0..index {
+      stations[i].info.site == leader.info.site or stations[i].heard_at <= time
+    }
+
     if each.heard_at > time and each.info.site != leader.info.site { time = each.heard_at }
   }
 

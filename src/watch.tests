@@ -159,10 +159,37 @@ test "a station that dies during a trigger doesn't hold up the rest" {
   expect session.due_lines() == ["lone d1 d 10000 11000"]
 }
 
+test "a station that's exactly the wait behind two sites loses nothing" {
+  (wait, ignored) = each(("20000", 0), ("19999", 1))
+  var session = new_watch([("wait", wait)])
+  for name in ["a1", "a2"] { expect session.play(name, 90, 91, []) == 0 }
+  expect session.play("b1", 30, 31, []) == 0
+  expect session.play("c1", 10, 20, []) == ignored
+}
+
+test "a repeat with other values changes neither a verdict nor a clip" {
+  var session = new_watch()
+  spikes = [("a1", 10), ("b1", 10), ("c1", 10)]
+  for name in names {
+    expect session.play(name, 0, 12, spikes) == 0
+    expect session.play(name, 8, 100, [(name, 8), (name, 11)]) == 4
+  }
+
+  session.finish()
+  expect session.due_lines() == all_lines(spikes)
+}
+
 test "one site's clock that's far in the future makes no other site late" {
   var session = new_watch()
   for name in ["a1", "a2"] { expect session.receive(name, 900_000_000_000_000, [1]) == 0 }
   for name in ["b1", "c1", "d1"] { expect session.play(name, 0, 20, [(name, 10)]) == 0 }
   session.finish()
   expect session.due_lines().first() == "event 1 7000 b c d"
+}
+
+test "a site whose clock is far in the future stays one of the two that make a station late" {
+  var session = new_watch()
+  expect session.receive("a1", 900_000_000_000_000, [1]) == 0
+  expect session.play("b1", 70, 71, []) == 0
+  expect session.play("c1", 0, 20, []) == 10
 }

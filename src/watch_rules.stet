@@ -9,6 +9,29 @@ spec fn is_agreed(session: Watch, from: Int, sites: Set<Text>) -> Bool {
   }
 }
 
+// Whether a station accepts a line's values, apart from the `ignored` that it was already past.
+spec fn takes_line(
+  before: Station,
+  after: Station,
+  start: Int,
+  values: [i32],
+  ignored: Int,
+) -> Bool {
+  period = before.info.period
+  is_extended(before.accepted(), after.accepted(), start, period, values, ignored)
+    and after.heard_at == max(before.heard_at, start)
+    and every i in 0..values.size { (i < ignored) == (start + i * period < before.known_until) }
+}
+
+// Whether two separate sites have each begun a line at `time` or later.
+spec fn two_sites_reached(stations: [Station], time: Int) -> Bool {
+  any a in stations {
+    any b in stations {
+      a.info.site != b.info.site and min(a.heard_at, b.heard_at) >= time
+    }
+  }
+}
+
 // Whether what has left the stations between `before` and `after` is just what's in `report`.
 spec fn hands_out(before: [Station], after: [Station], report: Report?) -> Bool {
   after.size == before.size and every i in 0..before.size {
