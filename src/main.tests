@@ -137,6 +137,22 @@ test "a bad data line is refused with its reason" with scenarios {
   })
 }
 
+test "names, rates and times at the very edge of their limits are taken" with scenarios {
+  name = "aZ09._-".pad_end(64, 'x')
+  others = List.filled_by(253, i => "station S{i} west 1\n").join("")
+  setup = "set long 5000\nstation {name} {name} 1000\nstation a x 1\nstation A X 1\n{others}start\n"
+  with_server(() => {
+    expect send("a", setup) == "ready\n"
+    expect send("a", "data a -1000000000000000 0 1 0 1 0 1 -2147483648\n") == ""
+    expect send("a", "data A 999999999994000 0 1 0 1 0 1 2147483647\n") == ""
+    expect send("a", "end\n").lines() == [
+      "lone a x -999999999994000 -999999999993000",
+      "lone A X 1000000000000000 1000000000001000",
+      "end 0 2",
+    ]
+  })
+}
+
 test "a line that isn't text is refused" with scenarios {
   with_server(() => {
     start_session("a")

@@ -140,6 +140,13 @@ test "a long swarm is sent as it goes, and quiet time keeps only a lead-in" {
   expect session.event_count == 1 and sent == 503 - 7
 }
 
+test "a long clip comes a minute at a time" {
+  lines = all_lines([("a1", 80), ("b1", 80), ("c1", 80)], [("lead", "70000")])
+  pieces = lines.filter(line => line.starts_with("clip 1 d1 ")).map(line => line.words().list())
+  expect pieces.map(words => "{words.size - 4} from {words[3]}")
+    == ["60 from 10000", "13 from 70000"]
+}
+
 test "a dead station holds up an event only for the wait, and then its old samples are ignored" {
   var session = new_watch([("wait", "20000")])
   for name in ["a1", "b1", "c1"] { expect session.play(name, 0, 34, [(name, 10)]) == 0 }
