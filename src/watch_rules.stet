@@ -1,12 +1,15 @@
 // The terms that a Watch's claims are written in. None of this runs.
 part of watch
 
-// Whether `sites` are enough, and each has a trigger within the spread after an event's lead-in.
+// Whether `sites` are enough, and each has a trigger within the spread after an event's lead-in,
+// which ends just as a trigger begins.
 spec fn is_agreed(session: Watch, from: Int, sites: Set<Text>) -> Bool {
   first = from + session.settings.lead
-  sites.size >= session.settings.sites and every site in sites {
-    agreement.is_shaking(site, session.stations, first, first + session.settings.spread)
-  }
+  sites.size >= session.settings.sites
+    and session.stations.any(each => each.next_onset() == first)
+    and every site in sites {
+      agreement.is_shaking(site, session.stations, first, first + session.settings.spread)
+    }
 }
 
 // Whether a station accepts a line's values, apart from the `ignored` that it was already past.
@@ -114,8 +117,12 @@ spec fn Watch.is_in_agreement(self, trigger: Trigger) -> Bool {
   }
 }
 
+// Whether every station is past a trigger's spread, and has no open trigger that began by its end.
 spec fn Watch.is_past_spread(self, trigger: Trigger) -> Bool {
-  every each in @stations { trigger.onset + @settings.spread < each.settled_until() }
+  until = trigger.onset + @settings.spread
+  every each in @stations {
+    each.known_until > until and not (each.detector.onset is some(open) and open <= until)
+  }
 }
 
 spec fn Watch.has_ended(self) -> Bool {
