@@ -53,7 +53,6 @@ pub fn find(stations: [Station], first: Int, settings: Settings) -> Agreement? {
 
   until = first + settings.spread
   sites = shaking_sites(stations, first, until)
-  prove every site in sites { has_triggered(site, stations, first, until) }
   prove every start: Int {
     if start <= first
         and is_agreement(stations, start, settings)
@@ -118,19 +117,19 @@ proof fn none_is_missed(
 
   claim shaking.size >= settings.sites
 
+  // A queue is in order, so if any of its triggers is in the agreement, its first one is.
   prove every each in stations {
     if each.has_onset(start, start + settings.spread) {
       each.next_onset() is some(onset) and first <= onset <= start + settings.spread
     }
   }
 
+  // So the sites that agree are all among those that are shaking.
   prove every sites: Set<Text> {
     if every site in sites {
       has_triggered(site, stations, start, start + settings.spread)
     } {
       sites.size <= shaking.size
     }
-  } by {
-    pigeonhole(sites.keys(), site => site, shaking.keys())
   }
 }

@@ -65,7 +65,6 @@ pub fn Recording.forget_before(edit self, time: Int) {
   @whole_from = proof_only(if forgotten.is_empty() { @whole_from } else { max(@whole_from, time) })
   proof since_later(@clipped + old @held.items(), @added, old @whole_from, @whole_from)
   proof earlier_removed(@clipped, forgotten, @held.items(), @whole_from)
-  proof middle_removed(@clipped, forgotten, @held.items())
 
   // Otherwise each station in turn could keep the memory of a session's largest backlog.
   if @held.size < @peak_size / 4 {
@@ -99,11 +98,11 @@ pub proof fn clipped_so_far(recording: Recording, from: Int, to: Int) {
   claim since(recording.clipped, from) + between(recording.held.items(), from, to)
     == between(recording.added, from, to)
 
+  // What's kept and what was added are the same from `from` on, and so also from there until `to`.
   kept = recording.clipped + recording.held.items()
   since_later(kept, recording.added, recording.whole_from, from)
   between_of_since(kept, from, to)
   between_of_since(recording.added, from, to)
-  filter_same(recording.clipped, sample => sample.time >= from, sample => from <= sample.time < to)
 }
 
 proof fn between_of_since(samples: [Sample], from: Int, to: Int) {
@@ -121,13 +120,6 @@ proof fn since_later(a: [Sample], b: [Sample], from: Int, later: Int) {
 proof fn earlier_removed(a: [Sample], b: [Sample], c: [Sample], from: Int) {
   require every sample in b { sample.time < from }
   claim since(a + (b + c), from) == since(a + c, from)
-
-  filter_none(b, sample => sample.time >= from)
-}
-
-proof fn middle_removed(a: [Sample], b: [Sample], c: [Sample]) {
-  require is_in_order(a + (b + c))
-  claim is_in_order(a + c)
 }
 
 proof fn split_at_time(a: [Sample], b: [Sample], time: Int) {

@@ -18,9 +18,9 @@ pub type Watch {
   current: Event? = none,
   pub readonly event_count: Int = 0,
   pub readonly lone_count: Int = 0,
-  judged_until: ProofOnly<Int> = proof_only(start_of_time),
-  last_judged: ProofOnly<Int> = proof_only(2 * start_of_time),   // that trigger's onset
-  agreed_until: ProofOnly<Int> = proof_only(2 * start_of_time),  // outlasts the event's own
+  judged_until: ProofOnly<Int> = proof_only(start_of_time),  // no earlier onset is left to judge
+  last_judged: ProofOnly<Int> = proof_only(2 * start_of_time),  // the onset that was judged last
+  agreed_until: ProofOnly<Int> = proof_only(2 * start_of_time),  // where the last agreement ends
 }
   // Each station has a name of its own, and detects by the session's settings.
   claim every i in 0..@stations.size {
@@ -132,7 +132,6 @@ fn network_time(stations: [Station]) -> Int {
   leader = stations.max_by(each => each.heard_at) else panic("a session has stations")
   var time = start_of_time
   for index, each in stations {
-    invariant time == start_of_time or two_sites_reached(stations, time)
     invariant every i in 0..index {
       stations[i].info.site == leader.info.site or stations[i].heard_at <= time
     }
@@ -151,7 +150,6 @@ pub fn Watch.finish(edit self) {
   claim every i in 0..@stations.size { @stations[i].accepted() == (old @stations)[i].accepted() }
 
   for edit each in @stations { each.skip_to(end_of_time) }
-  proof same_agreements(old @stations, @stations, @settings, @last_judged + @settings.spread + 1)
 }
 
 // Returns none if nothing more can be said until more samples come.
@@ -285,7 +283,6 @@ fn Watch.forget_before(edit self, time: Int) {
   }
 
   for edit each in @stations { each.forget_before(time) }
-  proof same_agreements(old @stations, @stations, @settings, end_of_time)
 }
 
 // Returns one station's share of the piece of the clip that's ready, if there is one.
