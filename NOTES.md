@@ -7,6 +7,10 @@
   drops samples more often than that never triggers.
 - **Is filler a gap?** A gap is a time for which no sample was sent. Zeros that an archive put in a
   gap's place can't be told from real samples, so they count as real. Leave them out.
+- **Should a clock that's plainly wrong still count?** A station is late once two separate sites are
+  more than `wait` ahead of it. A site that has sent one line from the far future counts as one of
+  the two for the rest of the session. So from then on any other site that runs ahead makes a
+  station late, and a second such site makes every station late. The analyst gets `ignored` lines.
 - **Is a station's "group" its site?** It's taken to be: stations in one group count once.
 
 ## Rules that always hold
@@ -22,12 +26,15 @@
    station falls more than `wait` behind. If samples aren't used, I'm told.
 
 ## Other rules
-- A background of less than one count is taken as one, so a flat signal doesn't trigger on a flicker.
+- A background of less than one count is taken as one, so a flat signal doesn't trigger on a
+  flicker.
 - A gap ends an open trigger at the first missing sample. Its onset still counts.
 - An onset exactly `spread` after another agrees with it.
 - If a sample is sent twice, the first value stands.
-- One site's wrong clock can't make other sites late. But a station's time never goes back, so after
-  a line from the far future, that station's samples are ignored for the rest of the session.
+- One site's wrong clock can't by itself make other sites late. But a station's time never goes
+  back, so after a line from the far future, that station's samples are ignored for the rest of the
+  session.
+- A shutdown gives a client 4 s to read its reports. Then it's reset, maybe partway through a line.
 - While only one site is sending, nothing can be judged, and its samples count toward the limit.
 - A `lone` line can come between an event's lines. The event's clip may still hold its samples.
 - Names are 1 to 64 letters, digits, dots, dashes or underscores, and their case matters.

@@ -105,22 +105,47 @@ its spread and the triggers in it have ended. To send one whole station after an
 to the length of the recording.
 
 ## What's proved, and what's tested
-Proved, for every input:
-- An event is begun only for at least `sites` separate sites, each with a trigger that begins within
-  the spread.
-- A station keeps the samples that it accepts unchanged and at their own times, and ignores just
-  those that its stream is already past. A cut for a clip is exactly the kept samples in its stretch
-  of time, and no two cuts share a sample.
-- A station's detector takes any missing sample as a gap, and begins no trigger until `long` after
-  the signal resumes.
-- The background doesn't change from a trigger's first sample to its last.
+The proofs begin where a data line has been parsed, and stop at a report that's ready to be written
+as lines. Between those, this is proved for any samples in any order:
+
+- **Samples.** A line is refused only for an unknown station or a bad time, and then changes
+  nothing. Otherwise the station that it names accepts its samples unchanged and at their own times,
+  apart from those that its stream is already past, which are counted exactly. Other stations' lines
+  only move a stream on to `wait` behind two separate sites, and always do move it that far.
+- **Triggers.** A station's detector sees just the samples that were accepted. Given its averages,
+  it begins and ends a trigger just as `trigger`, `release`, `long` and `longest` say, or ends it at
+  a gap. The background doesn't change from a trigger's first sample to its last.
+- **Gaps.** No sample is missing during a reported trigger, or for `long` before it.
+- **Reports.** The triggers that are reported are the detector's, each once and under its own
+  station. A verdict is ready as soon as every station is past its spread and the triggers in it
+  have ended, and no sooner. Once the streams have ended, the reports don't run out while a trigger
+  or an event is left.
+- **Events.** An event begins only for at least `sites` separate sites within the spread. A trigger
+  is an event's onset if it falls in any stretch of `spread` with onsets from that many, and is lone
+  otherwise.
+- **Clips.** An event's clip runs from `lead` before its first onset to `tail` after its last
+  trigger ends. By `done`, each station's clips hold exactly its accepted samples from that stretch,
+  in order, and no more can be accepted there. Before `done`, they're the first of those, with none
+  left out. No sample is in two clips.
+
+The proofs are about calls that return. They don't rule out a panic or an endless loop.
 
 Only tested:
-- The averages and thresholds, that no event is missed, which later triggers join an event, where a
-  clip begins and ends, and that interleaving doesn't change the reports. These are compared with a
-  slow model on 300 random sessions.
-- Reading and writing the lines, handing samples to the detector and its triggers on, giving up on a
-  dead station, and sessions that are cut short.
-- The largest sizes, on the built server, where every clipped sample is compared with the original.
+- The averages themselves, and that a station cuts a trigger short only at a gap.
+- Which agreements are merged into one event, how events are numbered and counted, that an `event`
+  line names all of its sites, and how soon a clip is sent.
+- That interleaving doesn't change the reports.
+- Reading and writing the lines, which includes sending each report and each `ignored`.
+- Each setting's name and range, and its default, which a test reads from the table above.
+- Sessions that are cut short, and that memory is given back in quiet time.
+- The largest sizes and the limits that end a session, on the built server, where every clipped
+  sample is compared with the original.
+
+The main test is a slow model of the rules, which is compared with 600 random sessions, and 24 more
+through the protocol. They include stations exactly `wait` behind and a millisecond more, late and
+lost lines, wrong clocks, and repeats with other values.
+
+Checked on every call at run time, where a failure ends the session: that a station's samples reach
+its detector and its recording in order of time.
 
 All the tests use made-up signals. The default thresholds haven't been tuned on real recordings.
