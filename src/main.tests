@@ -117,6 +117,34 @@ test "an event's clip comes back as soon as no later event could overlap it" wit
   })
 }
 
+// Ten samples a second, from tick `from` until just before `to`. A train passes for 40 s.
+fn train_line(name: Str, from: Int, to: Int, arrival: Int) -> Text {
+  var line = "data {name} {from * 100}"
+  for tick in from..to {
+    size = if arrival <= tick < arrival + 400 { 1000 } else { 10 }
+    line.add(" {tick % 2 * size}")
+  }
+
+  line + "\n"
+}
+
+test "a missing sample doesn't make an event of trains that are 17 s apart" with scenarios {
+  with_server(() => {
+    expect send("a", "station A a 10\nstation B b 10\nstation C c 10\nstart\n") == "ready\n"
+
+    // A's gap ends at 60 s, so it's learning its background when its train comes at 82 s.
+    lines = [
+      train_line("A", 0, 599, 820),
+      train_line("B", 0, 2000, 905),
+      train_line("C", 0, 2000, 991),
+      train_line("A", 600, 2000, 820),
+    ]
+
+    expect send("a", "{lines.join("")}end\n").lines().filter(line => not line.starts_with("clip "))
+      == ["lone B b 90500 136900", "lone C c 99100 145500", "end 0 2"]
+  })
+}
+
 test "a bad data line is refused with its reason" with scenarios {
   cases: List<(Text, Text)> = [
     ("set sites 3", "expected data STATION TIME VALUE... or end"),
