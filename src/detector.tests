@@ -112,3 +112,45 @@ test "an hour of random noise doesn't trigger with the usual settings" {
 
   expect detector.onset is none
 }
+
+// Shaking of this size, with noise, from tick `from` until just before `to`.
+data Burst { from: Int, to: Int, size: Int }
+
+// The signal starts at tick 0, or else resumes there after a gap.
+fn onsets_of(bursts: [Burst], has_gap: Bool, chosen: Settings, edit rng: random.Rng) -> List<Int> {
+  var detector = Detector(chosen, 100), found = List<Trigger>()
+  first = if has_gap { -400 } else { 0 }
+  for tick in first..(bursts.map(burst => burst.to).max() else panic("there's a burst")) {
+    if tick == -1 { continue }
+
+    size = bursts.filter(burst => burst.from <= tick < burst.to).sum(burst => burst.size) + 10
+    value = i32((size - rng.below(size / 2)) * if tick % 2 == 0 { 1 } else { -1 })
+    if detector.feed(Sample { time: tick * 100, value }) is some(ended) { found.push(ended) }
+  }
+
+  if detector.interrupt() is some(ended) { found.push(ended) }
+  found.map(trigger => trigger.onset)
+}
+
+// This goes by when the shaking really began, and not by the averages.
+test "sharp shaking is timed at its arrival, or missed if the station was still learning" {
+  set_time_limit(120s)
+  for seed in 0..2000 {
+    var rng = random.new(u64(seed))
+    long = [100, 300][rng.below(2)]
+    longest = [50, 600][rng.below(2)]
+    (trigger, release) = [(3.0, 1.5), (2.0, 1.0), (4.0, 2.0)][rng.below(3)]
+    chosen = Settings { long: long * 100, longest: longest * 100, trigger, release }
+
+    // A crack, a train or a storm, and later a quake that's far stronger.
+    arrival = if rng.below(4) == 0 { long - 2 + rng.below(4) } else { rng.below(2 * long) }
+    quake = 2 * long + longest + 50
+    bursts = [
+      Burst { from: arrival, to: arrival + [1, 30, 2000][rng.below(3)], size: 2000 },
+      Burst { from: quake, to: quake + 20, size: 1_000_000 },
+    ]
+
+    expect onsets_of(bursts, rng.below(2) == 0, chosen, edit rng)
+      == bursts.map(burst => burst.from).filter(tick => tick >= long).map(tick => tick * 100)
+  }
+}
