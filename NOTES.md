@@ -3,8 +3,10 @@
 ## Open questions
 - **How long is a station deaf after a gap?** The brief only says that a gap never triggers. Any
   missing sample makes the station learn its background again, for a whole `long` window, since it
-  may come back at another level. Its samples still go into clips meanwhile, but a station that
-  drops samples more often than that never triggers.
+  may come back at another level. Shaking that begins meanwhile is never a trigger, even if it's a
+  real quake that outlasts the window, and the analyst isn't told. The station's samples still go
+  into clips, but one that drops samples more often than that never triggers. The alternative is to
+  keep the background across a short gap, which risks a trigger when the signal resumes.
 - **Is filler a gap?** A gap is a time for which no sample was sent. Zeros that an archive put in a
   gap's place can't be told from real samples, so they count as real. Leave them out.
 - **Should a clock that's plainly wrong still count?** A station is late once two separate sites are
@@ -20,7 +22,8 @@
    once, as an onset or as a lone trigger.
 3. A clip has the samples that I sent, exactly and at their own times, from the lead-in to the tail.
    No sample comes back twice.
-4. A gap in the data never counts as a trigger when the signal resumes.
+4. A gap in the data never counts as a trigger when the signal resumes, and the end of the learning
+   that follows it is never taken for an onset.
 5. A disturbance doesn't raise the background that it's measured against while its trigger lasts.
 6. How I interleave the stations or split their lines doesn't change the results, as long as no
    station falls more than `wait` behind. If samples aren't used, I'm told.

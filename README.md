@@ -95,7 +95,8 @@ clipped. Read while you send: the server takes up to 64 MiB more from a client t
 doesn't matter. A trigger begins when the short average of that reaches `trigger` times the long
 one. That sample is the onset, so a gentle arrival is timed a little late. The long average stays
 frozen until the trigger ends. At the start and after any gap, a station learns its background for
-`long` before it can trigger.
+`long` before it can trigger. Shaking that begins in that time isn't reported, even if it goes on.
+The station waits for it to fall to `release`, for up to `longest` more.
 
 **Events.** A trigger is part of an event if it falls in any stretch of `spread` that has onsets
 from `sites` separate sites. Otherwise it's lone. Events whose clips would overlap are one event.
@@ -114,7 +115,8 @@ as lines. Between those, this is proved for any samples in any order:
   only move a stream on to `wait` behind two separate sites, and always do move it that far.
 - **Triggers.** A station's detector sees just the samples that were accepted. Given its averages,
   it begins and ends a trigger just as `trigger`, `release`, `long` and `longest` say, or ends it at
-  a gap. The background doesn't change from a trigger's first sample to its last.
+  a gap. That includes waiting out shaking that began while it was learning. The background doesn't
+  change from a trigger's first sample to its last.
 - **Gaps.** No sample is missing during a reported trigger, or for `long` before it.
 - **Reports.** The triggers that are reported are the detector's, each once and under its own
   station. A verdict is ready as soon as every station is past its spread and the triggers in it
@@ -131,7 +133,8 @@ as lines. Between those, this is proved for any samples in any order:
 The proofs are about calls that return. They don't rule out a panic or an endless loop.
 
 Only tested:
-- The averages themselves, and that a station cuts a trigger short only at a gap.
+- The averages themselves, and so that sharp shaking is timed at its arrival.
+- That a station cuts a trigger short only at a gap.
 - Which agreements are merged into one event, how events are numbered and counted, that an `event`
   line names all of its sites, and how soon a clip is sent.
 - That interleaving doesn't change the reports.

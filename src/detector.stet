@@ -16,6 +16,7 @@ pub type Detector {
   pub readonly expected: Int = start_of_time,  // when the next sample is due
   resumed_at: Int = start_of_time,             // the time of the first sample since the last gap
   pub readonly onset: Int? = none,             // of the trigger that hasn't ended yet
+  has_missed_onset: Bool = false,              // of shaking that began while it was learning
   offset: F64 = 0.0,                           // the value that the signal swings around
   recent: F64 = 0.0,
   background: F64 = 0.0,
@@ -24,6 +25,7 @@ pub type Detector {
 }
   // A trigger only begins after a whole long window of unbroken signal.
   claim if @onset is some(onset) { @resumed_at + @settings.long <= onset < @expected }
+  claim @onset is none or not @has_missed_onset
   claim is_unbroken(@fed, @period, @resumed_at, @expected)
   claim @expected <= max_time + @period
 
@@ -79,9 +81,25 @@ pub fn Detector.feed(edit self, sample: Sample) -> Trigger? {
   claim if sample.time == old @expected {
     level = @recent / max(old @background, 1.0)
     (@onset is not none) == match old @onset {
-      none => level >= @settings.trigger and sample.time >= @resumed_at + @settings.long
+      none => level >= @settings.trigger
+        and sample.time >= @resumed_at + @settings.long
+        and not old @has_missed_onset
       some(onset) => level > @settings.release and sample.time < onset + @settings.longest
     }
+  }
+
+  // An onset is only missed while learning, and its shaking is waited out just until it's released.
+  claim if sample.time == old @expected and old @onset is none {
+    level = @recent / max(old @background, 1.0)
+    learned_at = @resumed_at + @settings.long
+    @has_missed_onset
+      == if old @has_missed_onset {
+        level > @settings.release and sample.time < learned_at + @settings.longest
+      } else {
+        level >= @settings.trigger and sample.time < learned_at
+      }
+  } else {
+    not @has_missed_onset
   }
 
   // The background is frozen from a trigger's first sample to its last.
@@ -112,10 +130,24 @@ pub fn Detector.feed(edit self, sample: Sample) -> Trigger? {
     return ended
   }
 
-  if elapsed >= @settings.long and ratio >= @settings.trigger {
+  if ratio >= @settings.trigger and elapsed >= @settings.long and not @has_missed_onset {
     @onset = sample.time
+    return none
+  }
+
+  @background += (swing.abs() - @background) * weight(@period, @settings.long, elapsed)
+
+  // Shaking that begins while it's learning is waited out. As a trigger it would be timed at the
+  // end of the learning, and so agree with other sites because of a gap.
+  @has_missed_onset = if @has_missed_onset {
+    ratio > @settings.release
   } else {
-    @background += (swing.abs() - @background) * weight(@period, @settings.long, elapsed)
+    ratio >= @settings.trigger
+  }
+
+  if @has_missed_onset and elapsed >= @settings.long + @settings.longest {
+    @has_missed_onset = false
+    @background = @recent
   }
 
   none

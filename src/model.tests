@@ -86,7 +86,7 @@ fn unbroken_runs(stream: Stream) -> List<List<Point>> {
 }
 
 fn shakes_in(run: [Point], stream: Stream, rules: Rules) -> List<Shake> {
-  var shakes = List<Shake>(), is_open = false
+  var shakes = List<Shake>(), is_open = false, is_missed = false
   var offset = F64(run[0].value), recent = 0.0, background = 0.0
   for point in run[1..] {
     age = point.time - run[0].time
@@ -101,12 +101,15 @@ fn shakes_in(run: [Point], stream: Stream, rules: Rules) -> List<Shake> {
       is_shaking = ratio > rules.release
       is_open = is_shaking and point.time < shake.onset + rules.longest
       if is_open { shake.end += stream.period } else if is_shaking { background = recent }
-    } else if age >= rules.long and ratio >= rules.trigger {
+    } else if age >= rules.long and ratio >= rules.trigger and not is_missed {
       is_open = true
       end = point.time + stream.period
       shakes.push(Shake { name: stream.name, site: stream.site, onset: point.time, end })
     } else {
       background += (size - background) * (F64(stream.period) / F64(min(age, rules.long)))
+      is_shaking = if is_missed { ratio > rules.release } else { ratio >= rules.trigger }
+      is_missed = is_shaking and age < rules.long + rules.longest
+      if is_shaking and not is_missed { background = recent }
     }
   }
 
