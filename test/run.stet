@@ -17,7 +17,7 @@ fn main() {
   watch_largest_network(port)
   return_largest_backlog(port)
   refuse_too_much(port)
-  read_late_after_bad_line(port)
+  read_late(port)
 
   if exec.stop(server, :term, 10s) is not :exited(0) { panic("the server didn't stop cleanly") }
 }
@@ -79,19 +79,29 @@ fn refuse_too_much(port: net.Port) {
   })
 }
 
-// The client doesn't know yet that its session is over, and sends another line before it reads.
-fn read_late_after_bad_line(port: net.Port) {
-  client = net.connect("127.0.0.1", port)
-  client.add("set sites 2\nset lead 86400000\nset tail 86400000\n")
-  client.add("station 0 north 100\nstation 1 south 100\nstart\n")
-  for station in 0..2 { client.add(data_line(station, 0, 40_000)) }
-  client.add("data 0 400000 1.5\n")
-  _ = tasks.sleep(3s)
-  client.add("data 1 400000 0\n")
+// However a session ends, a client that hasn't read that far may pause, and may go on sending.
+fn read_late(port: net.Port) {
+  endings: List<(Text, Text)> = [
+    ("data 0 400000 1.5", "error expected a whole number"),
+    ("data 0 400000{" 0".repeat(1 << 19)}", "error the line is too long"),
+    ("end", "end 1 1"),
+  ]
 
-  replies = read_replies(client)
-  verify(replies.samples == 80_000, "the whole clip comes back")
-  verify(replies.lines.last() == "error expected a whole number", "the client is told why")
+  _ = tasks.map(endings, ((ending, last_line)) => {
+    client = net.connect("127.0.0.1", port)
+    client.add("set sites 2\nset lead 86400000\nset tail 86400000\n")
+    client.add("station 0 north 100\nstation 4 south 100\nstart\n")
+    for station in [0, 4] { client.add(data_line(station, 0, 40_000)) }
+    client.add("{ending}\n")
+    for pause in [3s, 1s, 1s, 1s, 1s, 1s, 1s, 1s] {
+      _ = tasks.sleep(pause)
+      client.add("\n")
+    }
+
+    replies = read_replies(client)
+    verify(replies.samples == 80_000, "the whole clip comes back")
+    verify(replies.lines.last() == last_line, last_line)
+  })
 }
 
 const train_at = 100_000
