@@ -16,6 +16,10 @@ const max_unread_input = 64 << 20
 
 pub const options: listener.Options = listener.Options {
   shutdown_timeout: 4s,
+
+  // A client may go on sending until it has read the last report. A line that comes after the close
+  // would reset the connection, and lose the reports that are still on their way.
+  close_wait: 60s,
   files_per_connection: 0,
   memory_per_connection: 512 << 20,
   limits: tasks.Limits { cpu: :per_slice(10s), memory: 1 << 30 },
