@@ -37,8 +37,8 @@
 - One site's wrong clock can't by itself make other sites late. But a station's time never goes
   back, so after a line from the far future, that station's samples are ignored for the rest of the
   session.
-- After `end` or a refused line, a client that's still sending has 4 minutes to read its last
-  reports, or 60 s from when it falls silent. A line that it sends after that resets the connection.
+- Once its session is over, a client that's still sending has 4 minutes to read its last reports, or
+  60 s from when it falls silent. A line that it sends after that resets the connection.
 - A shutdown gives a client 4 s to read its reports. Then it's reset, maybe partway through a line.
 - While only one site is sending, nothing can be judged, and its samples count toward the limit.
 - A `lone` line can come between an event's lines. The event's clip may still hold its samples.

@@ -14,6 +14,8 @@ const max_held_samples = 10_000_000
 // How much more a client can send while it isn't reading its reports.
 const max_unread_input = 64 << 20
 
+const silence = "silent for too long"
+
 pub const options: listener.Options = listener.Options {
   shutdown_timeout: 4s,
 
@@ -106,7 +108,10 @@ fn read_setup(edit connection: listener.Connection) -> Setup {
 fn read_command(edit connection: listener.Connection) -> Text {
   loop {
     connection.mark_idle()  // A shutdown doesn't wait for a connection that is between lines.
-    line = connection.read_line(max_line_size).into_text() else refuse("expected text")
+
+    // The listener would close at once for silence, but after a refusal it allows `close_wait`.
+    bytes = connection.read_line(max_line_size) catch :idle { refuse(silence) }
+    line = bytes.into_text() else refuse("expected text")
     if not line.is_blank() { return line }
   }
 }
@@ -116,7 +121,7 @@ pub fn send_goodbye(socket: net.Conn, reason: listener.EndReason) {
   message: Str = match reason {
     :full => "the server is full"
     :draining => "the server is shutting down"
-    :idle => "silent for too long"
+    :idle => silence
     :too_long => "the line is too long"
     :closed => "the input stopped without end"
     :stopped(_) | :aborted => return
