@@ -8,11 +8,24 @@
   into clips, but one that drops samples more often than that never triggers. The alternative is to
   keep the background across a short gap, which risks a trigger when the signal resumes.
 - **Is filler a gap?** A gap is a time for which no sample was sent. Zeros that an archive put in a
-  gap's place can't be told from real samples, so they count as real. Leave them out.
+  gap's place can't be told from real samples, so they count as real, and 2 s of them at three
+  sites can be an event. Leave them out. The alternative is a setting that names a filler value.
 - **Should a clock that's plainly wrong still count?** A station is late once two separate sites are
   more than `wait` ahead of it. A site that has sent one line from the far future counts as one of
   the two for the rest of the session. So from then on any other site that runs ahead makes a
   station late, and a second such site makes every station late. The analyst gets `ignored` lines.
+  A station whose clock stays years ahead ends the session in the end, since its samples wait until
+  they reach the limit. The alternative is to ignore a line that's too far ahead of the other sites,
+  which needs a figure for how far, and a way back after a long outage.
+- **Should a lone site's triggers be judged without the others?** While only one site is sending,
+  nothing is judged, and its samples count toward the limit. So if one of just two sites dies, the
+  session ends after 28 hours of one 100 Hz sensor. The alternative lets one site make others late.
+- **Should a `trigger` of `long` over `short` or more be refused?** It's accepted, but then only
+  shaking that's extreme within a few samples can reach it. With `long` 5000 and `trigger` 6, a
+  quake of 100 times the background at 100 Hz is missed. At the slowest rates it can still work.
+- **May a client put off reading for more than 60 s?** Once reports have backed up for that long,
+  it's reset and loses them, even if it's still sending. A longer wait would suit a client that
+  sends everything first, but one that's stuck would keep its place for as long.
 - **Is a station's "group" its site?** It's taken to be: stations in one group count once.
 
 ## Rules that always hold
@@ -40,7 +53,7 @@
 - Once its session is over, a client that's still sending has 4 minutes to read its last reports, or
   60 s from when it falls silent. A line that it sends after that resets the connection.
 - A shutdown gives a client 4 s to read its reports. Then it's reset, maybe partway through a line.
-- While only one site is sending, nothing can be judged, and its samples count toward the limit.
+- An `event` line names the sites that began the event. Others may join it, in `onset` lines.
 - A `lone` line can come between an event's lines. The event's clip may still hold its samples.
 - Names are 1 to 64 letters, digits, dots, dashes or underscores, and their case matters.
 - Times lie within 10^15 ms of zero, and may be negative. `short`, `long` and `longest` go up to an

@@ -88,15 +88,20 @@ time. A stretch of time includes its start and leaves out its end.
 | `wait` | 60000 | How far a station may fall behind two separate sites before it counts as having a gap. |
 
 A session can have 256 stations, lines of 1 MiB, and 10 million samples waiting to be judged or
-clipped. Read while you send: the server takes up to 64 MiB more from a client that isn't reading.
+clipped. Read while you send: once reports back up, the server takes up to 64 MiB more, and resets a
+client that reads nothing for 60 s. It holds about one session for each GiB of the machine's memory,
+and tells the next client that it's full.
 
 ## How it decides
 **Triggers.** Shaking is a sample's distance from the signal's recent mean, so a sensor's offset
 doesn't matter. A trigger begins when the short average of that reaches `trigger` times the long
 one. That sample is the onset, so a gentle arrival is timed a little late. The long average stays
-frozen until the trigger ends. At the start and after any gap, a station learns its background for
-`long` before it can trigger. Shaking that begins in that time isn't reported, even if it goes on.
-The station waits for it to fall to `release`, for up to `longest` more.
+frozen until the trigger ends. It rises until the trigger begins, so keep `trigger` well below
+`long` over `short`, or even strong shaking may not reach it.
+
+At the start and after any gap, a station learns its background for `long` before it can trigger.
+Shaking that begins in that time isn't reported, even if it goes on. The station waits for it to
+fall to `release`, for up to `longest` more.
 
 **Events.** A trigger is part of an event if it falls in any stretch of `spread` that has onsets
 from `sites` separate sites. Otherwise it's lone. Events whose clips would overlap are one event.
@@ -107,7 +112,8 @@ to the length of the recording.
 
 ## What's proved, and what's tested
 The proofs begin where a data line has been parsed, and stop at a report that's ready to be written
-as lines. Between those, this is proved for any samples in any order:
+as lines. They take each station's site and rate as given. Between those, this is proved for any
+samples in any order:
 
 - **Samples.** A line is refused only for an unknown station or a bad time, and then changes
   nothing. Otherwise the station that it names accepts its samples unchanged and at their own times,
@@ -133,14 +139,15 @@ as lines. Between those, this is proved for any samples in any order:
 The proofs are about calls that return. They don't rule out a panic or an endless loop.
 
 Only tested:
-- The averages themselves, and so that sharp shaking is timed at its arrival.
-- That a station cuts a trigger short only at a gap.
+- The averages themselves, including that sharp shaking is timed at its arrival.
+- That a station cuts a trigger short only at a gap, and that a line with no values moves it on.
 - Which agreements are merged into one event, how events are numbered and counted, that an `event`
-  line names all of its sites, and how soon a clip is sent.
+  line names all the sites that began it, and how soon a clip is sent.
 - That interleaving doesn't change the reports.
 - Reading and writing the lines, which includes sending each report and each `ignored`.
+- That a station gets the site and the rate that you declared.
 - Each setting's name and range, and its default, which a test reads from the table above.
-- Sessions that are cut short, and that memory is given back in quiet time.
+- Sessions that are cut short, clients that read late, and that memory is given back in quiet time.
 - The largest sizes and the limits that end a session, on the built server, where every clipped
   sample is compared with the original.
 
