@@ -145,6 +145,61 @@ test "a missing sample doesn't make an event of trains that are 17 s apart" with
   })
 }
 
+// Declares a station for each letter, at a site of its own and one sample a second, and starts.
+fn network(names: Str) -> Text {
+  names.char_list().map(name => "station {name} {name.lower_ascii()} 1\n").join("") + "start\n"
+}
+
+// A line for each sample from second `from` until just before `to`, in order of time.
+fn seconds(names: Str, from: Int, to: Int, value_at: fn(Char, Int) -> Int?) -> Text {
+  var lines = ""
+  for second in from..to {
+    for name in names.chars {
+      if value_at(name, second) is some(value) {
+        lines.add("data {name} {second * 1000} {value}\n")
+      }
+    }
+  }
+
+  lines
+}
+
+fn quake_at_80(second: Int) -> Int {
+  if second == 80 { 900 } else { second % 2 }
+}
+
+// The whole reply to two minutes of samples from A, B and C.
+fn reply_to(connection: Str, settings: Str, value_at: fn(Char, Int) -> Int?) -> Text {
+  send(connection, "{settings}{network("ABC")}{seconds("ABC", 0, 120, value_at)}end\n")
+}
+
+fn without_clips(reply: Str) -> List<Text> {
+  reply.lines()
+    .filter(line => line != "ready" and not line.starts_with("clip "))
+    .map(line => copy line)
+}
+
+// What's said of a spike at one second, if it's the first event and each of these stations has it.
+fn event_lines(names: Str, second: Int) -> List<Text> {
+  time = second * 1000
+  sites = names.char_list().map(name => "{name.lower_ascii()}")
+  onsets = names.char_list().map(name => "onset 1 {name} {name.lower_ascii()} {time} {time + 2000}")
+  ["event 1 {time - 10_000} {sites.join(" ")}"] + onsets + ["done 1 {time + 7000}"]
+}
+
+fn lossy_quake(name: Char, second: Int) -> Int? {
+  if name == 'C' and second % 25 == 24 { none } else { quake_at_80(second) }
+}
+
+test "a station that loses a sample every 25 s still has its part in an event" with scenarios {
+  with_server(() => {
+    reply = reply_to("a", "", lossy_quake)
+    expect without_clips(reply) == event_lines("ABC", 80) + ["end 1 0"]
+    expect reply.lines().filter(line => line.starts_with("clip 1 C "))
+      == ["clip 1 C 70000 0 1 0 1", "clip 1 C 75000 1 0 1 0 1 900 1 0 1 0 1 0"]
+  })
+}
+
 test "a bad data line is refused with its reason" with scenarios {
   cases: List<(Text, Text)> = [
     ("set sites 3", "expected data STATION TIME VALUE... or end"),
