@@ -116,6 +116,11 @@ test "an hour of random noise doesn't trigger with the usual settings" {
 // Shaking of this size, with noise, from tick `from` until just before `to`.
 data Burst { from: Int, to: Int, size: Int }
 
+fn swing_at(tick: Int, bursts: [Burst], edit rng: random.Rng) -> Int {
+  size = bursts.filter(burst => burst.from <= tick < burst.to).sum(burst => burst.size) + 10
+  (size - rng.below(size / 2)) * if tick % 2 == 0 { 1 } else { -1 }
+}
+
 // The signal starts at tick 0, or else resumes there after a gap.
 fn onsets_of(bursts: [Burst], has_gap: Bool, chosen: Settings, edit rng: random.Rng) -> List<Int> {
   var detector = Detector(chosen, 100), found = List<Trigger>()
@@ -123,8 +128,7 @@ fn onsets_of(bursts: [Burst], has_gap: Bool, chosen: Settings, edit rng: random.
   for tick in first..(bursts.map(burst => burst.to).max() else panic("there's a burst")) {
     if tick == -1 { continue }
 
-    size = bursts.filter(burst => burst.from <= tick < burst.to).sum(burst => burst.size) + 10
-    value = i32((size - rng.below(size / 2)) * if tick % 2 == 0 { 1 } else { -1 })
+    value = i32(swing_at(tick, bursts, edit rng))
     if detector.feed(Sample { time: tick * 100, value }) is some(ended) { found.push(ended) }
   }
 
@@ -153,4 +157,68 @@ test "sharp shaking is timed at its arrival, or missed if the station was still 
     expect onsets_of(bursts, rng.below(2) == 0, chosen, edit rng)
       == bursts.map(burst => burst.from).filter(tick => tick >= long).map(tick => tick * 100)
   }
+}
+
+// What a lossy link delivers without a break, from tick `from` until just before `to`.
+data Run { from: Int, to: Int, offset: Int }
+
+// Runs of up to 20 s, with up to 10 s missing between them. Each has an offset of its own.
+fn lossy_runs(count: Int, edit rng: random.Rng) -> List<Run> {
+  var runs = List<Run>(), from = 0
+  for _ in 0..count {
+    to = from + [1, 10, 21, 40, 100, 200][rng.below(6)]
+    runs.push(Run { from, to, offset: rng.below(2_000_000_000) - 1_000_000_000 })
+    from = to + [1, 1, 10, 100][rng.below(4)]
+  }
+
+  runs
+}
+
+// This too goes by when the shaking really began, and by which samples were sent.
+test "on a lossy link, shaking gets its true onset once, unless it came too soon after a gap" {
+  set_time_limit(120s)
+  var timed = 0, missed = 0
+  for seed in 0..1000 {
+    var rng = random.new(u64(seed))
+    long = [100, 300][rng.below(2)]
+    longest = [50, 600][rng.below(2)]
+    runs = lossy_runs(70, edit rng)
+    ticks = runs.flat_map(run => List.filled_by(run.to - run.from, i => run.from + i))
+    learned_at = ticks[long]
+
+    // A crack, a train or a storm, which often comes just as the station has learned or settled.
+    arrival = match rng.below(4) {
+      0 => learned_at - 1 + rng.below(3)
+      1 => runs[rng.below(20)].from + 19 + rng.below(3)
+      else => rng.below(2 * learned_at)
+    }
+
+    // A far stronger quake comes once that's over, or has become the background.
+    last = runs.first_where(
+      run => run.from > max(arrival, learned_at) + longest and run.to - run.from > 21
+    ) else panic("the link is up for long enough")
+    bursts = [
+      Burst { from: arrival, to: arrival + [1, 30, 100_000][rng.below(3)], size: 2000 },
+      Burst { from: last.from + 21, to: last.to, size: 1_000_000 },
+    ]
+
+    chosen = Settings { long: long * 100, longest: longest * 100 }
+    var detector = Detector(chosen, 100), found = List<Trigger>()
+    for run in runs.filter(each => each.from <= last.from) {
+      for tick in run.from..run.to {
+        value = i32(run.offset + swing_at(tick, bursts, edit rng))
+        if detector.feed(Sample { time: tick * 100, value }) is some(ended) { found.push(ended) }
+      }
+    }
+
+    if detector.interrupt() is some(ended) { found.push(ended) }
+    heard = bursts.filter(burst => {
+      burst.from >= learned_at and runs.any(run => run.from + 20 <= burst.from < run.to)
+    })
+
+    expect found.map(trigger => trigger.onset) == heard.map(burst => burst.from * 100)
+    if heard.size == 2 { timed += 1 } else { missed += 1 }
+  }
+
+  expect timed > 200 and missed > 200
 }
