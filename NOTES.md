@@ -1,12 +1,6 @@
 # Notes
 
 ## Open questions
-- **How long is a station deaf after a gap?** The brief only says that a gap never triggers. Any
-  missing sample makes the station learn its background again, for a whole `long` window, since it
-  may come back at another level. Shaking that begins meanwhile is never a trigger, even if it's a
-  real quake that outlasts the window, and the analyst isn't told. The station's samples still go
-  into clips, but one that drops samples more often than that never triggers. The alternative is to
-  keep the background across a short gap, which risks a trigger when the signal resumes.
 - **Is filler a gap?** A gap is a time for which no sample was sent. Zeros that an archive put in a
   gap's place can't be told from real samples, so they count as real, and 2 s of them at three
   sites can be an event. Leave them out. The alternative is a setting that names a filler value.
@@ -35,8 +29,8 @@
    once, as an onset or as a lone trigger.
 3. A clip has the samples that I sent, exactly and at their own times, from the lead-in to the tail.
    No sample comes back twice.
-4. A gap in the data never counts as a trigger when the signal resumes, and the end of the learning
-   that follows it is never taken for an onset.
+4. A gap of any length never makes a trigger, nor a second onset for the same shaking, whatever
+   offset the signal resumes at. The end of the learning or settling is never taken for an onset.
 5. A disturbance doesn't raise the background that it's measured against while its trigger lasts.
 6. How I interleave the stations or split their lines doesn't change the results, as long as no
    station falls more than `wait` behind. If samples aren't used, I'm told.
@@ -44,7 +38,10 @@
 ## Other rules
 - A background of less than one count is taken as one, so a flat signal doesn't trigger on a
   flicker.
-- A gap ends an open trigger at the first missing sample. Its onset still counts.
+- A trigger that a gap ends still counts, with its own onset.
+- Shaking that begins in a short gap is taken to begin when it reaches `trigger` afterward.
+- For the first `short` after a short gap, shaking only reaches `trigger` if it would when spread over
+  a whole `short`. So a loud sample or two doesn't start a wait.
 - An onset exactly `spread` after another agrees with it.
 - If a sample is sent twice, the first value stands.
 - One site's wrong clock can't by itself make other sites late. But a station's time never goes

@@ -86,6 +86,7 @@ time. A stretch of time includes its start and leaves out its end.
 | `lead` | 10000 | How long a clip runs before the first onset. |
 | `tail` | 5000 | How long it runs after the last trigger ends. |
 | `wait` | 60000 | How far a station may fall behind two separate sites before it counts as having a gap. |
+| `bridge` | 10000 | The most time that may be missing in a short gap, across which a station keeps its background. |
 
 A session can have 256 stations, lines of 1 MiB, and 10 million samples waiting to be judged or
 clipped. Read while you send: once reports back up, the server takes up to 64 MiB more, and resets a
@@ -99,9 +100,19 @@ one. That sample is the onset, so a gentle arrival is timed a little late. The l
 frozen until the trigger ends. It rises until the trigger begins, so keep `trigger` well below
 `long` over `short`, or even strong shaking may not reach it.
 
-At the start and after any gap, a station learns its background for `long` before it can trigger.
+**Gaps.** A gap ends an open trigger at the first missing sample. It's short if the missing time is
+at most `bridge`, and otherwise long.
+
+At the start and after a long gap, a station learns its background for `long` before it can trigger.
 Shaking that begins in that time isn't reported, even if it goes on. The station waits for it to
-fall to `release`, for up to `longest` more.
+fall to `release`, for up to `longest` after the learning ends.
+
+After a short gap, it keeps its background, or goes on learning it. Missing time doesn't count toward
+`long`. It takes its level and its recent shaking afresh, and settles for twice `short`, in which no
+trigger begins. It waits out any shaking that reaches `trigger` meanwhile, or that was already under
+way, and doesn't report it. A background that it had learned before that shaking stays frozen. The
+wait ends once the station has settled, and the shaking either is down to `release` or began
+`longest` ago, in which case it becomes the background.
 
 **Events.** A trigger is part of an event if it falls in any stretch of `spread` that has onsets
 from `sites` separate sites. Otherwise it's lone. Events whose clips would overlap are one event.

@@ -14,25 +14,27 @@ pub type Detector {
   pub readonly settings: Settings,
   pub readonly period: Period,
   pub readonly expected: Int = start_of_time,  // when the next sample is due
-  resumed_at: Int = start_of_time,             // the time of the first sample since the last gap
-  pub readonly onset: Int? = none,             // of the trigger that hasn't ended yet
-  has_missed_onset: Bool = false,              // of shaking that began while it was learning
-  offset: F64 = 0.0,                           // the value that the signal swings around
+  resumed_at: Int = start_of_time,  // the time of the first sample since the last gap
+  settled_at: Int = start_of_time,  // when `recent` can be trusted after a short gap
+  learned_at: Int = start_of_time,  // when it has had `long` of signal, barring more gaps
+  pub readonly onset: Int? = none,  // of the trigger that hasn't ended yet
+  waiting_since: Int? = none,  // when the shaking that it's waiting out began
+  offset: F64 = 0.0,  // the value that the signal swings around
   recent: F64 = 0.0,
   background: F64 = 0.0,
+  averaged: Int = 0,  // how much signal has gone into the background
   pub readonly fed: ProofOnly<List<Sample>> = proof_only([]),
   pub readonly found: ProofOnly<List<Trigger>> = proof_only([]),  // every trigger that has ended
 }
-  // A trigger only begins after a whole long window of unbroken signal.
-  claim if @onset is some(onset) { @resumed_at + @settings.long <= onset < @expected }
-  claim @onset is none or not @has_missed_onset
+  // A trigger only begins once it has learned and settled.
+  claim if @onset is some(onset) { max(@learned_at, @settled_at) <= onset < @expected }
+  claim max(@learned_at, @settled_at) >= @resumed_at + unbroken_lead(@settings)
+  claim @onset is none or @waiting_since is none
   claim is_unbroken(@fed, @period, @resumed_at, @expected)
+  claim is_unbroken(@fed, @period + @settings.bridge, @learned_at - @settings.long, @expected)
   claim @expected <= max_time + @period
 
-  // No sample is missing during a trigger, or for a long window before it.
-  claim every trigger in @found {
-    is_unbroken(@fed, @period, trigger.onset - @settings.long, trigger.end)
-  }
+  claim every trigger in @found { is_clear_of_gaps(trigger, @fed, @period, @settings) }
 
   // Triggers come one after another, so none is found twice.
   claim are_apart(@found)
@@ -43,6 +45,21 @@ pub spec fn are_apart(triggers: [Trigger]) -> Bool {
     every j in i + 1..triggers.size { triggers[i].end <= triggers[j].onset }
   }
 }
+
+// Whether no sample is missing during a trigger or for twice `short` before it, and no more than
+// `bridge` is missing at a stretch for `long` before it.
+pub spec fn is_clear_of_gaps(
+  trigger: Trigger,
+  samples: [Sample],
+  period: Int,
+  settings: Settings,
+) -> Bool {
+  is_unbroken(samples, period, trigger.onset - unbroken_lead(settings), trigger.end)
+    and is_unbroken(samples, period + settings.bridge, trigger.onset - settings.long, trigger.end)
+}
+
+// That's twice `short` in any setup that's accepted.
+spec fn unbroken_lead(settings: Settings) -> Int { min(2 * settings.short, settings.long) }
 
 spec fn listed(trigger: Trigger?) -> [Trigger] {
   if trigger is some(ended) { [ended] } else { [] }
@@ -63,8 +80,27 @@ pub fn Detector.feed(edit self, sample: Sample) -> Trigger? {
   // Any missing sample is a gap, and the sample after a gap is never part of a trigger.
   claim if sample.time == old @expected {
     @resumed_at == old @resumed_at
+      and @settled_at == old @settled_at
+      and @learned_at == old @learned_at
   } else {
     @resumed_at == sample.time and @onset is none
+  }
+
+  // A short gap costs just the time to settle, and any shaking is waited out. A long one starts
+  // over.
+  claim if sample.time > old @expected {
+    missing = sample.time - old @expected
+    if missing <= @settings.bridge {
+      identical(@background, old @background)
+        and @settled_at == sample.time + 2 * @settings.short
+        and @learned_at
+          == old @learned_at + if old @expected < old @learned_at { missing } else { 0 }
+        and @waiting_since == if old @onset is none { old @waiting_since } else { old @onset }
+    } else {
+      @settled_at == sample.time
+        and @learned_at == sample.time + @settings.long
+        and @waiting_since is none
+    }
   }
 
   // A trigger is returned just when it stops being open, and it never reaches into a gap.
@@ -82,33 +118,43 @@ pub fn Detector.feed(edit self, sample: Sample) -> Trigger? {
     level = @recent / max(old @background, 1.0)
     (@onset is not none) == match old @onset {
       none => level >= @settings.trigger
-        and sample.time >= @resumed_at + @settings.long
-        and not old @has_missed_onset
+        and sample.time >= max(@learned_at, @settled_at)
+        and old @waiting_since is none
       some(onset) => level > @settings.release and sample.time < onset + @settings.longest
     }
   }
 
-  // An onset is only missed while learning, and its shaking is waited out just until it's released.
-  claim if sample.time == old @expected and old @onset is none {
+  // An onset is only missed while learning or settling. Shaking is waited out until the station has
+  // settled, and then just until it's released or has lasted too long.
+  claim if sample.time == old @expected {
     level = @recent / max(old @background, 1.0)
-    learned_at = @resumed_at + @settings.long
-    @has_missed_onset
-      == if old @has_missed_onset {
-        level > @settings.release and sample.time < learned_at + @settings.longest
+    share = F64(min(sample.time - @resumed_at, @settings.short)) / F64(@settings.short)
+    shown = if sample.time < @settled_at { level * share } else { level }
+    match old @waiting_since {
+      none => if @onset is none and old @onset is none and shown >= @settings.trigger {
+        @waiting_since == sample.time
       } else {
-        level >= @settings.trigger and sample.time < learned_at
+        @waiting_since is none
       }
-  } else {
-    not @has_missed_onset
+      some(began) => if sample.time < @settled_at
+          or (level > @settings.release
+            and sample.time < max(began, @learned_at) + @settings.longest) {
+        @waiting_since == began
+      } else {
+        @waiting_since is none
+      }
+    }
   }
 
-  // The background is frozen from a trigger's first sample to its last.
-  claim if @onset is not none { identical(@background, old @background) }
+  // The background is frozen from a trigger's first sample to its last, and likewise while it waits
+  // out shaking that began once it had learned.
+  claim if @onset is not none or (@waiting_since is some(began) and began >= @learned_at) {
+    identical(@background, old @background)
+  }
 
   if sample.time > @expected { return @resume(sample) }
 
-  elapsed = sample.time - @resumed_at
-  short_weight = weight(@period, @settings.short, elapsed)
+  short_weight = weight(@period, @settings.short, sample.time - @resumed_at)
   swing = F64(sample.value) - @offset
   @offset += swing * short_weight
   @recent += (swing.abs() - @recent) * short_weight
@@ -130,53 +176,80 @@ pub fn Detector.feed(edit self, sample: Sample) -> Trigger? {
     return ended
   }
 
-  if ratio >= @settings.trigger and elapsed >= @settings.long and not @has_missed_onset {
-    @onset = sample.time
-    return none
+  is_settled = sample.time >= @settled_at
+  shown = if is_settled { ratio } else { ratio * @share_of_short(sample.time) }
+  if @waiting_since is none and shown >= @settings.trigger {
+    if is_settled and sample.time >= @learned_at {
+      @onset = sample.time
+      return none
+    }
+
+    // As a trigger, this would be timed at the end of the learning or the settling, and so agree
+    // with other sites because of a gap.
+    @waiting_since = sample.time
   }
 
-  @background += (swing.abs() - @background) * weight(@period, @settings.long, elapsed)
-
-  // Shaking that begins while it's learning is waited out. As a trigger it would be timed at the
-  // end of the learning, and so agree with other sites because of a gap.
-  @has_missed_onset = if @has_missed_onset {
-    ratio > @settings.release
-  } else {
-    ratio >= @settings.trigger
-  }
-
-  if @has_missed_onset and elapsed >= @settings.long + @settings.longest {
-    @has_missed_onset = false
-    @background = @recent
-  }
-
+  is_frozen = @waiting_since is some(began) and began >= @learned_at
+  if not is_frozen { @learn(swing) }
+  if is_settled and @waiting_since is some(began) { @end_wait_if_due(began, sample.time, ratio) }
   none
 }
 
-// Forgets all that was learned, since a sensor may come back with another offset or gain.
+// How much of the short window has been filled since the last gap. A sample or two can reach
+// `trigger` by chance, and the wait that followed could last through a whole storm.
+fn Detector.share_of_short(self, now: Int) -> F64 {
+  F64(min(now - @resumed_at, @settings.short)) / F64(@settings.short)
+}
+
+fn Detector.learn(edit self, swing: F64) {
+  @averaged += @period
+  @background += (swing.abs() - @background) * weight(@period, @settings.long, @averaged)
+}
+
+fn Detector.end_wait_if_due(edit self, began: Int, now: Int, ratio: F64) {
+  if ratio > @settings.release {
+    if now < max(began, @learned_at) + @settings.longest { return }
+    @background = @recent
+  }
+
+  @waiting_since = none
+}
+
+// Takes the first sample after a gap. A sensor may come back from any gap with another offset, and
+// from a long one with another gain too.
 fn Detector.resume(edit self, sample: Sample) -> Trigger? {
   proved require sample.time > @expected
 
   ended = @interrupt()
-  self = Detector {
-    settings: @settings,
-    period: @period,
-    expected: sample.time + @period,
-    resumed_at: sample.time,
-    offset: F64(sample.value),
-    fed: proof_only(@fed + [sample]),
-    found: @found,
+  missing = sample.time - @expected
+  if missing <= @settings.bridge {
+    @settled_at = sample.time + 2 * @settings.short
+    if @expected < @learned_at { @learned_at += missing }
+  } else {
+    @settled_at = sample.time
+    @learned_at = sample.time + @settings.long
+    @waiting_since = none
+    @background = 0.0
+    @averaged = 0
   }
 
+  @expected = sample.time + @period
+  @resumed_at = sample.time
+  @offset = F64(sample.value)
+  @recent = 0.0
+  @fed = proof_only(@fed + [sample])
   ended
 }
 
-// Ends the open trigger, if any, because the sample that's due will never come.
+// Ends the open trigger, if any, because the sample that's due will never come. The rest of its
+// shaking is waited out, so that it doesn't get a second onset.
 pub fn Detector.interrupt(edit self) -> Trigger? {
   claim @onset is none and @found == old @found + listed(result)
   claim result == (old @onset).map(onset => Trigger { onset, end: @expected })
+  claim @waiting_since == if old @onset is none { old @waiting_since } else { old @onset }
 
   ended = Trigger { onset: try @onset, end: @expected }
+  @waiting_since = @onset
   @onset = none
   @found = proof_only(@found + [ended])
   ended

@@ -89,12 +89,14 @@ test "a lasting rise becomes the background, and a quake on top of it still trig
 }
 
 test "a gap ends a trigger at the first missing sample" {
-  found = triggers_in([shaking(0, 20, 10), shaking(20, 22, 1000), shaking(23, 60, 1000)])
+  chosen = Settings { ..settings, bridge: each(0, 10_000) }
+  found = triggers_in([shaking(0, 20, 10), shaking(20, 22, 1000), shaking(23, 60, 1000)], chosen)
   expect found == [Trigger { onset: 20_000, end: 22_000 }]
 }
 
 test "a station triggers again once it has learned its background after a gap" {
-  found = triggers_in([shaking(0, 20, 10), shaking(21, 31, 10), shaking(31, 32, 1000)])
+  chosen = Settings { ..settings, bridge: each(0, 10_000) }
+  found = triggers_in([shaking(0, 20, 10), shaking(21, 31, 10), shaking(31, 32, 1000)], chosen)
   expect found == [Trigger { onset: 31_000, end: 32_000 }]
 }
 
@@ -121,7 +123,7 @@ fn swing_at(tick: Int, bursts: [Burst], edit rng: random.Rng) -> Int {
   (size - rng.below(size / 2)) * if tick % 2 == 0 { 1 } else { -1 }
 }
 
-// The signal starts at tick 0, or else resumes there after a gap.
+// The signal starts at tick 0, or else resumes there after a gap of 100 ms.
 fn onsets_of(bursts: [Burst], has_gap: Bool, chosen: Settings, edit rng: random.Rng) -> List<Int> {
   var detector = Detector(chosen, 100), found = List<Trigger>()
   first = if has_gap { -400 } else { 0 }
@@ -144,7 +146,7 @@ test "sharp shaking is timed at its arrival, or missed if the station was still 
     long = [100, 300][rng.below(2)]
     longest = [50, 600][rng.below(2)]
     (trigger, release) = [(3.0, 1.5), (2.0, 1.0), (4.0, 2.0)][rng.below(3)]
-    chosen = Settings { long: long * 100, longest: longest * 100, trigger, release }
+    chosen = Settings { long: long * 100, longest: longest * 100, trigger, release, bridge: 99 }
 
     // A crack, a train or a storm, and later a quake that's far stronger.
     arrival = if rng.below(4) == 0 { long - 2 + rng.below(4) } else { rng.below(2 * long) }
@@ -193,10 +195,12 @@ test "on a lossy link, shaking gets its true onset once, unless it came too soon
       else => rng.below(2 * learned_at)
     }
 
-    // A far stronger quake comes once that's over, or has become the background.
-    last = runs.first_where(
-      run => run.from > max(arrival, learned_at) + longest and run.to - run.from > 21
-    ) else panic("the link is up for long enough")
+    // A far stronger quake comes once that's over, or has become the background. A station can only
+    // see shaking from the second sample of a run.
+    seen_in = runs.first_where(run => run.to > max(arrival, run.from + 1)) else panic("it's seen")
+    over_at = max(max(arrival, seen_in.from + 1), learned_at) + longest
+    last = runs.first_where(run => run.from > over_at and run.to - run.from > 21)
+      else panic("the link is up for long enough")
     bursts = [
       Burst { from: arrival, to: arrival + [1, 30, 100_000][rng.below(3)], size: 2000 },
       Burst { from: last.from + 21, to: last.to, size: 1_000_000 },

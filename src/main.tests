@@ -129,10 +129,12 @@ fn train_line(name: Str, from: Int, to: Int, arrival: Int) -> Text {
 }
 
 test "a missing sample doesn't make an event of trains that are 17 s apart" with scenarios {
+  bridge = each(0, 10_000)
   with_server(() => {
+    expect send("a", "set bridge {bridge}\n") == ""
     expect send("a", "station A a 10\nstation B b 10\nstation C c 10\nstart\n") == "ready\n"
 
-    // A's gap ends at 60 s, so it's learning its background when its train comes at 82 s.
+    // A's gap ends at 60 s, so unless it's bridged, A is learning when its train comes at 82 s.
     lines = [
       train_line("A", 0, 599, 820),
       train_line("B", 0, 2000, 905),
@@ -140,8 +142,12 @@ test "a missing sample doesn't make an event of trains that are 17 s apart" with
       train_line("A", 600, 2000, 820),
     ]
 
-    expect send("a", "{lines.join("")}end\n").lines().filter(line => not line.starts_with("clip "))
-      == ["lone B b 90500 136900", "lone C c 99100 145500", "end 0 2"]
+    expect without_clips(send("a", "{lines.join("")}end\n"))
+      == if bridge == 0 {
+        ["lone B b 90500 136900", "lone C c 99100 145500", "end 0 2"]
+      } else {
+        ["lone A a 82100 128500", "lone B b 90500 136900", "lone C c 99100 145500", "end 0 3"]
+      }
   })
 }
 
@@ -197,6 +203,8 @@ test "a station that loses a sample every 25 s still has its part in an event" w
     expect without_clips(reply) == event_lines("ABC", 80) + ["end 1 0"]
     expect reply.lines().filter(line => line.starts_with("clip 1 C "))
       == ["clip 1 C 70000 0 1 0 1", "clip 1 C 75000 1 0 1 0 1 900 1 0 1 0 1 0"]
+    expect without_clips(reply_to("b", "set bridge 0\n", lossy_quake))
+      == ["lone A a 80000 82000", "lone B b 80000 82000", "end 0 2"]
   })
 }
 

@@ -16,6 +16,7 @@ data Rules {
   lead: Int,
   tail: Int,
   wait: Int,
+  bridge: Int,
 }
 
 const default_rules: Rules = Rules {
@@ -29,6 +30,7 @@ const default_rules: Rules = Rules {
   lead: 10_000,
   tail: 5000,
   wait: 60_000,
+  bridge: 10_000,
 }
 
 data Point { time: Int, value: i32 }
@@ -75,41 +77,92 @@ fn take_in(streams: [Stream], lines: [Line], rules: Rules) -> (List<Stream>, Lis
   (used, notices)
 }
 
-fn unbroken_runs(stream: Stream) -> List<List<Point>> {
+// Cuts a stream at each gap that's too long to bridge.
+fn bridged_runs(stream: Stream, rules: Rules) -> List<List<Point>> {
   var runs = List<List<Point>>()
   for i, point in stream.points {
-    if i == 0 or point.time - stream.points[i - 1].time > stream.period { runs.push([]) }
+    if i == 0 or point.time - stream.points[i - 1].time > stream.period + rules.bridge {
+      runs.push([])
+    }
+
     runs[runs.size - 1].push(point)
   }
 
   runs
 }
 
+type Mood =
+  | quiet
+  | triggered
+  | waiting_frozen(deadline: Int)
+  | waiting_unlearned  // for shaking that began while it was learning
+
 fn shakes_in(run: [Point], stream: Stream, rules: Rules) -> List<Shake> {
-  var shakes = List<Shake>(), is_open = false, is_missed = false
-  var offset = F64(run[0].value), recent = 0.0, background = 0.0
-  for point in run[1..] {
-    age = point.time - run[0].time
+  var shakes = List<Shake>(), mood = Mood.quiet
+  var offset = F64(run[0].value), recent = 0.0, background = 0.0, swings = 0
+  var first = 0  // the index of the first point since the last gap
+  var learning_ends = run[0].time + rules.long
+  for i in 1..run.size {
+    point = run[i]
+    is_learning = i * stream.period < rules.long
+    if is_learning { learning_ends = point.time + rules.long - i * stream.period }
+    if point.time > run[i - 1].time + stream.period {
+      if mood is :triggered {
+        mood = :waiting_frozen(shakes[shakes.size - 1].onset + rules.longest)
+      }
+
+      first = i
+      offset = F64(point.value)
+      recent = 0.0
+      continue
+    }
+
+    age = (i - first) * stream.period
+    is_settling = first > 0 and age < 2 * rules.short
     short_share = F64(stream.period) / F64(min(age, rules.short))
     size = (F64(point.value) - offset).abs()
     offset += (F64(point.value) - offset) * short_share
     recent += (size - recent) * short_share
     ratio = recent / max(background, 1.0)
 
-    if is_open {
-      edit shake = shakes[shakes.size - 1]
-      is_shaking = ratio > rules.release
-      is_open = is_shaking and point.time < shake.onset + rules.longest
-      if is_open { shake.end += stream.period } else if is_shaking { background = recent }
-    } else if age >= rules.long and ratio >= rules.trigger and not is_missed {
-      is_open = true
-      end = point.time + stream.period
-      shakes.push(Shake { name: stream.name, site: stream.site, onset: point.time, end })
-    } else {
-      background += (size - background) * (F64(stream.period) / F64(min(age, rules.long)))
-      is_shaking = if is_missed { ratio > rules.release } else { ratio >= rules.trigger }
-      is_missed = is_shaking and age < rules.long + rules.longest
-      if is_shaking and not is_missed { background = recent }
+    filled = if is_settling and age < rules.short { F64(age) / F64(rules.short) } else { 1.0 }
+    if mood is :quiet and ratio * filled >= rules.trigger {
+      if is_learning {
+        mood = :waiting_unlearned
+      } else if is_settling {
+        mood = :waiting_frozen(point.time + rules.longest)
+      } else {
+        mood = :triggered
+        shakes.push(Shake {
+          name: stream.name,
+          site: stream.site,
+          onset: point.time,
+          end: point.time,
+        })
+      }
+    }
+
+    if mood is :quiet | :waiting_unlearned {
+      swings += 1
+      background += (size - background)
+        * (F64(stream.period) / F64(min(swings * stream.period, rules.long)))
+    }
+
+    deadline = match mood {
+      :quiet => continue
+      :triggered => shakes[shakes.size - 1].onset + rules.longest
+      :waiting_frozen(time) => time
+      :waiting_unlearned => learning_ends + rules.longest
+    }
+
+    if is_settling { continue }
+    if ratio <= rules.release {
+      mood = :quiet
+    } else if point.time >= deadline {
+      mood = :quiet
+      background = recent
+    } else if mood is :triggered {
+      shakes[shakes.size - 1].end += stream.period
     }
   }
 
@@ -125,7 +178,7 @@ fn sites_from(start: Int, shakes: [Shake], rules: Rules) -> List<Text> {
 fn expected_facts(sent: [Stream], lines: [Line], rules: Rules) -> List<Text> {
   (streams, notices) = take_in(sent, lines, rules)
   shakes = streams
-    .flat_map(stream => unbroken_runs(stream).flat_map(run => shakes_in(run, stream, rules)))
+    .flat_map(stream => bridged_runs(stream, rules).flat_map(run => shakes_in(run, stream, rules)))
     .sorted_by(shake => shake.onset)
   agreed_starts = shakes
     .map(shake => shake.onset)
@@ -199,6 +252,7 @@ fn random_rules(edit rng: random.Rng) -> Rules {
     lead: pick(edit rng, [0, 1000, 4300, 65_000]),
     tail: pick(edit rng, [0, 2000, 9100]),
     wait: 180_000,
+    bridge: pick(edit rng, [0, 500, 999, 10_000, 30_000]),
   }
 }
 
@@ -294,6 +348,7 @@ fn Rules.named_values(self) -> List<(Text, Text)> {
     ("lead", "{@lead}"),
     ("tail", "{@tail}"),
     ("wait", "{@wait}"),
+    ("bridge", "{@bridge}"),
   ]
 }
 

@@ -24,6 +24,7 @@ pub data Settings {
   lead: Span = 10_000,        // how long a clip runs before the first onset
   tail: Span = 5000,          // how long it runs after the last trigger ends
   wait: Span = 60_000,        // how far a station may fall behind before it counts as having a gap
+  bridge: Span = 10_000,      // the longest gap across which a station keeps its background
 }
 
 pub data StationInfo { name: Text, site: Text, period: Period }
@@ -55,6 +56,7 @@ pub fn Setup.set(edit self, name: Str, value: Str) fails Refusal {
     "lead" => @settings.lead = span(value)
     "tail" => @settings.tail = span(value)
     "wait" => @settings.wait = span(value)
+    "bridge" => @settings.bridge = span(value)
     else => refuse("unknown setting")
   }
 }

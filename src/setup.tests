@@ -22,6 +22,7 @@ const unusual_values: List<(Text, Text)> = [
   ("lead", "17"),
   ("tail", "18"),
   ("wait", "19"),
+  ("bridge", "20"),
 ]
 
 fn settings_after(changes: [(Text, Text)]) -> Settings {
@@ -42,6 +43,7 @@ test "each name sets its own setting and no other, in any order" {
     lead: 17,
     tail: 18,
     wait: 19,
+    bridge: 20,
   }
 }
 
@@ -53,7 +55,7 @@ test "every default is the one in README.md" {
 test "each setting takes both ends of its range, and nothing beyond them" {
   cases: List<(List<Text>, List<Text>, List<Text>)> = [
     (["sites"], ["2", "256"], ["1", "257"]),
-    (["spread", "lead", "tail", "wait"], ["0", "86400000"], ["-1", "86400001"]),
+    (["spread", "lead", "tail", "wait", "bridge"], ["0", "86400000"], ["-1", "86400001"]),
     (["short", "long", "longest"], ["1", "3600000"], ["0", "3600001"]),
     (["trigger", "release"], ["1", "1000"], ["0.999", "1000.001", "nan", "NaN", "inf"]),
   ]

@@ -2,11 +2,11 @@
 // once no sample that's still to come could change the verdict. So the reports don't depend on how
 // the streams were interleaved.
 import ./agreement { is_agreement, same_agreements }
-import ./detector { Trigger }
+import ./detector { Trigger, is_clear_of_gaps }
 import ./event { Event }
 import ./recording
 import ./report { Report, samples_in, triggers_in }
-import ./sample { Time, between, end_of_time, is_unbroken, max_time, since, start_of_time }
+import ./sample { Time, between, end_of_time, max_time, since, start_of_time }
 import ./setup { Refusal, Settings, Setup, StationInfo, max_period, refuse }
 import ./station { Station, is_extended, is_valid_line }
 

@@ -53,12 +53,12 @@ spec fn has_same_input(before: [Station], after: [Station]) -> Bool {
   }
 }
 
-// Whether that station's detector found `trigger`, with no gap in it or for a long window before.
+// Whether that station's detector found `trigger`, with no gap in it or too soon before it.
 spec fn Watch.has_detected(self, station: StationInfo, trigger: Trigger) -> Bool {
   any each in @stations {
     each.info == station
       and each.detector.found.has(trigger)
-      and is_unbroken(each.accepted(), station.period, trigger.onset - @settings.long, trigger.end)
+      and is_clear_of_gaps(trigger, each.accepted(), station.period, @settings)
   }
 }
 
