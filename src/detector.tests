@@ -100,6 +100,64 @@ test "a station triggers again once it has learned its background after a gap" {
   expect found == [Trigger { onset: 31_000, end: 32_000 }]
 }
 
+test "a gap is short if exactly `bridge` is missing, and long if any more is" {
+  signal = [shaking(0, 20, 10), shaking(23, 25, 10), shaking(25, 26, 1000)]
+  expect triggers_in(signal, Settings { ..settings, bridge: 3000 })
+    == [Trigger { onset: 25_000, end: 26_000 }]
+  expect triggers_in(signal, Settings { ..settings, bridge: 2999 }) == []
+}
+
+test "learning goes on after a short gap, whose time doesn't count" {
+  (arrival, count) = each((14, 0), (15, 1))
+  signal = [shaking(0, 4, 10), shaking(9, arrival, 10), shaking(arrival, 20, 1000)]
+  expect triggers_in(signal).size == count
+}
+
+test "the background stays frozen while shaking is waited out" {
+  // A train begins before the gap, in it or while the station settles. Had it raised the
+  // background, the weaker shaking that follows would be missed.
+  arrival = each(18, 20, 22)
+  train = if arrival < 20 {
+    [shaking(0, arrival, 10), shaking(arrival, 20, 1000), shaking(21, 40, 1000)]
+  } else {
+    [shaking(0, 20, 10), shaking(21, arrival, 10), shaking(max(arrival, 21), 40, 1000)]
+  }
+
+  found = triggers_in(train + [shaking(40, 46, 10), shaking(46, 47, 300)])
+  expect found.map(trigger => trigger.onset)
+    == if arrival < 20 { [18_000, 46_000] } else { [46_000] }
+}
+
+test "a wait ends `longest` after its shaking began, or else once the station has settled" {
+  // The shaking begins at 20 s, and becomes the background at the first sample of second `over`.
+  (resumed, over) = each((70, 80), (78, 80), (79, 81), (82, 84))
+  for quake in [over, over + 1] {
+    found = triggers_in([
+      shaking(0, 20, 10),
+      shaking(20, resumed - 5, 1000),
+      shaking(resumed, quake, 1000),
+      shaking(quake, quake + 1, 1_000_000),
+    ])
+
+    expect found[1..].map(trigger => trigger.onset).has(quake * 1000) == (quake > over)
+  }
+}
+
+test "shaking that began while learning is waited out until `longest` after the learning" {
+  // With 2 s missing, the learning ends at 12 s. The later gap doesn't put the limit off.
+  (quake, is_found) = each((17, false), (18, true))
+  signal = [
+    shaking(0, 4, 10),
+    shaking(6, 11, 10),
+    shaking(11, 13, 1000),
+    shaking(14, quake, 3000),
+    shaking(quake, quake + 1, 1_000_000),
+  ]
+
+  found = triggers_in(signal, Settings { ..settings, longest: 5000 })
+  expect found.map(trigger => trigger.onset).has(quake * 1000) == is_found
+}
+
 test "a signal that resumes at any level doesn't trigger" (size: u16, offset: i16, gap: u8) {
   resumed = 21 + Int(gap)
   expect triggers_in([shaking(0, 20, 2), shaking(resumed, resumed + 30, size, offset)]) == []

@@ -208,6 +208,53 @@ test "a station that loses a sample every 25 s still has its part in an event" w
   })
 }
 
+test "a station may come back at another offset, and triggers once it has settled" with scenarios {
+  // Each case is the first second that's missing, the second of a spike if any, and the reports.
+  cases: List<(Int, Int?, List<Text>)> = [
+    (60, none, ["end 0 0"]),
+    (60, 72, event_lines("ABC", 72) + ["end 1 0"]),
+    (60, 71, ["end 0 0"]),
+    (59, 72, ["end 0 0"]),
+  ]
+
+  with_server(() => {
+    for i, (gap, spike, reports) in cases {
+      reply = reply_to("client-{i}", "", (_, second) => {
+        if second < gap { return second % 2 }
+        if second < 70 { return none }
+        50_000 + if spike == second { 900 } else { second % 2 }
+      })
+
+      expect without_clips(reply) == reports
+    }
+  })
+}
+
+test "separate trains don't get a second onset together after a gap" with scenarios {
+  with_server(() => {
+    reply = reply_to("a", "", (name, second) => {
+      if second == 90 { return none }
+      arrival = 41 + 20 * (Int(name) - Int('A'))
+      second % 2 * if arrival <= second <= 109 { 900 } else { 1 }
+    })
+
+    expect without_clips(reply)
+      == ["lone A a 41000 90000", "lone B b 61000 90000", "lone C c 81000 90000", "end 0 3"]
+  })
+}
+
+test "a lasting rise becomes the background, however many gaps it has" with scenarios {
+  with_server(() => {
+    reply = reply_to("a", "set longest 20000\n", (name, second) => {
+      if second == 100 { return 9000 }
+      if name != 'C' or second < 41 { return second % 2 }
+      if second % 10 == 5 { none } else { second % 2 * 100 }
+    })
+
+    expect without_clips(reply) == ["lone C c 41000 45000"] + event_lines("ABC", 100) + ["end 1 1"]
+  })
+}
+
 test "a bad data line is refused with its reason" with scenarios {
   cases: List<(Text, Text)> = [
     ("set sites 3", "expected data STATION TIME VALUE... or end"),
