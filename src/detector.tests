@@ -1,3 +1,4 @@
+import math { tau }
 import random
 
 // Ten samples a second, with a short window of 1 s and a long one of 10 s.
@@ -283,4 +284,34 @@ test "on a lossy link, shaking gets its true onset once, unless it came too soon
   }
 
   expect timed > 200 and missed > 200
+}
+
+// Counts the triggers in a signal whose value at each tick is given, or none if it's missing.
+fn trigger_count(period: Period, ticks: Int, value_at: fn(Int) -> Int?) -> Int {
+  var detector = Detector(Settings {}, period), count = 0
+  for tick in 0..ticks {
+    value = value_at(tick) else continue
+    if detector.feed(Sample { time: tick * period, value: i32(value) }) is not none { count += 1 }
+  }
+
+  count + if detector.interrupt() is none { 0 } else { 1 }
+}
+
+test "ocean swell doesn't trigger once a link stops losing every other second" {
+  from = each(0, 400)
+  swell = List.filled_by(
+    4000,
+    tick => (1000.0 * (F64(tick) * tau / 70.0).sin()).to_int_clamped(-1000, 1000),
+  )
+  expect trigger_count(100, 4000, tick => swell[tick]) == 0
+  expect trigger_count(100, 4000, tick => {
+    if from <= tick < 3000 and tick / 10 % 2 == 1 { none } else { swell[tick] }
+  }) == 0
+}
+
+test "a background isn't learned from samples that each stand alone" {
+  expect trigger_count(1000, 120, tick => tick / 2 % 2 * 100) == 0
+  expect trigger_count(1000, 120, tick => {
+    if tick < 70 and tick % 2 == 1 { none } else { tick / 2 % 2 * 100 }
+  }) == 0
 }
