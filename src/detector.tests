@@ -315,3 +315,31 @@ test "a background isn't learned from samples that each stand alone" {
     if tick < 70 and tick % 2 == 1 { none } else { tick / 2 % 2 * 100 }
   }) == 0
 }
+
+test "a signal that doesn't trigger when it's whole doesn't trigger with gaps" {
+  set_time_limit(120s)
+  for seed in 0..1000 {
+    var rng = random.new(u64(seed))
+
+    // Swell of 3 to 20 s, or else wind that slowly rises or falls, each with a little of the other.
+    (swell, wind) = [(1000.0, 10.0), (1000.0, 200.0), (10.0, 1000.0)][rng.below(3)]
+    cycle = F64(30 + rng.below(170))
+    growth = if wind > swell { F64(rng.below(3) - 1) / 1500.0 } else { 0.0 }
+    whole = List.filled_by(3000, tick => {
+      value = swell * (F64(tick) * tau / cycle).sin()
+        + wind * (growth * F64(tick)).exp() * (rng.float() - 0.5)
+      value.to_int() else panic("it's finite")
+    })
+
+    // For a while the link goes up and down in a steady pattern, with a new offset each time.
+    from = [0, 100, 400][rng.below(3)]
+    to = from + 1 + rng.below(2000)
+    up = [1, 2, 5, 10, 19, 25, 50][rng.below(7)]
+    round = up + [1, 10, 100, 101][rng.below(4)]
+    expect trigger_count(100, whole.size, tick => whole[tick]) == 0
+    expect trigger_count(100, whole.size, tick => {
+      if from <= tick < to and (tick - from) % round >= up { return none }
+      whole[tick] + (tick.clamp(from, to - 1) - from) / round * 7919 % 100 * 10_000
+    }) == 0
+  }
+}
