@@ -40,6 +40,9 @@
   flicker.
 - A trigger that a gap ends still counts, with its own onset.
 - Shaking that begins in a short gap is taken to begin when it reaches `trigger` afterward.
+- While a station settles, shaking can raise its background but not lower it.
+- Learning doesn't end until a fifth of `long` has been settled signal, so a link that never lets a
+  station settle makes it last longer than `long`.
 - For the first `short` after a short gap, shaking only reaches `trigger` if it would when spread over
   a whole `short`. So a loud sample or two doesn't start a wait.
 - An onset exactly `spread` after another agrees with it.

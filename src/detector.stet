@@ -22,7 +22,7 @@ pub type Detector {
   offset: F64 = 0.0,  // the value that the signal swings around
   recent: F64 = 0.0,
   background: F64 = 0.0,
-  averaged: Int = 0,  // how much signal has gone into the background
+  averaged: Int = 0,  // how much settled signal has gone into the background
   pub readonly fed: ProofOnly<List<Sample>> = proof_only([]),
   pub readonly found: ProofOnly<List<Trigger>> = proof_only([]),  // every trigger that has ended
 }
@@ -61,6 +61,14 @@ pub spec fn is_clear_of_gaps(
 // That's twice `short` in any setup that's accepted.
 spec fn unbroken_lead(settings: Settings) -> Int { min(2 * settings.short, settings.long) }
 
+// When the learning ends after a short gap. Missing time doesn't count toward it, and a fifth of
+// `long` has to be settled signal.
+spec fn Detector.learned_after(self, missing: Int, settled_at: Int) -> Int {
+  if @expected >= @learned_at { return @learned_at }
+  lacking = @settings.long / 5 - @averaged
+  if lacking > 0 { max(@learned_at + missing, settled_at + lacking) } else { @learned_at + missing }
+}
+
 spec fn listed(trigger: Trigger?) -> [Trigger] {
   if trigger is some(ended) { [ended] } else { [] }
 }
@@ -93,8 +101,7 @@ pub fn Detector.feed(edit self, sample: Sample) -> Trigger? {
     if missing <= @settings.bridge {
       identical(@background, old @background)
         and @settled_at == sample.time + 2 * @settings.short
-        and @learned_at
-          == old @learned_at + if old @expected < old @learned_at { missing } else { 0 }
+        and @learned_at == (old self).learned_after(missing, @settled_at)
         and @waiting_since == if old @onset is none { old @waiting_since } else { old @onset }
     } else {
       @settled_at == sample.time
@@ -190,7 +197,7 @@ pub fn Detector.feed(edit self, sample: Sample) -> Trigger? {
   }
 
   is_frozen = @waiting_since is some(began) and began >= @learned_at
-  if not is_frozen { @learn(swing) }
+  if not is_frozen { @learn(swing, is_settled) }
   if is_settled and @waiting_since is some(began) { @end_wait_if_due(began, sample.time, ratio) }
   none
 }
@@ -201,9 +208,15 @@ fn Detector.share_of_short(self, now: Int) -> F64 {
   F64(min(now - @resumed_at, @settings.short)) / F64(@settings.short)
 }
 
-fn Detector.learn(edit self, swing: F64) {
-  @averaged += @period
-  @background += (swing.abs() - @background) * weight(@period, @settings.long, @averaged)
+// A level that's taken afresh follows a slow swell too closely, so shaking can read low until the
+// station has settled. If that lowered the background, a run of short gaps would end in a trigger.
+fn Detector.learn(edit self, swing: F64, is_settled: Bool) {
+  if is_settled {
+    @averaged += @period
+    @background += (swing.abs() - @background) * weight(@period, @settings.long, @averaged)
+  } else if @recent > @background {
+    @background += (swing.abs() - @background) * (F64(@period) / F64(@settings.long))
+  }
 }
 
 fn Detector.end_wait_if_due(edit self, began: Int, now: Int, ratio: F64) {
@@ -224,7 +237,13 @@ fn Detector.resume(edit self, sample: Sample) -> Trigger? {
   missing = sample.time - @expected
   if missing <= @settings.bridge {
     @settled_at = sample.time + 2 * @settings.short
-    if @expected < @learned_at { @learned_at += missing }
+    if @expected < @learned_at {
+      @learned_at += missing
+
+      // A link that never lets it settle would leave it with no real background at all.
+      lacking = @settings.long / 5 - @averaged
+      if lacking > 0 { @learned_at = max(@learned_at, @settled_at + lacking) }
+    }
   } else {
     @settled_at = sample.time
     @learned_at = sample.time + @settings.long

@@ -114,6 +114,15 @@ test "learning goes on after a short gap, whose time doesn't count" {
   expect triggers_in(signal).size == count
 }
 
+test "learning needs a fifth of `long` in which the station had settled" {
+  // By 21 s it has had 10 s of signal, of which 0.9 s were settled. It needs 1.9 s.
+  (arrival, count) = each((23, 0), (24, 1))
+  flapping = List.filled_by(10, i => shaking(i * 2, i * 2 + 1, 10))
+  chosen = Settings { ..settings, long: 9500 }
+  signal = flapping + [shaking(21, arrival, 10), shaking(arrival, 30, 1000)]
+  expect triggers_in(signal, chosen).size == count
+}
+
 test "the background stays frozen while shaking is waited out" {
   // A train begins before the gap, in it or while the station settles. Had it raised the
   // background, the weaker shaking that follows would be missed.

@@ -104,9 +104,15 @@ fn shakes_in(run: [Point], stream: Stream, rules: Rules) -> List<Shake> {
   var learning_ends = run[0].time + rules.long
   for i in 1..run.size {
     point = run[i]
-    is_learning = i * stream.period < rules.long
-    if is_learning { learning_ends = point.time + rules.long - i * stream.period }
     if point.time > run[i - 1].time + stream.period {
+      missing_from = run[i - 1].time + stream.period
+      if missing_from < learning_ends {
+        to_go = learning_ends - missing_from
+        settled_to_go = rules.long / 5 - swings * stream.period
+        learning_ends = point.time
+          + max(to_go, if settled_to_go > 0 { 2 * rules.short + settled_to_go } else { 0 })
+      }
+
       if mood is :triggered {
         mood = :waiting_frozen(shakes[shakes.size - 1].onset + rules.longest)
       }
@@ -127,7 +133,7 @@ fn shakes_in(run: [Point], stream: Stream, rules: Rules) -> List<Shake> {
 
     filled = if is_settling and age < rules.short { F64(age) / F64(rules.short) } else { 1.0 }
     if mood is :quiet and ratio * filled >= rules.trigger {
-      if is_learning {
+      if point.time < learning_ends {
         mood = :waiting_unlearned
       } else if is_settling {
         mood = :waiting_frozen(point.time + rules.longest)
@@ -142,10 +148,10 @@ fn shakes_in(run: [Point], stream: Stream, rules: Rules) -> List<Shake> {
       }
     }
 
-    if mood is :quiet | :waiting_unlearned {
-      swings += 1
-      background += (size - background)
-        * (F64(stream.period) / F64(min(swings * stream.period, rules.long)))
+    if mood is :quiet | :waiting_unlearned and (recent > background or not is_settling) {
+      if not is_settling { swings += 1 }
+      window = if is_settling { rules.long } else { min(swings * stream.period, rules.long) }
+      background += (size - background) * (F64(stream.period) / F64(window))
     }
 
     deadline = match mood {
