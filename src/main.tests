@@ -255,6 +255,20 @@ test "a lasting rise becomes the background, however many gaps it has" with scen
   })
 }
 
+test "a far-future line at each of two sites is ignored, and stops no station" with scenarios {
+  before = seconds("ABCDEF", 0, 5, (_, second) => quake_at_80(second))
+  after = seconds("ABCDEF", 5, 120, (_, second) => quake_at_80(second))
+  strays = "data A 900000000000 0\ndata B 900000000000 0\n"
+  with_server(() => {
+    reply = send("a", "{network("ABCDEF")}{before}{strays}{after}end\n")
+    notices: List<Text> = ["ignored A 900000000000 1", "ignored B 900000000000 1"]
+    expect without_clips(reply) == notices + event_lines("ABCDEF", 80) + ["end 1 0"]
+    for name in ["A", "B"] {
+      expect reply.lines().has("clip 1 {name} 70000 0 1 0 1 0 1 0 1 0 1 900 1 0 1 0 1 0")
+    }
+  })
+}
+
 test "a bad data line is refused with its reason" with scenarios {
   cases: List<(Text, Text)> = [
     ("set sites 3", "expected data STATION TIME VALUE... or end"),

@@ -17,6 +17,7 @@ fn main() {
   watch_largest_network(port)
   return_largest_backlog(port)
   refuse_too_much(port)
+  outlast_wrong_clock(port)
   read_late(port)
 
   if exec.stop(server, :term, 10s) is not :exited(0) { panic("the server didn't stop cleanly") }
@@ -77,6 +78,38 @@ fn refuse_too_much(port: net.Port) {
 
     verify(read_replies(client).lines == ["ready", "error {reason}"], reason)
   })
+}
+
+// One station's clock jumps years ahead and stays there, for more samples than a session can hold.
+fn outlast_wrong_clock(port: net.Port) {
+  client = net.connect("127.0.0.1", port)
+  client.add("station A a 1\nstation B b 1\nstation C c 1\nstation D d 1000\nstart\ndata D 0 0\n")
+  zeros = " 0".repeat(100_000)
+  strays = List.filled_by(110, n => 619_315_200_000 + n * 100_000)
+  for second in 0..120 {
+    if second == 10 {
+      for time in strays { client.add("data D {time}{zeros}\n") }
+    }
+
+    value = if second == 80 { 900 } else { second % 2 }
+    for name in ["A", "B", "C"] { client.add("data {name} {second * 1000} {value}\n") }
+  }
+
+  client.add("end\n")
+  var reader = streams.LineReader.new_fail_fast(1 << 20), lines = List<Text>()
+  while client.next_line(edit reader) { lines.push(reader.line().utf8_lossy()) }
+  lines.retain(line => not line.starts_with("clip "))
+  reports: List<Text> = [
+    "event 1 70000 a b c",
+    "onset 1 A a 80000 82000",
+    "onset 1 B b 80000 82000",
+    "onset 1 C c 80000 82000",
+    "done 1 87000",
+    "end 1 0",
+  ]
+
+  notices = strays.map(time => "ignored D {time} 100000")
+  verify(lines == ["ready"] + notices + reports, "a wrong clock's lines are just ignored")
 }
 
 // However a session ends, a client that hasn't read that far may pause, and may go on sending.
