@@ -491,3 +491,31 @@ test "late, lost and conflicting lines are used or ignored just as the model say
 
   expect events > 100 and dismissed > 100 and late > 1000 and repeated > 1000
 }
+
+// This needs no model, since it compares the server with itself.
+test "lines from a clock that's over 30 days ahead change no other answer" {
+  set_time_limit(120s)
+  for seed in 0..100 {
+    var rng = random.new(u64(3000 + seed))
+    rules = Rules { ..random_rules(edit rng), wait: pick(edit rng, [0, 5000, 180_000]) }
+    streams = random_streams(edit rng)
+    lines = random_lines(streams, edit rng).sorted_by(line => line.start)
+
+    // Any station may repeat a line under a wrong time, now and then or every time.
+    odds = streams.map(_ => pick(edit rng, [1, 10, 100]))
+    var mixed = List<Line>(), notices = List<Text>()
+    for line in lines {
+      mixed.push(line)
+      if rng.below(odds[line.station]) > 0 { continue }
+
+      start = line.start + pick(edit rng, [31, 7000, 10_000_000]) * 86_400_000
+      mixed.push(Line { ..line, start })
+      notices.push("ignored {streams[line.station].name} {start} {line.values.size}")
+    }
+
+    output = server_output(streams, mixed, rules)
+    expect without_notices(output) == server_output(streams, lines, rules).lines()
+    expect output.lines().filter(line => line.starts_with("ignored ")).join("\n")
+      == notices.join("\n")
+  }
+}

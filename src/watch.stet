@@ -84,6 +84,11 @@ pub fn Watch.receive(edit self, name: Str, start: Time, values: [i32]) -> Int fa
 
   claim if fails { identical(self, old self) }
 
+  // A line that's too far ahead is ignored whole, and leaves no trace.
+  claim if succeeds and is_stray(old @stations, name, start, values) {
+    result == values.size and identical(self, old self)
+  }
+
   // The samples go to the station that's named, and to no other.
   claim if succeeds {
     every i, was in old @stations {

@@ -26,6 +26,14 @@ spec fn takes_line(
     and every i in 0..values.size { (i < ignored) == (start + i * period < before.known_until) }
 }
 
+// Whether a line has values, isn't its station's first, and begins more than 30 days past every
+// stream.
+spec fn is_stray(stations: [Station], name: Str, start: Int, values: [i32]) -> Bool {
+  values.size > 0
+    and (any each in stations { each.info.name == name and each.heard_at != start_of_time })
+    and every each in stations { start > each.known_until + 30 * 24 * 60 * 60 * 1000 }
+}
+
 // Whether two separate sites have each begun a line at `time` or later.
 spec fn two_sites_reached(stations: [Station], time: Int) -> Bool {
   any a in stations {
