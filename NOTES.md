@@ -4,13 +4,6 @@
 - **Is filler a gap?** A gap is a time for which no sample was sent. Zeros that an archive put in a
   gap's place can't be told from real samples, so they count as real, and 2 s of them at three
   sites can be an event. Leave them out. The alternative is a setting that names a filler value.
-- **Should a clock that's plainly wrong still count?** A station is late once two separate sites are
-  more than `wait` ahead of it. A site that has sent one line from the far future counts as one of
-  the two for the rest of the session. So from then on any other site that runs ahead makes a
-  station late, and a second such site makes every station late. The analyst gets `ignored` lines.
-  A station whose clock stays years ahead ends the session in the end, since its samples wait until
-  they reach the limit. The alternative is to ignore a line that's too far ahead of the other sites,
-  which needs a figure for how far, and a way back after a long outage.
 - **Should a lone site's triggers be judged without the others?** While only one site is sending,
   nothing is judged, and its samples count toward the limit. So if one of just two sites dies, the
   session ends after 28 hours of one 100 Hz sensor. The alternative lets one site make others late.
@@ -34,6 +27,7 @@
 5. A disturbance doesn't raise the background that it's measured against while its trigger lasts.
 6. How I interleave the stations or split their lines doesn't change the results, as long as no
    station falls more than `wait` behind. If samples aren't used, I'm told.
+7. A line that's ignored for being too far ahead changes no other answer.
 
 ## Other rules
 - A background of less than one count is taken as one, so a flat signal doesn't trigger on a
@@ -47,9 +41,9 @@
   a whole `short`. So a loud sample or two doesn't start a wait.
 - An onset exactly `spread` after another agrees with it.
 - If a sample is sent twice, the first value stands.
-- One site's wrong clock can't by itself make other sites late. But a station's time never goes
-  back, so after a line from the far future, that station's samples are ignored for the rest of the
-  session.
+- One site's wrong clock can't by itself make other sites late. But once it's believed, that site
+  counts as one of the two that can, and the 30 days are measured from its stream.
+- A line with no values counts as a station's first data line.
 - Once its session is over, a client that's still sending has 4 minutes to read its last reports, or
   60 s from when it falls silent. A line that it sends after that resets the connection.
 - A shutdown gives a client 4 s to read its reports. Then it's reset, maybe partway through a line.

@@ -70,7 +70,7 @@ time. A stretch of time includes its start and leaves out its end.
 | `clip N STATION TIME VALUE...` | An unbroken run of a station's samples. Every station is clipped, whether it triggered or not. A long clip comes a minute at a time. |
 | `done N TO` | The event is complete, and its clip ends at TO. |
 | `lone STATION SITE ONSET END` | A trigger that was dismissed. |
-| `ignored STATION TIME COUNT` | The first COUNT samples of your line weren't used, since they were repeats or too late. |
+| `ignored STATION TIME COUNT` | The first COUNT samples of your line weren't used, since they were repeats, too late or too far ahead. |
 | `end EVENTS LONE` | The totals, in reply to `end`. |
 | `error REASON` | The session stopped early, and is closed. What had arrived was reported first, as if the streams ended there. |
 
@@ -120,6 +120,12 @@ from `sites` separate sites. Otherwise it's lone. Events whose clips would overl
 **Order.** Send lines roughly in order of their TIME. A trigger is judged once every station is past
 its spread and the triggers in it have ended. To send one whole station after another, set `wait`
 to the length of the recording.
+
+**Wrong clocks.** A line with values is ignored whole, and changes nothing, if its TIME is more than
+30 days past the furthest point that any stream has reached. A station's first data line is exempt,
+and so is a line with no values, which is how to skip a longer outage. So a clock that's wrong from
+its first line, or by 30 days or less, is still believed. That station's good samples are then
+ignored until they catch up, and two such sites make every station late.
 
 ## What's proved, and what's tested
 The proofs begin where a data line has been parsed, and stop at a report that's ready to be written

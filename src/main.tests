@@ -269,6 +269,25 @@ test "a far-future line at each of two sites is ignored, and stops no station" w
   })
 }
 
+test "a line may be 30 days ahead, or any distance after a line with no values" with scenarios {
+  quiet = seconds("ABC", 0, 120, (_, second) => second % 2)
+  cases: List<(Text, Text)> = [
+    ("data A 2592120000 5", ""),
+    ("data A 2592121000 5", "ignored A 2592121000 1\n"),
+    ("data A 9000000000\ndata A 9000000000 5\ndata B 9000000000 5", ""),
+    ("data A 9000000500 5", "error A's times have to be multiples of 1000\n"),
+    ("data A 1000000000000000 1 2", "error the time is out of range\n"),
+    ("data A 9000000000 1.5", "error expected a whole number\n"),
+  ]
+
+  with_server(() => {
+    for i, (lines, reply) in cases {
+      expect send("client-{i}", "{network("ABC")}{quiet}") == "ready\n"
+      expect send("client-{i}", "{lines}\n") == reply
+    }
+  })
+}
+
 test "a bad data line is refused with its reason" with scenarios {
   cases: List<(Text, Text)> = [
     ("set sites 3", "expected data STATION TIME VALUE... or end"),

@@ -41,6 +41,26 @@ data Shake { name: Text, site: Text, onset: Int, end: Int }
 // The stretch of time that belongs to one event, and the sites that began it.
 data Quake { from: Int, to: Int, agreed_until: Int, sites: List<Text> }
 
+// The lines whose times are believed, and what's said of those that are too far ahead.
+fn screen(streams: [Stream], lines: [Line]) -> (List<Line>, List<Text>) {
+  var believed = List<Line>()
+  var notices = List<Text>()
+  var heard = Set<Int>()
+  var furthest = Int.min_value()
+  for line in lines {
+    stream = streams[line.station]
+    is_first = heard.add(line.station)
+    if is_first or line.values.is_empty() or line.start - 2_592_000_000 <= furthest {
+      believed.push(line)
+      furthest = max(furthest, line.start + line.values.size * stream.period)
+    } else {
+      notices.push("ignored {stream.name} {line.start} {line.values.size}")
+    }
+  }
+
+  (believed, notices)
+}
+
 // How far each line's start is behind two separate sites, going by the lines before it.
 fn lags(streams: [Stream], lines: [Line]) -> List<Int> {
   var fronts = Map<Text, Int>(), found = List<Int>()
@@ -182,7 +202,8 @@ fn sites_from(start: Int, shakes: [Shake], rules: Rules) -> List<Text> {
 
 // Every line that a session should get, with a line for each sample of a clip, sorted.
 fn expected_facts(sent: [Stream], lines: [Line], rules: Rules) -> List<Text> {
-  (streams, notices) = take_in(sent, lines, rules)
+  (believed, strays) = screen(sent, lines)
+  (streams, notices) = take_in(sent, believed, rules)
   shakes = streams
     .flat_map(stream => bridged_runs(stream, rules).flat_map(run => shakes_in(run, stream, rules)))
     .sorted_by(shake => shake.onset)
@@ -222,7 +243,7 @@ fn expected_facts(sent: [Stream], lines: [Line], rules: Rules) -> List<Text> {
     }
   }
 
-  (facts + notices).sorted()
+  (facts + strays + notices).sorted()
 }
 
 fn facts_in(output: Str, streams: [Stream]) -> List<Text> {
@@ -334,7 +355,11 @@ fn with_mishaps(lines: [Line], streams: [Stream], edit rng: random.Rng) -> List<
         start = line.start + pick(edit rng, [-4000, 0, line.values.size * period, 8000])
         arrivals.extend([(due, line), (due, Line { ..line, start, values: [] })])
       }
-      11 if rng.below(8) == 0 => arrivals.push((due, Line { ..line, start: 900_000_000_000_000 }))
+      11 if rng.below(4) == 0 => {
+        start =
+          pick(edit rng, [900_000_000_000_000, line.start + 2_592_000_000 + rng.below(3) * 1000])
+        arrivals.push((due, Line { ..line, start }))
+      }
       else => arrivals.push((due, line))
     }
   }
@@ -485,8 +510,9 @@ test "late, lost and conflicting lines are used or ignored just as the model say
 
     events += output.count("event ")
     dismissed += output.count("lone ")
-    late += lags(streams, lines).count(lag => lag > rules.wait)
-    repeated += take_in(streams, lines, Rules { ..rules, wait: 1 << 60 }).1.size
+    believed = screen(streams, lines).0
+    late += lags(streams, believed).count(lag => lag > rules.wait)
+    repeated += take_in(streams, believed, Rules { ..rules, wait: 1 << 60 }).1.size
   }
 
   expect events > 100 and dismissed > 100 and late > 1000 and repeated > 1000

@@ -52,15 +52,8 @@ pub fn Station.receive(edit self, start: Time, values: [i32]) -> Int fails Refus
       and @known_until <= max(old @known_until, start + values.size * @info.period)
   }
 
+  @check_line(start, values.size)
   period = @info.period
-
-  // If times could drift, each millisecond of drift would be a gap, and leave the station deaf.
-  if start % period != 0 {
-    refuse("{@info.name}'s times have to be multiples of {period}")
-  }
-
-  if start + (values.size - 1) * period > max_time { refuse("the time is out of range") }
-
   var ignored = 0
   while ignored < values.size and start + ignored * period < @known_until { ignored += 1 }
 
@@ -77,6 +70,20 @@ pub fn Station.receive(edit self, start: Time, values: [i32]) -> Int fails Refus
 
   ignored
 }
+
+// Refuses a line of `count` samples whose times are bad.
+pub fn Station.check_line(self, start: Time, count: Size) fails Refusal {
+  period = @info.period
+
+  // If times could drift, each millisecond of drift would be a gap, and leave the station deaf.
+  if start % period != 0 {
+    refuse("{@info.name}'s times have to be multiples of {period}")
+  }
+
+  if start + (count - 1) * period > max_time { refuse("the time is out of range") }
+}
+
+pub fn Station.has_sent_line(self) -> Bool { @heard_at > start_of_time }
 
 pub spec fn is_valid_line(start: Int, count: Int, period: Int) -> Bool {
   period > 0 and start % period == 0 and start + (count - 1) * period <= max_time

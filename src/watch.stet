@@ -12,6 +12,9 @@ import ./station { Station, is_extended, is_valid_line }
 
 part watch_rules
 
+// Samples that are further than this past every stream come from a wrong clock.
+const max_jump = 30 * 24 * 3_600_000
+
 pub type Watch {
   settings: Settings,
   stations: List<Station>,
@@ -89,8 +92,8 @@ pub fn Watch.receive(edit self, name: Str, start: Time, values: [i32]) -> Int fa
     result == values.size and identical(self, old self)
   }
 
-  // The samples go to the station that's named, and to no other.
-  claim if succeeds {
+  // Any other line's samples go to the station that's named, and to no other.
+  claim if succeeds and not is_stray(old @stations, name, start, values) {
     every i, was in old @stations {
       if was.info.name == name {
         takes_line(was, @stations[i], start, values, result)
@@ -110,12 +113,20 @@ pub fn Watch.receive(edit self, name: Str, start: Time, values: [i32]) -> Int fa
 
   // No station is waited for any longer than that.
   claim every time: Int {
-    if succeeds and two_sites_reached(@stations, time) {
+    if succeeds
+        and not is_stray(old @stations, name, start, values)
+        and two_sites_reached(@stations, time) {
       every each in @stations { each.known_until >= time - @settings.wait }
     }
   }
 
   index = @stations.find_where(each => each.info.name == name) else refuse("unknown station")
+  is_too_far_ahead = @stations.all(each => start > each.known_until + max_jump)
+  if is_too_far_ahead and not values.is_empty() and @stations[index].has_sent_line() {
+    @stations[index].check_line(start, values.size)
+    return values.size
+  }
+
   ignored = @stations[index].receive(start, values)
 
   // A dead station mustn't hold up the rest.

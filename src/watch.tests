@@ -200,3 +200,11 @@ test "a site whose clock is far in the future stays one of the two that make a s
   expect session.play("b1", 70, 71, []) == 0
   expect session.play("c1", 0, 20, []) == 10
 }
+
+test "only a station's first line is believed at any distance, even if it had no values" {
+  var session = new_watch()
+  expect session.receive("a1", 0, []) == 0
+  expect session.receive("a1", 9_000_000_000, [1, 2]) == 2
+  expect session.receive("b1", 9_000_000_000, [1, 2]) == 0
+  expect session.receive("b1", 18_000_000_000, [1, 2]) == 2
+}

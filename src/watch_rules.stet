@@ -30,7 +30,7 @@ spec fn takes_line(
 // stream.
 spec fn is_stray(stations: [Station], name: Str, start: Int, values: [i32]) -> Bool {
   values.size > 0
-    and (any each in stations { each.info.name == name and each.heard_at != start_of_time })
+    and (any each in stations { each.info.name == name and each.heard_at > start_of_time })
     and every each in stations { start > each.known_until + 30 * 24 * 60 * 60 * 1000 }
 }
 
