@@ -57,6 +57,15 @@ test "a bad setup is refused with its reason" with scenarios {
   })
 }
 
+test "a trigger has to be less than long over short" with scenarios {
+  with_server(() => {
+    reason = "trigger has to be less than long over short"
+    expect_refusal("a", "set long 5000\nset trigger 5\n{network("ABC")}", reason)
+    expect send("b", "set long 5000\nset trigger 4.9\n{network("ABC")}") == "ready\n"
+    expect send("c", "set long 5500\nset trigger 5\n{network("ABC")}") == "ready\n"
+  })
+}
+
 // One sample a second. A and A2 are at one site.
 const small_network = """
   set sites 2
