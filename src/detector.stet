@@ -14,12 +14,12 @@ pub type Detector {
   pub readonly settings: Settings,
   pub readonly period: Period,
   pub readonly expected: Int = start_of_time,  // when the next sample is due
-  resumed_at: Int = start_of_time,  // the time of the first sample since the last gap
-  settled_at: Int = start_of_time,  // when `recent` can be trusted after a short gap
-  learned_at: Int = start_of_time,  // when it has had `long` of signal, barring more gaps
-  pub readonly onset: Int? = none,  // of the trigger that hasn't ended yet
-  waiting_since: Int? = none,  // when the shaking that it's waiting out began
-  offset: F64 = 0.0,  // the value that the signal swings around
+  resumed_at: Int = start_of_time,             // the time of the first sample since the last gap
+  settled_at: Int = start_of_time,             // when `recent` can be trusted after a short gap
+  learned_at: Int,                             // when its learning ends, unless more is missing
+  pub readonly onset: Int? = none,             // of the trigger that hasn't ended yet
+  waiting_since: Int? = none,                  // when the shaking that it's waiting out began
+  offset: F64 = 0.0,                           // the value that the signal swings around
   recent: F64 = 0.0,
   background: F64 = 0.0,
   averaged: Int = 0,  // how much settled signal has gone into the background
@@ -33,6 +33,7 @@ pub type Detector {
   claim is_unbroken(@fed, @period, @resumed_at, @expected)
   claim is_unbroken(@fed, @period + @settings.bridge, @learned_at - @settings.long, @expected)
   claim @expected <= max_time + @period
+  claim @expected == start_of_time or any sample in @fed { sample.time + @period == @expected }
 
   claim every trigger in @found { is_clear_of_gaps(trigger, @fed, @period, @settings) }
 
@@ -74,7 +75,7 @@ spec fn listed(trigger: Trigger?) -> [Trigger] {
 }
 
 pub fn Detector.new(settings: Settings, period: Period) -> Detector {
-  Detector { settings, period }
+  Detector { settings, period, learned_at: start_of_time + settings.long }
 }
 
 // Takes the next sample, and returns the trigger that it ends, if any.
@@ -185,7 +186,8 @@ pub fn Detector.feed(edit self, sample: Sample) -> Trigger? {
 
   is_settled = sample.time >= @settled_at
   shown = if is_settled { ratio } else { ratio * @share_of_short(sample.time) }
-  if @waiting_since is none and shown >= @settings.trigger {
+  earlier_wait = @waiting_since
+  if earlier_wait is none and shown >= @settings.trigger {
     if is_settled and sample.time >= @learned_at {
       @onset = sample.time
       return none
@@ -198,7 +200,7 @@ pub fn Detector.feed(edit self, sample: Sample) -> Trigger? {
 
   is_frozen = @waiting_since is some(began) and began >= @learned_at
   if not is_frozen { @learn(swing, is_settled) }
-  if is_settled and @waiting_since is some(began) { @end_wait_if_due(began, sample.time, ratio) }
+  if is_settled and earlier_wait is some(began) { @end_wait_if_due(began, sample.time, ratio) }
   none
 }
 
