@@ -67,3 +67,42 @@ test "each setting takes both ends of its range, and nothing beyond them" {
     }
   }
 }
+
+// Three stations at separate sites, with these changes to the settings.
+fn refusal_of(changes: [(Text, Text)]) -> Text? {
+  var declared = Setup()
+  for (name, value) in changes { declared.set(name, value) }
+  for name in ["a", "b", "c"] { declared.add_station(name, name, 1000) }
+  declared.check() catch Refusal(refusal) { return refusal.reason }
+  none
+}
+
+test "a trigger is refused from exactly long over short, whatever the windows" {
+  for short in [1, 7, 100, 1000, 3000] {
+    for long in 5 * short..8 * short by 1 + short / 100 {
+      // These are in thousandths, so that the right answer needs no rounding.
+      edge = long * 1000 / short
+      for trigger in [1501, edge - 1, edge, edge + 1, 1_000_000] {
+        text = "{trigger / 1000}.{(trigger % 1000).zero_pad(3)}"
+        refusal = refusal_of([("short", "{short}"), ("long", "{long}"), ("trigger", text)])
+        if trigger * short < long * 1000 {
+          expect refusal is none
+        } else {
+          expect refusal == "trigger has to be less than long over short"
+        }
+      }
+    }
+  }
+}
+
+test "every other fault in a setup is refused before a trigger that's out of reach" {
+  cases: List<(Text, Text, Text)> = [
+    ("long", "4999", "long has to be at least 5 times short"),
+    ("release", "40", "trigger has to be more than release"),
+    ("sites", "4", "an event needs 4 sites, and the stations are at 3"),
+  ]
+
+  for (name, value, reason) in cases {
+    expect refusal_of([("trigger", "40"), (name, value)]) == reason
+  }
+}

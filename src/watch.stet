@@ -32,6 +32,9 @@ pub type Watch {
 
   claim every each in @stations { identical(each.detector.settings, @settings) }
 
+  // No session runs with a trigger that's out of reach.
+  claim not (@settings.trigger >= F64(@settings.long) / F64(@settings.short))
+
   claim start_of_time <= @judged_until <= end_of_time
   claim every each in @stations { each.is_judged_until(@judged_until) }
 
