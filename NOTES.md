@@ -7,9 +7,6 @@
 - **Should a lone site's triggers be judged without the others?** While only one site is sending,
   nothing is judged, and its samples count toward the limit. So if one of just two sites dies, the
   session ends after 28 hours of one 100 Hz sensor. The alternative lets one site make others late.
-- **Should a `trigger` of `long` over `short` or more be refused?** It's accepted, but then only
-  shaking that's extreme within a few samples can reach it. With `long` 5000 and `trigger` 6, a
-  quake of 100 times the background at 100 Hz is missed. At the slowest rates it can still work.
 - **May a client put off reading for more than 60 s?** Once reports have backed up for that long,
   it's reset and loses them, even if it's still sending. A longer wait would suit a client that
   sends everything first, but one that's stuck would keep its place for as long.

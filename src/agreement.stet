@@ -77,6 +77,11 @@ fn shaking_sites(stations: [Station], from: Int, until: Int) -> Set<Text> {
   sites
 }
 
+pub proof fn none_without_triggers(stations: [Station], settings: Settings) {
+  require every each in stations { each.detector.found.is_empty() }
+  claim every start: Int { not is_agreement(stations, start, settings) }
+}
+
 // New triggers undo no agreement, and make none that ends before they begin.
 pub proof fn same_agreements(
   before: [Station],

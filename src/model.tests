@@ -268,12 +268,13 @@ fn facts_in(output: Str, streams: [Stream]) -> List<Text> {
 fn pick<T: Copy>(edit rng: random.Rng, choices: [T]) -> T { choices[rng.below(choices.size)] }
 
 fn random_rules(edit rng: random.Rng) -> Rules {
+  long = pick(edit rng, [6000, 15_000])
   Rules {
     sites: pick(edit rng, [2, 3]),
     spread: pick(edit rng, [0, 1000, 2500, 8000, 70_000]),
     short: pick(edit rng, [1000, 1200]),
-    long: pick(edit rng, [6000, 15_000]),
-    trigger: pick(edit rng, [2.25, 3.0, 8.0]),
+    long,
+    trigger: pick(edit rng, [2.25, 3.0, if long == 6000 { 4.9 } else { 8.0 }]),
     release: pick(edit rng, [1.0, 1.5, 2.0]),
     longest: pick(edit rng, [1, 4000, 180_000]),
     lead: pick(edit rng, [0, 1000, 4300, 65_000]),

@@ -112,4 +112,9 @@ pub fn Setup.check(self) fails Refusal {
   if site_total < @settings.sites {
     refuse("an event needs {@settings.sites} sites, and the stations are at {site_total}")
   }
+
+  // The background rises until a trigger begins, so lasting shaking tops out below this ratio.
+  if @settings.trigger >= F64(@settings.long) / F64(@settings.short) {
+    refuse("trigger has to be less than long over short")
+  }
 }

@@ -79,7 +79,9 @@ pub fn Watch.new(declared: Setup) -> Watch fails Refusal {
 
   declared.check()
   settings = declared.settings
-  Watch { settings, stations: declared.stations.map(info => Station(info, settings)) }
+  stations = declared.stations.map(info => Station(info, settings))
+  proof agreement.none_without_triggers(stations, settings)
+  Watch { settings, stations }
 }
 
 // Takes a station's consecutive samples, and returns how many at the front were ignored.
