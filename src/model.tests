@@ -291,12 +291,13 @@ fn random_streams(edit rng: random.Rng) -> List<Stream> {
     period = pick(edit rng, [250, 500, 1000])
     felt = bursts.map(time => time + pick(edit rng, [0, 0, 500, 1000, 2500, 20_000]))
     length = pick(edit rng, [1000, 3000, 12_000])
+    gap_odds = pick(edit rng, [200, 200, 200, 20, 4])
     var points = List<Point>(), time = -60_000, offset = 0
     while time < 120_000 {
       size = if felt.any(burst => burst <= time < burst + length) { 2000 } else { 10 }
       points.push(Point { time, value: i32(offset + rng.below(size) - size / 2) })
       time += period
-      if rng.below(200) == 0 {
+      if rng.below(gap_odds) == 0 {
         time += period * pick(edit rng, [1, 2, 30])
         offset = rng.below(100_000)
       }
