@@ -1,16 +1,14 @@
 # Notes
 
 ## Open questions
-- **Is filler a gap?** A gap is a time for which no sample was sent. Zeros that an archive put in a
-  gap's place can't be told from real samples, so they count as real, and 2 s of them at three
-  sites can be an event. Leave them out. The alternative is a setting that names a filler value.
-- **Should a lone site's triggers be judged without the others?** While only one site is sending,
-  nothing is judged, and its samples count toward the limit. So if one of just two sites dies, the
-  session ends after 28 hours of one 100 Hz sensor. The alternative lets one site make others late.
-- **May a client put off reading for more than 60 s?** Once reports have backed up for that long,
-  it's reset and loses them, even if it's still sending. A longer wait would suit a client that
-  sends everything first, but one that's stuck would keep its place for as long.
-- **Is a station's "group" its site?** It's taken to be: stations in one group count once.
+- **Should a kept background ever expire?** It's kept across any run of short gaps, but can't follow
+  the wind while only a sample or two arrive at a time. If the wind nearly triples meanwhile, the
+  station may settle just under `trigger`, and the next gust is an onset. That bends rule 4. It took
+  over two minutes of such a link, in 7 of 30,000 drawn cases, and a large `bridge` has the same
+  risk. The alternative is to learn again after `long` without settling, which loses more quakes.
+- **Is a background frozen for shaking that began while it was being learned?** It's taken not to
+  be, even if a short gap comes after the learning has ended, so that the gap doesn't lengthen the
+  wait.
 
 ## Rules that always hold
 1. An event needs triggers from the agreed number of separate sites within the allowed spread,
@@ -23,7 +21,7 @@
    offset the signal resumes at. The end of the learning or settling is never taken for an onset.
 5. A disturbance doesn't raise the background that it's measured against while its trigger lasts.
 6. How I interleave the stations or split their lines doesn't change the results, as long as no
-   station falls more than `wait` behind. If samples aren't used, I'm told.
+   station falls more than `wait` behind or jumps 30 days ahead. If samples aren't used, I'm told.
 7. A line that's ignored for being too far ahead changes no other answer.
 
 ## Other rules
@@ -31,11 +29,11 @@
   flicker.
 - A trigger that a gap ends still counts, with its own onset.
 - Shaking that begins in a short gap is taken to begin when it reaches `trigger` afterward.
-- While a station settles, shaking can raise its background but not lower it.
-- Learning doesn't end until a fifth of `long` has been settled signal, so a link that never lets a
-  station settle makes it last longer than `long`.
-- For the first `short` after a short gap, shaking only reaches `trigger` if it would when spread over
-  a whole `short`. So a loud sample or two doesn't start a wait.
+- While a station settles, shaking can raise its background but not lower it. Learning doesn't end
+  until a fifth of `long` has been settled signal, so on a link that hardly lets a station settle,
+  it takes more than `long`. Without these two, a run of short gaps would break rule 4.
+- For the first `short` after a short gap, shaking only reaches `trigger` if it would when spread
+  over a whole `short`. So a loud sample or two doesn't start a wait.
 - An onset exactly `spread` after another agrees with it.
 - If a sample is sent twice, the first value stands.
 - One site's wrong clock can't by itself make other sites late. But once it's believed, that site

@@ -57,7 +57,7 @@ time. A stretch of time includes its start and leaves out its end.
 | You send | Meaning |
 |-|-|
 | `set NAME VALUE` | Changes a setting, before `start`. |
-| `station NAME SITE RATE` | Declares a sensor, before `start`. SITE is its group. RATE is in samples a second, and has to divide 1000. |
+| `station NAME SITE RATE` | Declares a sensor, before `start`. Its group is its SITE, and stations at one site count once. RATE is in samples a second, and has to divide 1000. |
 | `start` | Ends the setup. The reply is `ready`. |
 | `data STATION TIME VALUE...` | Consecutive samples, as 32-bit counts. The first is at TIME, which has to be a multiple of the station's sample period. Any time that you skip is a gap. With no values, it just says that nothing more will come from before TIME. |
 | `end` | Ends every stream. The server reports what's left, and closes. |
@@ -89,9 +89,9 @@ time. A stretch of time includes its start and leaves out its end.
 | `bridge` | 10000 | The most time that may be missing in a short gap, across which a station keeps its background. |
 
 A session can have 256 stations, lines of 1 MiB, and 10 million samples waiting to be judged or
-clipped. Read while you send: once reports back up, the server takes up to 64 MiB more, and resets a
-client that reads nothing for 60 s. It holds about one session for each GiB of the machine's memory,
-and tells the next client that it's full.
+clipped. Read while you send: once reports back up, the server takes up to 64 MiB more, and you have
+60 s to read before it resets the connection. It holds about one session for each GiB of the
+machine's memory, and tells the next client that it's full.
 
 ## How it decides
 **Triggers.** Shaking is a sample's distance from the signal's recent mean, so a sensor's offset
@@ -101,25 +101,27 @@ frozen until the trigger ends. It rises until the trigger begins, so keep `trigg
 `long` over `short`, or even strong shaking may not reach it.
 
 **Gaps.** A gap ends an open trigger at the first missing sample. It's short if the missing time is
-at most `bridge`, and otherwise long.
+at most `bridge`, and otherwise long. Zeros that fill a gap count as real samples and can trigger,
+so leave them out.
 
 At the start and after a long gap, a station learns its background for `long` before it can trigger.
 Shaking that begins in that time isn't reported, even if it goes on. The station waits for it to
 fall to `release`, for up to `longest` after the learning ends.
 
-After a short gap, it keeps its background, or goes on learning it. Missing time doesn't count toward
-`long`. It takes its level and its recent shaking afresh, and settles for twice `short`, in which no
-trigger begins. It waits out any shaking that reaches `trigger` meanwhile, or that was already under
-way, and doesn't report it. A background that it had learned before that shaking stays frozen. The
-wait ends once the station has settled, and the shaking either is down to `release` or began
-`longest` ago, in which case it becomes the background.
+After a short gap, it keeps its background, or goes on learning it. Missing time doesn't count
+toward `long`. It takes its level and its recent shaking afresh, and settles for twice `short`, in
+which no trigger begins. It waits out any shaking that reaches `trigger` meanwhile, or that was
+already under way, and doesn't report it. A background that it had learned before that shaking stays
+frozen. The wait ends once the station has settled, and the shaking either is down to `release` or
+began `longest` ago, in which case it becomes the background.
 
 **Events.** A trigger is part of an event if it falls in any stretch of `spread` that has onsets
 from `sites` separate sites. Otherwise it's lone. Events whose clips would overlap are one event.
 
 **Order.** Send lines roughly in order of their TIME. A trigger is judged once every station is past
-its spread and the triggers in it have ended. To send one whole station after another, set `wait`
-to the length of the recording.
+its spread and the triggers in it have ended. To send one whole station after another, set `wait` to
+the length of the recording. One site's triggers aren't judged while no other site is sending, and
+its samples count toward the limit meanwhile.
 
 **Wrong clocks.** A line with values is ignored whole, and changes nothing, if its TIME is more than
 30 days past the furthest point that any stream has reached. A station's first data line is exempt,
@@ -133,14 +135,18 @@ as lines. They take each station's site and rate as given. Between those, this i
 samples in any order:
 
 - **Samples.** A line is refused only for an unknown station or a bad time, and then changes
-  nothing. Otherwise the station that it names accepts its samples unchanged and at their own times,
-  apart from those that its stream is already past, which are counted exactly. Other stations' lines
-  only move a stream on to `wait` behind two separate sites, and always do move it that far.
+  nothing. One that's too far ahead, as above, is ignored whole and changes nothing either.
+  Otherwise the station that it names accepts its samples unchanged and at their own times, apart
+  from those that its stream is already past, which are counted exactly. Other stations' lines only
+  move a stream on to `wait` behind two separate sites, and always do move it that far.
 - **Triggers.** A station's detector sees just the samples that were accepted. Given its averages,
   it begins and ends a trigger just as `trigger`, `release`, `long` and `longest` say, or ends it at
-  a gap. That includes waiting out shaking that began while it was learning. The background doesn't
-  change from a trigger's first sample to its last.
-- **Gaps.** No sample is missing during a reported trigger, or for `long` before it.
+  a gap. That includes when it waits shaking out, and when that wait ends. The background doesn't
+  change during a trigger, or during a wait for shaking that began once it had been learned. No
+  session runs with a `trigger` of `long` over `short` or more.
+- **Gaps.** No sample is missing during a reported trigger or for twice `short` before it, and
+  there's no long gap for `long` before it. A short gap keeps the background, and doesn't count
+  toward the learning. A trigger that it ends is waited out.
 - **Reports.** The triggers that are reported are the detector's, each once and under its own
   station. A verdict is ready as soon as every station is past its spread and the triggers in it
   have ended, and no sooner. Once the streams have ended, the reports don't run out while a trigger
@@ -156,7 +162,9 @@ samples in any order:
 The proofs are about calls that return. They don't rule out a panic or an endless loop.
 
 Only tested:
-- The averages themselves, including that sharp shaking is timed at its arrival.
+- The averages themselves. That includes that sharp shaking is timed at its arrival and only once,
+  that a new offset or a run of short gaps makes no trigger (NOTES.md has an exception), and the
+  count of settled signal that learning needs.
 - That a station cuts a trigger short only at a gap, and that a line with no values moves it on.
 - Which agreements are merged into one event, how events are numbered and counted, that an `event`
   line names all the sites that began it, and how soon a clip is sent.
@@ -170,7 +178,7 @@ Only tested:
 
 The main test is a slow model of the rules, which is compared with 600 random sessions, and 24 more
 through the protocol. They include stations exactly `wait` behind and a millisecond more, late and
-lost lines, wrong clocks, and repeats with other values.
+lost lines, short and long gaps, wrong clocks, and repeats with other values.
 
 Checked on every call at run time, where a failure ends the session: that a station's samples reach
 its detector and its recording in order of time.

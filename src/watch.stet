@@ -32,7 +32,8 @@ pub type Watch {
 
   claim every each in @stations { identical(each.detector.settings, @settings) }
 
-  // No session runs with a trigger that's out of reach.
+  // No session runs with too brief a background, or a trigger that's out of reach.
+  claim @settings.long >= 5 * @settings.short
   claim not (@settings.trigger >= F64(@settings.long) / F64(@settings.short))
 
   claim start_of_time <= @judged_until <= end_of_time
