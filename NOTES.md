@@ -1,14 +1,7 @@
 # Notes
 
 ## Open questions
-- **Should a kept background ever expire?** It's kept across any run of short gaps, but can't follow
-  the wind while only a sample or two arrive at a time. If the wind nearly triples meanwhile, the
-  station may settle just under `trigger`, and the next gust is an onset. That bends rule 4. It took
-  over two minutes of such a link, in 7 of 30,000 drawn cases, and a large `bridge` has the same
-  risk. The alternative is to learn again after `long` without settling, which loses more quakes.
-- **Is a background frozen for shaking that began while it was being learned?** It's taken not to
-  be, even if a short gap comes after the learning has ended, so that the gap doesn't lengthen the
-  wait.
+None.
 
 ## Rules that always hold
 1. An event needs triggers from the agreed number of separate sites within the allowed spread,
@@ -19,10 +12,14 @@
    No sample comes back twice.
 4. A gap of any length never makes a trigger, nor a second onset for the same shaking, whatever
    offset the signal resumes at. The end of the learning or settling is never taken for an onset.
+   A kept background is believed until it expires, after `long` plus `bridge` with no settled sample.
 5. A disturbance doesn't raise the background that it's measured against while its trigger lasts.
 6. How I interleave the stations or split their lines doesn't change the results, as long as no
    station falls more than `wait` behind or jumps 30 days ahead. If samples aren't used, I'm told.
 7. A line that's ignored for being too far ahead changes no other answer.
+8. A band changes only which triggers its own station finds. Clips still hold my raw samples.
+9. Starting the filter never makes a trigger, nor a second onset for the same shaking, whatever
+   offset, swell or hum the signal resumes in.
 
 ## Other rules
 - A background of less than one count is taken as one, so a flat signal doesn't trigger on a
@@ -34,6 +31,10 @@
   it takes more than `long`. Without these two, a run of short gaps would break rule 4.
 - For the first `short` after a short gap, shaking only reaches `trigger` if it would when spread
   over a whole `short`. So a loud sample or two doesn't start a wait.
+- With a band, that `short` begins after the run-in, and its first sample already counts as shaking.
+- A gap in a station's first run-in is long, since it has had no settled sample. A gap in a later
+  run-in is judged like any other, even if that run-in follows a long gap.
+- A band for all stations also covers those that are declared after it.
 - An onset exactly `spread` after another agrees with it.
 - If a sample is sent twice, the first value stands.
 - One site's wrong clock can't by itself make other sites late. But once it's believed, that site
