@@ -101,12 +101,14 @@ frozen until the trigger ends. It rises until the trigger begins, so keep `trigg
 `long` over `short`, or even strong shaking may not reach it.
 
 **Gaps.** A gap ends an open trigger at the first missing sample. It's short if the missing time is
-at most `bridge`, and otherwise long. Zeros that fill a gap count as real samples and can trigger,
-so leave them out.
+at most `bridge`, and the station has had a settled sample in the `long` plus `bridge` before its
+first new one. Otherwise it's long. Zeros that fill a gap count as real samples and can trigger, so
+leave them out.
 
 At the start and after a long gap, a station learns its background for `long` before it can trigger.
-Shaking that begins in that time isn't reported, even if it goes on. The station waits for it to
-fall to `release`, for up to `longest` after the learning ends.
+Those samples count as settled. Shaking that begins in that time isn't reported, even if it goes on,
+and it doesn't freeze the background. The station waits for it to fall to `release`, for up to
+`longest` after the learning ends.
 
 After a short gap, it keeps its background, or goes on learning it. Missing time doesn't count
 toward `long`. It takes its level and its recent shaking afresh, and settles for twice `short`, in
@@ -114,6 +116,10 @@ which no trigger begins. It waits out any shaking that reaches `trigger` meanwhi
 already under way, and doesn't report it. A background that it had learned before that shaking stays
 frozen. The wait ends once the station has settled, and the shaking either is down to `release` or
 began `longest` ago, in which case it becomes the background.
+
+So a kept background expires on a link that never lets the station settle. Until then, it's
+believed: if the wind rises by nearly `trigger` times in a short gap or a run of them, the next gust
+can trigger. A larger `bridge` or `long` leaves more time for that.
 
 **Events.** A trigger is part of an event if it falls in any stretch of `spread` that has onsets
 from `sites` separate sites. Otherwise it's lone. Events whose clips would overlap are one event.
@@ -163,8 +169,8 @@ The proofs are about calls that return. They don't rule out a panic or an endles
 
 Only tested:
 - The averages themselves. That includes that sharp shaking is timed at its arrival and only once,
-  that a new offset or a run of short gaps makes no trigger (NOTES.md has an exception), and the
-  count of settled signal that learning needs.
+  that a new offset or a run of short gaps makes no trigger, and the count of
+  settled signal that learning needs.
 - That a station cuts a trigger short only at a gap, and that a line with no values moves it on.
 - Which agreements are merged into one event, how events are numbered and counted, that an `event`
   line names all the sites that began it, and how soon a clip is sent.

@@ -16,6 +16,7 @@ pub type Detector {
   pub readonly expected: Int = start_of_time,  // when the next sample is due
   resumed_at: Int = start_of_time,             // the time of the first sample since the last gap
   settled_at: Int = start_of_time,             // when `recent` can be trusted after a short gap
+  last_settled: Int = start_of_time,           // the time of the latest settled sample
   learned_at: Int,                             // when its learning ends, unless more is missing
   pub readonly onset: Int? = none,             // of the trigger that hasn't ended yet
   waiting_since: Int? = none,                  // when the shaking that it's waiting out began
@@ -95,11 +96,14 @@ pub fn Detector.feed(edit self, sample: Sample) -> Trigger? {
     @resumed_at == sample.time and @onset is none
   }
 
+  claim @last_settled == if sample.time >= @settled_at { sample.time } else { old @last_settled }
+
   // A short gap costs just the time to settle, and any shaking is waited out. A long one starts
-  // over.
+  // over, and so does one after which the background has expired.
   claim if sample.time > old @expected {
     missing = sample.time - old @expected
-    if missing <= @settings.bridge {
+    if missing <= @settings.bridge
+        and old @last_settled >= sample.time - @settings.long - @settings.bridge {
       identical(@background, old @background)
         and @settled_at == sample.time + 2 * @settings.short
         and @learned_at == (old self).learned_after(missing, @settled_at)
@@ -168,6 +172,8 @@ pub fn Detector.feed(edit self, sample: Sample) -> Trigger? {
   @recent += (swing.abs() - @recent) * short_weight
   @expected = sample.time + @period
   @fed = proof_only(@fed + [sample])
+  is_settled = sample.time >= @settled_at
+  if is_settled { @last_settled = sample.time }
 
   ratio = @recent / max(@background, min_background)
   if @onset is some(onset) {
@@ -184,7 +190,6 @@ pub fn Detector.feed(edit self, sample: Sample) -> Trigger? {
     return ended
   }
 
-  is_settled = sample.time >= @settled_at
   shown = if is_settled { ratio } else { ratio * @share_of_short(sample.time) }
   earlier_wait = @waiting_since
   if earlier_wait is none and shown >= @settings.trigger {
@@ -237,7 +242,10 @@ fn Detector.resume(edit self, sample: Sample) -> Trigger? {
 
   ended = @interrupt()
   missing = sample.time - @expected
-  if missing <= @settings.bridge {
+
+  // The background can't follow the wind while the station never settles.
+  has_expired = sample.time - @last_settled > @settings.long + @settings.bridge
+  if missing <= @settings.bridge and not has_expired {
     @settled_at = sample.time + 2 * @settings.short
     if @expected < @learned_at {
       @learned_at += missing
@@ -248,6 +256,7 @@ fn Detector.resume(edit self, sample: Sample) -> Trigger? {
     }
   } else {
     @settled_at = sample.time
+    @last_settled = sample.time
     @learned_at = sample.time + @settings.long
     @waiting_since = none
     @background = 0.0

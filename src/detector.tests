@@ -116,9 +116,10 @@ test "learning goes on after a short gap, whose time doesn't count" {
 
 test "learning needs a fifth of `long` in which the station had settled" {
   // By 21 s it has had 10 s of signal, of which 0.9 s were settled. It needs 1.9 s.
+  // `bridge` is wide enough that nothing expires meanwhile.
   (arrival, count) = each((23, 0), (24, 1))
   flapping = List.filled_by(10, i => shaking(i * 2, i * 2 + 1, 10))
-  chosen = Settings { ..settings, long: 9500 }
+  chosen = Settings { ..settings, long: 9500, bridge: 11_000 }
   signal = flapping + [shaking(21, arrival, 10), shaking(arrival, 30, 1000)]
   expect triggers_in(signal, chosen).size == count
 }
@@ -244,6 +245,24 @@ fn lossy_runs(count: Int, edit rng: random.Rng) -> List<Run> {
   runs
 }
 
+// When the learning ends that the run at `index` belongs to. It starts over at each run that begins
+// more than `long` and the 100 ticks of `bridge` after the last settled sample.
+fn learning_end(runs: [Run], index: Int, long: Int) -> Int {
+  var first = 0, last_settled = runs[0].to - 1
+  for i in 1..=index {
+    if runs[i].from - last_settled > long + 100 { first = i }
+    if first == i or runs[i].to - runs[i].from > 20 { last_settled = runs[i].to - 1 }
+  }
+
+  var left = long
+  for run in runs[first..] {
+    if left < run.to - run.from { return run.from + left }
+    left -= run.to - run.from
+  }
+
+  panic("the link is up for long enough")
+}
+
 // This too goes by when the shaking really began, and by which samples were sent.
 test "on a lossy link, shaking gets its true onset once, unless it came too soon after a gap" {
   set_time_limit(120s)
@@ -253,8 +272,7 @@ test "on a lossy link, shaking gets its true onset once, unless it came too soon
     long = [100, 300][rng.below(2)]
     longest = [50, 600][rng.below(2)]
     runs = lossy_runs(70, edit rng)
-    ticks = runs.flat_map(run => List.filled_by(run.to - run.from, i => run.from + i))
-    learned_at = ticks[long]
+    learned_at = learning_end(runs, 0, long)
 
     // A crack, a train or a storm, which often comes just as the station has learned or settled.
     arrival = match rng.below(4) {
@@ -265,8 +283,8 @@ test "on a lossy link, shaking gets its true onset once, unless it came too soon
 
     // A far stronger quake comes once that's over, or has become the background. A station can only
     // see shaking from the second sample of a run.
-    seen_in = runs.first_where(run => run.to > max(arrival, run.from + 1)) else panic("it's seen")
-    over_at = max(max(arrival, seen_in.from + 1), learned_at) + longest
+    seen_in = runs.find_where(run => run.to > max(arrival, run.from + 1)) else panic("it's seen")
+    over_at = max(max(arrival, runs[seen_in].from + 1), learning_end(runs, seen_in, long)) + longest
     last = runs.first_where(run => run.from > over_at and run.to - run.from > 21)
       else panic("the link is up for long enough")
     bursts = [
@@ -285,7 +303,8 @@ test "on a lossy link, shaking gets its true onset once, unless it came too soon
 
     if detector.interrupt() is some(ended) { found.push(ended) }
     heard = bursts.filter(burst => {
-      burst.from >= learned_at and runs.any(run => run.from + 20 <= burst.from < run.to)
+      runs.find_where(run => run.from + 20 <= burst.from < run.to) is some(index)
+        and burst.from >= learning_end(runs, index, long)
     })
 
     expect found.map(trigger => trigger.onset) == heard.map(burst => burst.from * 100)
@@ -349,6 +368,22 @@ test "a signal that doesn't trigger when it's whole doesn't trigger with gaps" {
     expect trigger_count(100, whole.size, tick => {
       if from <= tick < to and (tick - from) % round >= up { return none }
       whole[tick] + (tick.clamp(from, to - 1) - from) / round * 7919 % 100 * 10_000
+    }) == 0
+  }
+}
+
+test "gusty wind that rises while one second in ten arrives doesn't trigger afterward" {
+  for seed in 0..100 {
+    var rng = random.new(u64(seed)), gust = 1.0
+    whole = List.filled_by(3000, tick => {
+      if tick % 20 == 0 { gust = 0.7 + 0.6 * rng.float() }
+      rise = 1.0 + 2.5 * F64((tick - 600).clamp(0, 1500)) / 1500.0
+      (1000.0 * rise * gust * (rng.float() - 0.5)).to_int() else panic("it's finite")
+    })
+
+    expect trigger_count(100, whole.size, tick => whole[tick]) == 0
+    expect trigger_count(100, whole.size, tick => {
+      if 600 <= tick < 2100 and tick % 100 >= 10 { none } else { whole[tick] }
     }) == 0
   }
 }

@@ -239,6 +239,18 @@ test "a station may come back at another offset, and triggers once it has settle
   })
 }
 
+test "a background expires `long` plus `bridge` after the last settled sample" with scenarios {
+  (last_lost, reports) = each((79, event_lines("ABC", 90) + ["end 1 0"]), (81, ["end 0 0"]))
+  with_server(() => {
+    reply = reply_to("a", "", (_, second) => {
+      if 41 <= second <= last_lost and second % 2 == 1 { return none }
+      if second == 90 { 900 } else { second % 2 }
+    })
+
+    expect without_clips(reply) == reports
+  })
+}
+
 test "separate trains don't get a second onset together after a gap" with scenarios {
   with_server(() => {
     reply = reply_to("a", "", (name, second) => {

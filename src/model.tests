@@ -97,14 +97,25 @@ fn take_in(streams: [Stream], lines: [Line], rules: Rules) -> (List<Stream>, Lis
   (used, notices)
 }
 
-// Cuts a stream at each gap that's too long to bridge.
+// Cuts a stream at each long gap: one that's too long to bridge, or that ends too long after the
+// last settled sample.
 fn bridged_runs(stream: Stream, rules: Rules) -> List<List<Point>> {
-  var runs = List<List<Point>>()
+  var runs = List<List<Point>>(), settled = List<Int>(), settles_at = 0
   for i, point in stream.points {
-    if i == 0 or point.time - stream.points[i - 1].time > stream.period + rules.bridge {
-      runs.push([])
+    missing = if i == 0 {
+      Int.max_value()
+    } else {
+      point.time - stream.points[i - 1].time - stream.period
     }
 
+    if missing > 0 {
+      is_short = missing <= rules.bridge
+        and settled.any(time => time >= point.time - (rules.long + rules.bridge))
+      if not is_short { runs.push([]) }
+      settles_at = point.time + if is_short { 2 * rules.short } else { 0 }
+    }
+
+    if point.time >= settles_at { settled.push(point.time) }
     runs[runs.size - 1].push(point)
   }
 
