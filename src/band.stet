@@ -15,7 +15,7 @@ pub fn Band.is_under_cycles(self, length: Int, cycles: F64) -> Bool {
 }
 
 // The time from a filter's first sample to the first that's at least three cycles later.
-pub fn Band.run_in(self, period: Period) -> Int {
+pub fn Band.run_in(self, period: Period) -> Size {
   estimate = (3000.0 / @low).to_int() else panic("it's five minutes at most")
   var length = max(estimate / period, 1) * period
   while @is_under_cycles(length, 3.0) { length += period }

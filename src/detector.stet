@@ -1,5 +1,6 @@
 // Finds the disturbances in one station's signal, by comparing a short average of its shaking with
 // a long one (STA/LTA).
+import ./band { Band, Filter }
 import ./sample { Sample, is_unbroken, max_time, start_of_time }
 import ./setup { Period, Settings }
 
@@ -13,6 +14,8 @@ pub data Trigger { onset: Int, end: Int }
 pub type Detector {
   pub readonly settings: Settings,
   pub readonly period: Period,
+  filter: Filter?,                             // for its band, if it has one
+  pub readonly run_in: Size,                   // how long after a gap samples only feed the filter
   pub readonly expected: Int = start_of_time,  // when the next sample is due
   resumed_at: Int = start_of_time,             // the time of the first sample since the last gap
   settled_at: Int = start_of_time,             // when `recent` can be trusted after a short gap
@@ -20,7 +23,7 @@ pub type Detector {
   learned_at: Int,                             // when its learning ends, unless more is missing
   pub readonly onset: Int? = none,             // of the trigger that hasn't ended yet
   waiting_since: Int? = none,                  // when the shaking that it's waiting out began
-  offset: F64 = 0.0,                           // the value that the signal swings around
+  offset: F64 = 0.0,                           // what the signal swings around, if there's no band
   recent: F64 = 0.0,
   background: F64 = 0.0,
   averaged: Int = 0,  // how much settled signal has gone into the background
@@ -29,14 +32,19 @@ pub type Detector {
 }
   // A trigger only begins once it has learned and settled.
   claim if @onset is some(onset) { max(@learned_at, @settled_at) <= onset < @expected }
-  claim max(@learned_at, @settled_at) >= @resumed_at + unbroken_lead(@settings)
+  claim max(@learned_at, @settled_at) >= @resumed_at + @run_in + unbroken_lead(@settings)
   claim @onset is none or @waiting_since is none
-  claim is_unbroken(@fed, @period, @resumed_at, @expected)
-  claim is_unbroken(@fed, @period + @settings.bridge, @learned_at - @settings.long, @expected)
+  claim @resumed_at <= @expected and is_unbroken(@fed, @period, @resumed_at, @expected)
+  claim is_unbroken(
+    @fed,
+    @period + @settings.bridge,
+    @learned_at - @settings.long - @run_in,
+    @expected,
+  )
   claim @expected <= max_time + @period
   claim @expected == start_of_time or any sample in @fed { sample.time + @period == @expected }
 
-  claim every trigger in @found { is_clear_of_gaps(trigger, @fed, @period, @settings) }
+  claim every trigger in @found { is_clear_of_gaps(trigger, @fed, @period, @run_in, @settings) }
 
   // Triggers come one after another, so none is found twice.
   claim are_apart(@found)
@@ -49,34 +57,39 @@ pub spec fn are_apart(triggers: [Trigger]) -> Bool {
 }
 
 // Whether no sample is missing during a trigger or for twice `short` before it, and no more than
-// `bridge` is missing at a stretch for `long` before it.
+// `bridge` is missing at a stretch for `long` before it. A run-in adds to both.
 pub spec fn is_clear_of_gaps(
   trigger: Trigger,
   samples: [Sample],
   period: Int,
+  run_in: Int,
   settings: Settings,
 ) -> Bool {
-  is_unbroken(samples, period, trigger.onset - unbroken_lead(settings), trigger.end)
-    and is_unbroken(samples, period + settings.bridge, trigger.onset - settings.long, trigger.end)
+  from = trigger.onset - run_in
+  is_unbroken(samples, period, from - unbroken_lead(settings), trigger.end)
+    and is_unbroken(samples, period + settings.bridge, from - settings.long, trigger.end)
 }
 
 // That's twice `short` in any setup that's accepted.
 spec fn unbroken_lead(settings: Settings) -> Int { min(2 * settings.short, settings.long) }
 
-// When the learning ends after a short gap. Missing time doesn't count toward it, and a fifth of
-// `long` has to be settled signal.
+// When the learning ends after a short gap. Neither missing time nor a run-in counts toward it, and
+// a fifth of `long` has to be settled signal.
 spec fn Detector.learned_after(self, missing: Int, settled_at: Int) -> Int {
   if @expected >= @learned_at { return @learned_at }
+  put_off = @learned_at + missing + min(@expected - @resumed_at, @run_in)
   lacking = @settings.long / 5 - @averaged
-  if lacking > 0 { max(@learned_at + missing, settled_at + lacking) } else { @learned_at + missing }
+  if lacking > 0 { max(put_off, settled_at + lacking) } else { put_off }
 }
 
 spec fn listed(trigger: Trigger?) -> [Trigger] {
   if trigger is some(ended) { [ended] } else { [] }
 }
 
-pub fn Detector.new(settings: Settings, period: Period) -> Detector {
-  Detector { settings, period, learned_at: start_of_time + settings.long }
+pub fn Detector.new(settings: Settings, period: Period, band: Band? = none) -> Detector {
+  filter = band.map(chosen => Filter(chosen, period))
+  run_in = band.map(chosen => chosen.run_in(period)) else 0
+  Detector { settings, period, filter, run_in, learned_at: start_of_time + run_in + settings.long }
 }
 
 // Takes the next sample, and returns the trigger that it ends, if any.
@@ -84,7 +97,7 @@ pub fn Detector.feed(edit self, sample: Sample) -> Trigger? {
   require sample.time >= @expected
 
   claim @expected == sample.time + @period
-  claim identical(@settings, old @settings) and @period == old @period
+  claim identical(@settings, old @settings) and @period == old @period and @run_in == old @run_in
   claim @fed == old @fed + [sample] and @found == old @found + listed(result)
 
   // Any missing sample is a gap, and the sample after a gap is never part of a trigger.
@@ -105,12 +118,12 @@ pub fn Detector.feed(edit self, sample: Sample) -> Trigger? {
     if missing <= @settings.bridge
         and old @last_settled >= sample.time - @settings.long - @settings.bridge {
       identical(@background, old @background)
-        and @settled_at == sample.time + 2 * @settings.short
+        and @settled_at == sample.time + @run_in + 2 * @settings.short
         and @learned_at == (old self).learned_after(missing, @settled_at)
         and @waiting_since == if old @onset is none { old @waiting_since } else { old @onset }
     } else {
-      @settled_at == sample.time
-        and @learned_at == sample.time + @settings.long
+      @settled_at == sample.time + @run_in
+        and @learned_at == sample.time + @run_in + @settings.long
         and @waiting_since is none
     }
   }
@@ -123,6 +136,12 @@ pub fn Detector.feed(edit self, sample: Sample) -> Trigger? {
       result is none and @onset == onset
     }
     none => result is none and (@onset is none or @onset == sample.time)
+  }
+
+  // The run-in isn't shaking or settled signal, and neither begins nor ends a trigger or a wait.
+  claim if sample.time == old @expected and sample.time < @resumed_at + @run_in {
+    identical(self, Detector { ..old self, filter: @filter, expected: @expected, fed: @fed })
+      and @onset is none
   }
 
   // A trigger begins and ends just at the thresholds that were set.
@@ -138,9 +157,10 @@ pub fn Detector.feed(edit self, sample: Sample) -> Trigger? {
 
   // An onset is only missed while learning or settling. Shaking is waited out until the station has
   // settled, and then just until it's released or has lasted too long.
-  claim if sample.time == old @expected {
+  claim if sample.time == old @expected and sample.time >= @resumed_at + @run_in {
     level = @recent / max(old @background, 1.0)
-    share = F64(min(sample.time - @resumed_at, @settings.short)) / F64(@settings.short)
+    heard = sample.time - @resumed_at - if @run_in > @period { @run_in - @period } else { 0 }
+    share = F64(min(heard, @settings.short)) / F64(@settings.short)
     shown = if sample.time < @settled_at { level * share } else { level }
     match old @waiting_since {
       none => if @onset is none and old @onset is none and shown >= @settings.trigger {
@@ -166,12 +186,15 @@ pub fn Detector.feed(edit self, sample: Sample) -> Trigger? {
 
   if sample.time > @expected { return @resume(sample) }
 
-  short_weight = weight(@period, @settings.short, sample.time - @resumed_at)
-  swing = F64(sample.value) - @offset
-  @offset += swing * short_weight
-  @recent += (swing.abs() - @recent) * short_weight
   @expected = sample.time + @period
   @fed = proof_only(@fed + [sample])
+  filtered = if edit @filter is some(filter) { filter.pass(sample.value) } else { none }
+  if sample.time < @resumed_at + @run_in { return none }
+
+  short_weight = weight(@period, @settings.short, @heard_for(sample.time))
+  swing = filtered else F64(sample.value) - @offset
+  if filtered is none { @offset += swing * short_weight }
+  @recent += (swing.abs() - @recent) * short_weight
   is_settled = sample.time >= @settled_at
   if is_settled { @last_settled = sample.time }
 
@@ -209,10 +232,14 @@ pub fn Detector.feed(edit self, sample: Sample) -> Trigger? {
   none
 }
 
+// How much shaking has been measured since the last gap, with the sample at `now`. That leaves out
+// the run-in, or with no band the first sample, which only gives the offset.
+fn Detector.heard_for(self, now: Int) -> Int { now + @period - @resumed_at - max(@run_in, @period) }
+
 // How much of the short window has been filled since the last gap. A sample or two can reach
 // `trigger` by chance, and the wait that followed could last through a whole storm.
 fn Detector.share_of_short(self, now: Int) -> F64 {
-  F64(min(now - @resumed_at, @settings.short)) / F64(@settings.short)
+  F64(min(@heard_for(now), @settings.short)) / F64(@settings.short)
 }
 
 // A level that's taken afresh follows a slow swell too closely, so shaking can read low until the
@@ -242,22 +269,24 @@ fn Detector.resume(edit self, sample: Sample) -> Trigger? {
 
   ended = @interrupt()
   missing = sample.time - @expected
+  run_in_end = sample.time + @run_in
 
   // The background can't follow the wind while the station never settles.
   has_expired = sample.time - @last_settled > @settings.long + @settings.bridge
   if missing <= @settings.bridge and not has_expired {
-    @settled_at = sample.time + 2 * @settings.short
+    @settled_at = run_in_end + 2 * @settings.short
     if @expected < @learned_at {
-      @learned_at += missing
+      left_to_learn = @learned_at - max(@expected, @resumed_at + @run_in)
+      @learned_at = run_in_end + left_to_learn
 
       // A link that never lets it settle would leave it with no real background at all.
       lacking = @settings.long / 5 - @averaged
       if lacking > 0 { @learned_at = max(@learned_at, @settled_at + lacking) }
     }
   } else {
-    @settled_at = sample.time
-    @last_settled = sample.time
-    @learned_at = sample.time + @settings.long
+    @settled_at = run_in_end
+    if @run_in == 0 { @last_settled = sample.time }
+    @learned_at = run_in_end + @settings.long
     @waiting_since = none
     @background = 0.0
     @averaged = 0
@@ -266,6 +295,7 @@ fn Detector.resume(edit self, sample: Sample) -> Trigger? {
   @expected = sample.time + @period
   @resumed_at = sample.time
   @offset = F64(sample.value)
+  if edit @filter is some(filter) { filter.restart(sample.value) }
   @recent = 0.0
   @fed = proof_only(@fed + [sample])
   ended

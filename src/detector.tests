@@ -387,3 +387,65 @@ test "gusty wind that rises while one second in ten arrives doesn't trigger afte
     }) == 0
   }
 }
+
+// Its run-in is 3 s.
+const one_to_four: Band = Band { low: 1.0, high: 4.0 }
+
+// Like `triggers_in` with that band, in which each stretch shakes at 2.5 cycles a second.
+fn onsets_in_band(stretches: [Stretch], chosen: Settings = settings) -> List<Int> {
+  var detector = Detector(chosen, 100, one_to_four), found = List<Trigger>()
+  for stretch in stretches {
+    for tick in stretch.from * 10..stretch.to * 10 {
+      value = i32(stretch.offset + if tick % 4 < 2 { stretch.size } else { -stretch.size })
+      if detector.feed(Sample { time: tick * 100, value }) is some(ended) { found.push(ended) }
+    }
+  }
+
+  if detector.interrupt() is some(ended) { found.push(ended) }
+  found.map(trigger => trigger.onset)
+}
+
+// The first second at which a spike would trigger, if quiet signal follows these stretches.
+fn first_second_heard(before: [Stretch], resumed: Int, chosen: Settings = settings) -> Int {
+  var second = resumed
+  loop {
+    after = [shaking(resumed, second, 10), shaking(second, second + 1, 100_000)]
+    if onsets_in_band(before + after, chosen) == [second * 1000] { return second }
+    second += 1
+  }
+}
+
+test "the learning or the settling begins after the run-in" {
+  expect first_second_heard([], 0) == 0 + 3 + 10
+  expect first_second_heard([shaking(0, 20, 10)], 30) == 30 + 3 + 2
+  expect first_second_heard([shaking(0, 20, 10)], 31) == 31 + 3 + 10
+}
+
+test "a run-in doesn't count toward `long`, even if a gap cuts it short" {
+  // It has learned for 4 s when the first gap comes.
+  expect first_second_heard([shaking(0, 7, 10)], 8) == 8 + 3 + 6
+  expect first_second_heard([shaking(0, 7, 10), shaking(8, each(9, 11), 10)], 12) == 12 + 3 + 6
+  expect first_second_heard([shaking(0, 7, 10), shaking(8, 12, 10)], 13) == 13 + 3 + 5
+}
+
+test "a run-in isn't missing time, but isn't settled signal either" {
+  chosen = Settings { ..settings, bridge: 1000 }
+  expect first_second_heard([shaking(0, 20, 10), shaking(21, 23, 10)], 24, chosen) == 24 + 3 + 2
+
+  // The last settled sample is at 19.9 s, so the background expires after 30.9 s.
+  flapping = [shaking(0, 20, 10), shaking(21, 25, 10), shaking(26, 29, 10)]
+  expect first_second_heard(flapping, 30, chosen) == 30 + 3 + 2
+  expect first_second_heard(flapping + [shaking(29, 30, 10)], 31, chosen) == 31 + 3 + 10
+}
+
+test "a spike early in the run-in doesn't start a wait" {
+  // As shaking, it would take 6 s to fall to `release`.
+  before = [shaking(0, 20, 10), shaking(21, 22, 1000)]
+  expect first_second_heard(before, 22) == 21 + 3 + 2
+}
+
+test "shaking that goes on through a run-in gets no second onset, even if `longest` passes in it" {
+  chosen = Settings { ..settings, longest: each(5000, 60_000) }
+  signal = [shaking(0, 20, 10), shaking(20, 22, 1000), shaking(23, 60, 1000, 5_000_000)]
+  expect onsets_in_band(signal, chosen).size == 1
+}

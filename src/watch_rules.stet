@@ -66,7 +66,13 @@ spec fn Watch.has_detected(self, station: StationInfo, trigger: Trigger) -> Bool
   any each in @stations {
     each.info == station
       and each.detector.found.has(trigger)
-      and is_clear_of_gaps(trigger, each.accepted(), station.period, @settings)
+      and is_clear_of_gaps(
+        trigger,
+        each.accepted(),
+        station.period,
+        each.detector.run_in,
+        @settings,
+      )
   }
 }
 
