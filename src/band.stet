@@ -8,6 +8,8 @@ pub type Frequency = F64 where 0.01 <= it <= 400.0
 
 pub data Band { low: Frequency, high: Frequency }
 
+pub fn Band.is_wide_enough(self) -> Bool { @high >= 2.0 * @low }
+
 // Whether `length` is less than this many cycles of `low`. Dividing whole numbers rounds just as
 // reading `low` did, so a length that's exactly at the edge isn't taken to be under it.
 pub fn Band.is_under_cycles(self, length: Int, cycles: F64) -> Bool {

@@ -1,4 +1,5 @@
 // These tests run the real main on a simulated network and clock.
+import math { tau }
 import tasks
 import server/scenarios { checkpoint, send_sigterm, wait, write_bytes }
 import ./model
@@ -273,6 +274,181 @@ test "a lasting rise becomes the background, however many gaps it has" with scen
     })
 
     expect without_clips(reply) == ["lone C c 41000 45000"] + event_lines("ABC", 100) + ["end 1 1"]
+  })
+}
+
+fn wave(size: F64, frequency: F64, time: Int) -> F64 {
+  size * (tau * frequency * F64(time) / 1000.0).sin()
+}
+
+fn rounded(value: F64) -> Int { value.round().to_int() else panic("it's finite") }
+
+// Ocean swell over a little noise, which a quake makes 20 times as strong for 2 s.
+fn swell(time: Int, quake: Int?) -> Int {
+  is_quaking = quake is some(second) and second * 1000 <= time < (second + 2) * 1000
+  rounded(wave(10_000.0, 0.2, time) + wave(if is_quaking { 400.0 } else { 20.0 }, 5.0, time))
+}
+
+fn band_setup(lines: Str, rate_of_c: Int = 40) -> Text {
+  "station A a 40\nstation B b 40\nstation C c {rate_of_c}\n{lines}\nstart\n"
+}
+
+// The whole reply to two minutes from A, B and C, a second to a line. `value_at` takes a time.
+fn band_reply(connection: Str, lines: Str, rate_of_c: Int, value_at: fn(Int) -> Int?) -> Text {
+  var input = band_setup(lines, rate_of_c)
+  for second in 0..120 {
+    for (name, rate) in [("A", 40), ("B", 40), ("C", rate_of_c)] {
+      values = List
+        .filled_by(rate, i => second * 1000 + i * 1000 / rate)
+        .filter_map(time => value_at(time).map(value => "{value}"))
+      if not values.is_empty() {
+        input.add("data {name} {second * 1000} {values.join(" ")}\n")
+      }
+    }
+  }
+
+  send(connection, "{input}end\n")
+}
+
+// The reports of one event, in which A, B and C all trigger from `onset` to `end`.
+fn one_event(onset: Int, end: Int) -> List<Text> {
+  [
+    "event 1 {onset - 10_000} a b c",
+    "onset 1 A a {onset} {end}",
+    "onset 1 B b {onset} {end}",
+    "onset 1 C c {onset} {end}",
+    "done 1 {end + 5000}",
+    "end 1 0",
+  ]
+}
+
+// Checks that each station's clip is `count` of the samples that were sent, from `from` on.
+fn expect_clips(reply: Str, from: Int, count: Int, value_at: fn(Int) -> Int) {
+  values = List.filled_by(count, i => "{value_at(from + i * 25)}").join(" ")
+  expect reply.lines().filter(line => line.starts_with("clip ")).join("\n")
+    == ["A", "B", "C"].map(name => "clip 1 {name} {from} {values}").join("\n")
+}
+
+test "a band finds a quake under the swell, and the clips still have the swell" with scenarios {
+  with_server(() => {
+    expect without_clips(band_reply("a", "", 40, time => swell(time, 80))) == ["end 0 0"]
+    reply = band_reply("b", "band 2 8", 40, time => swell(time, 80))
+    expect without_clips(reply) == one_event(80_250, 85_400)
+    expect_clips(reply, 70_250, 806, time => swell(time, 80))
+  })
+}
+
+test "a station's own band beats the one for all, and otherwise the later line wins"
+    with scenarios {
+  without_c: List<Text> = ["lone A a 80250 85400", "lone B b 80250 85400", "end 0 2"]
+  cases: List<(Text, List<Text>)> = [
+    ("band off C\nband 2 8", without_c),
+    ("band 2 8\nband off C", without_c),
+    ("band 2 8 A B C\nband off", one_event(80_250, 85_400)),
+    ("band 2 8 A B C\nband off C", without_c),
+    ("band off A B C\nband 2 8 B A", without_c),
+    ("band 2 8\nband off", ["end 0 0"]),
+    ("band 8 16\nband 2 8", one_event(80_250, 85_400)),
+  ]
+
+  with_server(() => {
+    for i, (lines, reports) in cases {
+      expect without_clips(band_reply("client-{i}", lines, 40, time => swell(time, 80))) == reports
+    }
+  })
+}
+
+test "hum above the band doesn't trigger" with scenarios {
+  (lines, reports) = each(("", one_event(50_100, 55_300)), ("band 2 8", ["end 0 0"]))
+  with_server(() => {
+    reply = band_reply("a", lines, 40, time => {
+      hum = if 50_000 <= time < 52_000 { 400.0 } else { 0.0 }
+      rounded(wave(20.0, 5.0, time) + wave(hum, 16.0, time))
+    })
+
+    expect without_clips(reply) == reports
+  })
+}
+
+test "with a band, the learning begins after the run-in" with scenarios {
+  (quake, reports) = each((31, ["end 0 0"]), (32, one_event(32_250, 37_400)))
+  with_server(() => {
+    expect without_clips(band_reply("a", "band 2 8", 40, time => swell(time, quake))) == reports
+  })
+}
+
+test "with a band, a station settles after the run-in, which goes into clips" with scenarios {
+  quake: Int? = each(none, 63, 64)
+  with_server(() => {
+    reply = band_reply("a", "band 2 8", 40, time => {
+      if 50_000 <= time < 60_000 { return none }
+      swell(time, quake) + if time >= 60_000 { 50_000 } else { 0 }
+    })
+
+    if quake == 64 {
+      expect without_clips(reply) == one_event(64_250, 69_400)
+      expect_clips(reply, 60_000, 576, time => swell(time, quake) + 50_000)
+    } else {
+      expect reply == "ready\nend 0 0\n"
+    }
+  })
+}
+
+test "a slower station's band ends at two fifths of its rate" with scenarios {
+  with_server(() => {
+    expect without_clips(band_reply("a", "band 2 16", 20, time => swell(time, 80))) == [
+      "event 1 70200 a b c",
+      "onset 1 A a 80200 85375",
+      "onset 1 B b 80200 85375",
+      "onset 1 C c 80250 85300",
+      "done 1 90375",
+      "end 1 0",
+    ]
+
+    expect send("b", band_setup("band 2 16", 10)) == "ready\n"
+    expect_refusal("c", band_setup("band 2 16", 8), "C is too slow for its band")
+    expect send("d", band_setup("band 2 16\nband off C", 8)) == "ready\n"
+  })
+}
+
+test "a bad band is refused with its reason" with scenarios {
+  bad_band = "expected a band from 0.01 to 400, with HIGH at least twice LOW"
+  cases: List<(Text, Text)> = [
+    ("band 2 3.9", bad_band),
+    ("band 0.009 8", bad_band),
+    ("band 2 401", bad_band),
+    ("band nan 8", bad_band),
+    ("band 2 inf", bad_band),
+    ("band 2", bad_band),
+    ("band", bad_band),
+    ("band 2 A", bad_band),
+    ("band 8 2 D", bad_band),
+    ("band 2 8 D", "unknown station"),
+    ("band off A D\nstation D d 40", "unknown station"),
+    ("band 0.4 8", "short is less than half a cycle of A's band"),
+    ("band 2 8\nstation D d 8", "D is too slow for its band"),
+    ("station D d 1\nband 0.4 8 D", "D is too slow for its band"),
+    ("band 9 18 C\nband 0.4 8 B", "short is less than half a cycle of B's band"),
+    ("band 9 18\nset trigger 30", "trigger has to be less than long over short"),
+  ]
+
+  with_server(() => {
+    for i, (lines, reason) in cases { expect_refusal("client-{i}", band_setup(lines), reason) }
+  })
+}
+
+test "a band at the very edge of its limits is taken" with scenarios {
+  cases: List<Text> = [
+    "band 0.4 8\nset short 1250",
+    "band 0.5 8",
+    "band 2 4",
+    "band 0.01 400\nset short 50000\nset long 250000",
+    "station D d 1000\nband 200 400 D",
+    "station D d 1\nband 0.2 0.4 D\nset short 2500",
+  ]
+
+  with_server(() => {
+    for i, lines in cases { expect send("client-{i}", band_setup(lines)) == "ready\n" }
   })
 }
 

@@ -1,5 +1,6 @@
 // What an analyst says before the samples: the stations, and how to judge them. Every time and
 // length of time in this program is in milliseconds.
+import ./band { Band, Frequency }
 
 pub const max_stations = 256
 pub const max_period = 1000
@@ -32,6 +33,8 @@ pub data StationInfo { name: Text, site: Text, period: Period }
 pub type Setup {
   pub readonly settings: Settings = Settings {},
   pub readonly stations: List<StationInfo> = [],
+  band_for_all: Band? = none,
+  own_bands: Map<Text, Band?> = Map(),  // by station, where none is a choice to have no band
 }
   claim every i in 0..@stations.size {
     every j in 0..i { @stations[i].name != @stations[j].name }
@@ -98,6 +101,35 @@ fn is_name(text: Str) -> Bool {
   1 <= text.size <= 64 and text.bytes.all(c => c.is_letter() or c.is_digit() or "._-".has(c))
 }
 
+// `words` are the rest of a `band` line: `off` or two frequencies, and then any stations.
+pub fn Setup.choose_band(edit self, words: [Str]) fails Refusal {
+  choice = if words is ["off", ..] { none } else { parse_band(words) else refuse(bad_band) }
+  names = words[if choice is none { 1 } else { 2 }..]
+  if names.is_empty() { @band_for_all = choice }
+  for name in names {
+    if not @stations.any(station => station.name == name) { refuse("unknown station") }
+    @own_bands[name] = choice
+  }
+}
+
+const bad_band = "expected a band from 0.01 to 400, with HIGH at least twice LOW"
+
+fn parse_band(words: [Str]) -> Band? {
+  [low, high, ..] = words else return none
+  chosen = Band {
+    low: try Frequency.of(try low.to_float()),
+    high: try Frequency.of(try high.to_float()),
+  }
+
+  if chosen.is_wide_enough() { chosen } else { none }
+}
+
+// The band that a station listens in, which ends at two fifths of its rate at the most.
+pub fn Setup.band_of(self, station: StationInfo) -> Band? {
+  chosen = try (@own_bands.get(station.name) else @band_for_all)
+  Band { ..chosen, high: min(chosen.high, 400.0 / F64(station.period)) }
+}
+
 // Refuses a setup whose parts don't fit together. They can come in any order, so this is last.
 pub fn Setup.check(self) fails Refusal {
   // A background of just a sample or two would make triggers out of noise after each gap.
@@ -116,5 +148,13 @@ pub fn Setup.check(self) fails Refusal {
   // The background rises until a trigger begins, so lasting shaking tops out below this ratio.
   if @settings.trigger >= F64(@settings.long) / F64(@settings.short) {
     refuse("trigger has to be less than long over short")
+  }
+
+  for station in @stations {
+    heard = @band_of(station) else continue
+    if not heard.is_wide_enough() { refuse("{station.name} is too slow for its band") }
+    if heard.is_under_cycles(@settings.short, 0.5) {
+      refuse("short is less than half a cycle of {station.name}'s band")
+    }
   }
 }

@@ -1,4 +1,5 @@
 // One station's stream: its recent samples, and its triggers that haven't been judged yet.
+import ./band { Band }
 import ./detector { Detector, Trigger }
 import ./recording { Recording }
 import ./sample { Sample, Time, max_time, start_of_time }
@@ -23,8 +24,8 @@ pub type Station {
   claim @detector.expected <= @known_until
   claim @detector.onset is none or @detector.expected == @known_until
 
-pub fn Station.new(info: StationInfo, settings: Settings) -> Station {
-  Station { info, detector: Detector(settings, info.period) }
+pub fn Station.new(info: StationInfo, settings: Settings, band: Band?) -> Station {
+  Station { info, detector: Detector(settings, info.period, band) }
 }
 
 // Takes consecutive samples, of which the first is at `start`. Returns how many at the front were

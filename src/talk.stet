@@ -95,9 +95,11 @@ fn read_setup(edit connection: listener.Connection) -> Setup {
   var declared = Setup()
   loop {
     line = read_command(edit connection)
-    match line.words().list() {
+    words = line.words().list()
+    match words {
       ["set", name, value] => declared.set(name, value)
       ["station", name, site, rate] => declared.add_station(name, site, whole_number(rate))
+      ["band", ..] => declared.choose_band(words[1..])
       ["start"] => return declared
       else => refuse("expected set NAME VALUE, station NAME SITE RATE or start")
     }

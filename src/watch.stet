@@ -80,7 +80,7 @@ pub fn Watch.new(declared: Setup) -> Watch fails Refusal {
 
   declared.check()
   settings = declared.settings
-  stations = declared.stations.map(info => Station(info, settings))
+  stations = declared.stations.map(info => Station(info, settings, declared.band_of(info)))
   proof agreement.none_without_triggers(stations, settings)
   Watch { settings, stations }
 }
