@@ -570,8 +570,8 @@ test "random sessions get the model's lines, several at once and however they're
     with scenarios {
   set_time_limit(120s)
   with_server(() => {
-    replies = tasks.map_index(24, max_tasks: 4, seed => {
-      session = model.Session(seed, uses_defaults: seed % 2 == 0)
+    replies = tasks.map_index(32, max_tasks: 4, seed => {
+      session = model.Session(seed, uses_defaults: seed % 2 == 0, has_bands: seed >= 24)
       var reply = ""
       for piece in session.input.bytes.chunks(300 + seed * 97) {
         reply.add(write_bytes("client-{seed}", piece, 200ms).bytes().utf8_lossy())

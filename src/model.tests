@@ -1,6 +1,7 @@
 // Compares a Watch with a slow model of README.md's rules, which sees a whole session at once and
-// calls none of the server's code. The sessions are random, with gaps, mixed rates and shared
-// sites.
+// calls none of the server's code. The sessions are random, with gaps, mixed rates, shared sites
+// and bands.
+import math { pi, tau }
 import random
 import ./setup { Setup }
 import ./watch { Watch }
@@ -34,9 +35,12 @@ const default_rules: Rules = Rules {
 }
 
 data Point { time: Int, value: i32 }
-data Stream { name: Text, site: Text, period: Int, points: List<Point> }
+data Stream { name: Text, site: Text, period: Int, points: List<Point>, band: Corners? = none }
 data Line { station: Int, start: Int, values: List<i32> }
 data Shake { name: Text, site: Text, onset: Int, end: Int }
+
+// A band as it was asked for, in thousandths of a cycle a second.
+data Corners { low: Int, high: Int }
 
 // The stretch of time that belongs to one event, and the sites that began it.
 data Quake { from: Int, to: Int, agreed_until: Int, sites: List<Text> }
@@ -97,10 +101,55 @@ fn take_in(streams: [Stream], lines: [Line], rules: Rules) -> (List<Stream>, Lis
   (used, notices)
 }
 
+fn is_run_in(stream: Stream, since_resumed: Int) -> Bool {
+  stream.band is some(band) and since_resumed * band.low < 3_000_000
+}
+
+// One second-order section in the direct form, on a signal that had always been at its first value.
+fn biquad(input: [F64], corner: F64, quality: F64, is_high_pass: Bool) -> List<F64> {
+  cosine = (tau * corner).cos()
+  alpha = (tau * corner).sin() / (2.0 * quality)
+  edge = (if is_high_pass { 1.0 + cosine } else { 1.0 - cosine }) / 2.0
+  center = if is_high_pass { -2.0 * edge } else { 2.0 * edge }
+  var x = [input[0], input[0]] + input
+  var y = List.filled(2, if is_high_pass { 0.0 } else { input[0] })
+  for n in 2..x.size {
+    forward = edge * x[n] + center * x[n - 1] + edge * x[n - 2]
+    y.push((forward + 2.0 * cosine * y[n - 1] - (1.0 - alpha) * y[n - 2]) / (1.0 + alpha))
+  }
+
+  copy y[2..]
+}
+
+// What's left of a run once its run-ins are taken out, each point with its filtered value.
+fn filtered(run: [Point], stream: Stream, band: Corners) -> List<(Point, F64)> {
+  var stretches = List<List<Point>>()
+  for i, point in run {
+    if i == 0 or point.time > run[i - 1].time + stream.period { stretches.push([]) }
+    stretches[stretches.size - 1].push(point)
+  }
+
+  // These are in cycles a sample.
+  low = F64(band.low * stream.period) / 1e6
+  high = min(F64(band.high * stream.period) / 1e6, 0.4)
+  stretches.flat_map(points => {
+    var signal = points.map(point => F64(point.value))
+    for (corner, is_high_pass) in [(low, true), (high, false)] {
+      for pole in [1.0, 3.0] {
+        signal = biquad(signal, corner, 0.5 / (pole * pi / 8.0).sin(), is_high_pass)
+      }
+    }
+
+    List
+      .filled_by(points.size, i => (points[i], signal[i]))
+      .filter(((point, _)) => not is_run_in(stream, point.time - points[0].time))
+  })
+}
+
 // Cuts a stream at each long gap: one that's too long to bridge, or that ends too long after the
 // last settled sample.
 fn bridged_runs(stream: Stream, rules: Rules) -> List<List<Point>> {
-  var runs = List<List<Point>>(), settled = List<Int>(), settles_at = 0
+  var runs = List<List<Point>>(), settled = List<Int>(), resumed = 0, to_settle = 0
   for i, point in stream.points {
     missing = if i == 0 {
       Int.max_value()
@@ -112,10 +161,15 @@ fn bridged_runs(stream: Stream, rules: Rules) -> List<List<Point>> {
       is_short = missing <= rules.bridge
         and settled.any(time => time >= point.time - (rules.long + rules.bridge))
       if not is_short { runs.push([]) }
-      settles_at = point.time + if is_short { 2 * rules.short } else { 0 }
+      resumed = point.time
+      to_settle = if is_short { 2 * rules.short } else { 0 }
     }
 
-    if point.time >= settles_at { settled.push(point.time) }
+    if not is_run_in(stream, point.time - resumed) {
+      if to_settle <= 0 { settled.push(point.time) }
+      to_settle -= stream.period
+    }
+
     runs[runs.size - 1].push(point)
   }
 
@@ -128,14 +182,19 @@ type Mood =
   | waiting_frozen(deadline: Int)
   | waiting_unlearned  // for shaking that began while it was learning
 
-fn shakes_in(run: [Point], stream: Stream, rules: Rules) -> List<Shake> {
+fn shakes_in(whole_run: [Point], stream: Stream, rules: Rules) -> List<Shake> {
+  heard = stream.band.map(band => filtered(whole_run, stream, band))
+  run = heard.map(pairs => pairs.map(pair => pair.0)) else copy whole_run
+  if run.is_empty() { return [] }
+
+  // A short gap may have come before anything was heard.
+  begins_settled = whole_run.find(run[0]) == (run[0].time - whole_run[0].time) / stream.period
   var shakes = List<Shake>(), mood = Mood.quiet
   var offset = F64(run[0].value), recent = 0.0, background = 0.0, swings = 0
   var first = 0  // the index of the first point since the last gap
   var learning_ends = run[0].time + rules.long
-  for i in 1..run.size {
-    point = run[i]
-    if point.time > run[i - 1].time + stream.period {
+  for i, point in run {
+    if i > 0 and point.time > run[i - 1].time + stream.period {
       missing_from = run[i - 1].time + stream.period
       if missing_from < learning_ends {
         to_go = learning_ends - missing_from
@@ -151,13 +210,16 @@ fn shakes_in(run: [Point], stream: Stream, rules: Rules) -> List<Shake> {
       first = i
       offset = F64(point.value)
       recent = 0.0
-      continue
     }
 
-    age = (i - first) * stream.period
-    is_settling = first > 0 and age < 2 * rules.short
+    // With no band, the first point has nothing to be measured from.
+    age = (i - first + if heard is none { 0 } else { 1 }) * stream.period
+    if age == 0 { continue }
+
+    is_settling =
+      (first > 0 or not begins_settled) and point.time - run[first].time < 2 * rules.short
     short_share = F64(stream.period) / F64(min(age, rules.short))
-    size = (F64(point.value) - offset).abs()
+    size = (if heard is some(pairs) { pairs[i].1 } else { F64(point.value) - offset }).abs()
     offset += (F64(point.value) - offset) * short_share
     recent += (size - recent) * short_share
     ratio = recent / max(background, 1.0)
@@ -319,6 +381,23 @@ fn random_streams(edit rng: random.Rng) -> List<Stream> {
   })
 }
 
+// Gives most of the stations a band, if their rates and `short` allow one.
+fn with_bands(streams: [Stream], rules: Rules, edit rng: random.Rng) -> List<Stream> {
+  streams.map(stream => {
+    lows = [200, 300, 400, 500, 750, 800].filter(
+      low => low * rules.short >= 500_000 and low * stream.period <= 200_000
+    )
+    if lows.is_empty() or rng.below(5) == 0 { return stream }
+    low = pick(edit rng, lows)
+    Stream { ..stream, band: Corners { low, high: low * pick(edit rng, [2, 3, 100]) } }
+  })
+}
+
+// The words of a `band` line for one station.
+fn band_words(name: Str, band: Corners) -> Text {
+  "{F64(band.low) / 1000.0} {F64(band.high) / 1000.0} {name}"
+}
+
 // Cuts the streams into lines of random lengths, in a random order that keeps each station's own.
 fn random_lines(streams: [Stream], edit rng: random.Rng) -> List<Line> {
   var lines = List<Line>(), sent = List.filled(streams.size, 0)
@@ -401,6 +480,9 @@ fn server_output(streams: [Stream], lines: [Line], rules: Rules) -> Text {
   for (name, value) in rules.named_values() { declared.set(name, value) }
   for stream in streams {
     declared.add_station(stream.name, stream.site, 1000 / stream.period)
+    if stream.band is some(band) {
+      declared.choose_band(band_words(stream.name, band).words().list())
+    }
   }
 
   var session = Watch(declared), output = ""
@@ -420,7 +502,7 @@ fn server_output(streams: [Stream], lines: [Line], rules: Rules) -> Text {
 pub type Session { streams: List<Stream>, lines: List<Line>, rules: Rules, pub input: Text }
 
 // If it `uses_defaults`, it sets nothing, and is judged by the defaults in README.md.
-pub fn Session.new(seed: Int, uses_defaults: Bool) -> Session {
+pub fn Session.new(seed: Int, uses_defaults: Bool, has_bands: Bool) -> Session {
   var rng = random.new(u64(seed)), input = ""
   rules = if uses_defaults {
     default_rules
@@ -428,7 +510,8 @@ pub fn Session.new(seed: Int, uses_defaults: Bool) -> Session {
     Rules { ..random_rules(edit rng), wait: pick(edit rng, [1000, 29_000]) }
   }
 
-  streams = random_streams(edit rng)
+  var streams = random_streams(edit rng)
+  if has_bands { streams = with_bands(streams, rules, edit rng) }
   lines = with_mishaps(random_lines(streams, edit rng), streams, edit rng)
   if not uses_defaults {
     for (name, value) in rules.named_values() { input.add("set {name} {value}\n") }
@@ -436,6 +519,7 @@ pub fn Session.new(seed: Int, uses_defaults: Bool) -> Session {
 
   for stream in streams {
     input.add("station {stream.name} {stream.site} {1000 / stream.period}\n")
+    if stream.band is some(band) { input.add("band {band_words(stream.name, band)}\n") }
   }
 
   input.add("start\n")
@@ -482,6 +566,68 @@ test "the reports match the model's, byte for byte the same however the input is
 
   // The sessions have to be lively enough to show something.
   expect events > 200 and dismissed > 200
+}
+
+// These have room for a band at every rate.
+fn slower_rules(edit rng: random.Rng) -> Rules {
+  Rules { ..random_rules(edit rng), short: pick(edit rng, [1250, 2500]), long: 21_000 }
+}
+
+test "with bands too, the reports match the model's however the input is interleaved" {
+  set_time_limit(120s)
+  var banded_triggers = 0, events = 0
+  for seed in 0..300 {
+    var rng = random.new(u64(4000 + seed))
+    rules = if seed % 3 == 0 { random_rules(edit rng) } else { slower_rules(edit rng) }
+    streams = with_bands(random_streams(edit rng), rules, edit rng)
+    lines = with_repeats(random_lines(streams, edit rng), edit rng)
+    output = server_output(streams, lines, rules)
+    expect facts_in(output, streams) == expected_facts(streams, lines, rules)
+    expect server_output(streams, random_lines(streams, edit rng), rules).lines()
+      == without_notices(output)
+
+    events += output.count("event ")
+    for stream in streams.filter(each => each.band is not none) {
+      banded_triggers += output.count(" {stream.name} {stream.site} ")
+    }
+  }
+
+  expect events > 50 and banded_triggers > 300
+}
+
+// A station's triggers, whether they're onsets or lone.
+fn triggers_of(stream: Stream, output: Str) -> List<Str> {
+  output.lines().filter_map(line => line.cut_text(" {stream.name} {stream.site} ").1)
+}
+
+// This compares the server with itself, and with what was sent.
+test "a band changes no other station's triggers, and no sample in a clip" {
+  set_time_limit(120s)
+  var changed = 0
+  for seed in 0..100 {
+    var rng = random.new(u64(5000 + seed))
+    rules = slower_rules(edit rng)
+    plain = random_streams(edit rng)
+    streams = with_bands(plain, rules, edit rng)
+    lines = random_lines(streams, edit rng)
+    before = server_output(plain, lines, rules)
+    after = server_output(streams, lines, rules)
+    clipped = facts_in(after, streams)
+      .filter(fact => fact.starts_with("clip "))
+      .map(fact => fact.words().list()[2..].join(" "))
+    sent = Set.of(streams.flat_map(stream => {
+      stream.points.map(point => "{stream.name} {point.time} {point.value}")
+    }))
+
+    expect Set.of(clipped).size == clipped.size and clipped.all(sample => sent.has(sample))
+    for stream in streams {
+      if triggers_of(stream, after) == triggers_of(stream, before) { continue }
+      expect stream.band is not none
+      changed += 1
+    }
+  }
+
+  expect changed > 100
 }
 
 test "a station that's exactly `wait` behind changes nothing, and one that's further is told" {
