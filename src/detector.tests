@@ -449,3 +449,87 @@ test "shaking that goes on through a run-in gets no second onset, even if `longe
   signal = [shaking(0, 20, 10), shaking(20, 22, 1000), shaking(23, 60, 1000, 5_000_000)]
   expect onsets_in_band(signal, chosen).size == 1
 }
+
+// Bands with their periods: wide and narrow, and at the limits that `short` and the rate set.
+const awkward_bands: List<(Band, Period)> = [
+  (Band { low: 2.0, high: 8.0 }, 25),
+  (Band { low: 0.5, high: 8.0 }, 25),
+  (Band { low: 0.5, high: 1.0 }, 100),
+  (Band { low: 2.0, high: 4.0 }, 100),
+  (Band { low: 0.8, high: 1.6 }, 250),
+]
+
+// Four minutes of a steady tone in the band, which is `rise` times as strong from 60 s on. Swell
+// and hum lie far outside the band, but may be millions of times as strong, and so ring past the
+// run-in.
+fn tone_in_swell(band: Band, period: Period, rise: F64, edit rng: random.Rng) -> List<Int> {
+  waves = [
+    (50.0, band.low + (band.high - band.low) * rng.float()),
+    (F64(10.pow(rng.below(9))), band.low / (100.0 + 100.0 * rng.float())),
+    (F64(10.pow(rng.below(9))), (499.0 + rng.float()) / F64(period)),
+  ]
+
+  phases = waves.map(_ => tau * rng.float())
+  List.filled_by(240_000 / period, tick => {
+    var value = 0.0
+    for i, (size, frequency) in waves {
+      strength = if i == 0 and tick * period >= 60_000 { size * rise } else { size }
+      value += strength * (phases[i] + tau * frequency * F64(tick * period) / 1000.0).sin()
+    }
+
+    value.round().to_int() else panic("it's finite")
+  })
+}
+
+// From `from` until 180 s the link goes up and down at random, with a new offset each time.
+fn onsets_on_bad_link(
+  values: [Int],
+  band: Band,
+  period: Period,
+  from: Int,
+  edit rng: random.Rng,
+) -> List<Int> {
+  var detector = Detector(Settings {}, period, band), found = List<Trigger>()
+  var time = 0, next_gap = from, offset = 0
+  while time < values.size * period {
+    value = i32(values[time / period] + offset)
+    if detector.feed(Sample { time, value }) is some(ended) { found.push(ended) }
+    time += period
+    if next_gap <= time < 180_000 {
+      time += [Int(period), period, 1000, 10_000, 11_000][rng.below(5)]
+      next_gap = time + rng.below([2000, 10_000, 60_000][rng.below(3)])
+      offset = rng.below(2_000_000_000) - 1_000_000_000
+    }
+  }
+
+  if detector.interrupt() is some(ended) { found.push(ended) }
+  found.map(trigger => trigger.onset)
+}
+
+test "starting the filter makes no trigger, whatever offset, swell or hum it resumes in" {
+  set_time_limit(120s)
+  for seed in 0..1000 {
+    var rng = random.new(u64(seed))
+    (band, period) = awkward_bands[seed % awkward_bands.size]
+    values = tone_in_swell(band, period, 1.0, edit rng)
+    expect onsets_on_bad_link(values, band, period, rng.below(60_000), edit rng) == []
+  }
+}
+
+test "starting the filter gives steady shaking no second onset" {
+  set_time_limit(120s)
+  var heard = 0
+  for seed in 0..1000 {
+    var rng = random.new(u64(seed))
+    (band, period) = awkward_bands[seed % awkward_bands.size]
+    values = tone_in_swell(band, period, [4.0, 10.0, 1000.0][rng.below(3)], edit rng)
+    onsets = onsets_on_bad_link(values, band, period, 60_000 + rng.below(10_000), edit rng)
+    if onsets.is_empty() { continue }
+
+    // The filter's delay and a gentle rise make the onset late, but only once.
+    expect onsets.size == 1 and 60_000 <= onsets[0] < 70_000
+    heard += 1
+  }
+
+  expect heard > 500
+}
