@@ -32,6 +32,9 @@ None.
 - For the first `short` after a short gap, shaking only reaches `trigger` if it would when spread
   over a whole `short`. So a loud sample or two doesn't start a wait.
 - With a band, that `short` begins after the run-in, and its first sample already counts as shaking.
+- With a band, a wait doesn't end while the filter may still be ringing by more than both the recent
+  shaking and the background. That's judged from its first cycle, and how fast it fades. Otherwise
+  very strong swell could cancel steady shaking for a moment, and break rule 9.
 - A gap in a station's first run-in is long, since it has had no settled sample. A gap in a later
   run-in is judged like any other, even if that run-in follows a long gap.
 - A band for all stations also covers those that are declared after it.

@@ -61,3 +61,21 @@ test "the run-in is three cycles exactly, rounded up to a sample" {
     expect band.run_in(period) == 3_000_000.ceil_div(low * period) * period
   }
 }
+
+test "ringing from a restart is never much more than the filter says, and both fade" {
+  (band, period) = each(
+    (Band { low: 2.0, high: 8.0 }, 25),
+    (Band { low: 0.5, high: 1.0 }, 100),
+    (Band { low: 0.2, high: 0.4 }, 1000),
+  )
+
+  // A steady slope has nothing in the band, so all that comes out is ringing.
+  var filter = Filter(band, period)
+  run_in = band.run_in(period) / period
+  for tick in 1..=3 * run_in {
+    value = filter.pass(i32(tick * 1_000_000))
+    if tick >= run_in { expect value.abs() < 3.0 * filter.ringing() }
+  }
+
+  expect filter.ringing() < 100.0
+}

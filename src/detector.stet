@@ -156,7 +156,8 @@ pub fn Detector.feed(edit self, sample: Sample) -> Trigger? {
   }
 
   // An onset is only missed while learning or settling. Shaking is waited out until the station has
-  // settled, and then just until it's released or has lasted too long.
+  // settled and its filter has stopped ringing, and then just until it's released or has lasted too
+  // long.
   claim if sample.time == old @expected and sample.time >= @resumed_at + @run_in {
     level = @recent / max(old @background, 1.0)
     heard = sample.time - @resumed_at - if @run_in > @period { @run_in - @period } else { 0 }
@@ -169,6 +170,7 @@ pub fn Detector.feed(edit self, sample: Sample) -> Trigger? {
         @waiting_since is none
       }
       some(began) => if sample.time < @settled_at
+          or @is_ringing_over(max(old @background, 1.0))
           or (level > @settings.release
             and sample.time < max(began, @learned_at) + @settings.longest) {
         @waiting_since == began
@@ -198,7 +200,8 @@ pub fn Detector.feed(edit self, sample: Sample) -> Trigger? {
   is_settled = sample.time >= @settled_at
   if is_settled { @last_settled = sample.time }
 
-  ratio = @recent / max(@background, min_background)
+  background = max(@background, min_background)
+  ratio = @recent / background
   if @onset is some(onset) {
     if ratio > @settings.release {
       if sample.time - onset < @settings.longest { return none }
@@ -228,7 +231,10 @@ pub fn Detector.feed(edit self, sample: Sample) -> Trigger? {
 
   is_frozen = @waiting_since is some(began) and began >= @learned_at
   if not is_frozen { @learn(swing, is_settled) }
-  if is_settled and earlier_wait is some(began) { @end_wait_if_due(began, sample.time, ratio) }
+  if is_settled and earlier_wait is some(began) {
+    @end_wait_if_due(began, sample.time, ratio, background)
+  }
+
   none
 }
 
@@ -253,13 +259,20 @@ fn Detector.learn(edit self, swing: F64, is_settled: Bool) {
   }
 }
 
-fn Detector.end_wait_if_due(edit self, began: Int, now: Int, ratio: F64) {
+fn Detector.end_wait_if_due(edit self, began: Int, now: Int, ratio: F64, background: F64) {
+  // Very strong swell or hum rings past the run-in, and that can cancel shaking for a moment.
+  if @is_ringing_over(background) { return }
+
   if ratio > @settings.release {
     if now < max(began, @learned_at) + @settings.longest { return }
     @background = @recent
   }
 
   @waiting_since = none
+}
+
+fn Detector.is_ringing_over(self, background: F64) -> Bool {
+  @filter is some(filter) and filter.ringing() > max(@recent, background)
 }
 
 // Takes the first sample after a gap. A sensor may come back from any gap with another offset, and

@@ -533,3 +533,26 @@ test "starting the filter gives steady shaking no second onset" {
 
   expect heard > 500
 }
+
+// In the highest band that a rate allows, the filter rings for longest, at about this tone.
+test "ringing that outlasts the run-in doesn't cancel shaking and give it a second onset" {
+  set_time_limit(120s)
+  chosen = Settings { short: 3000, long: 90_000 }
+  for step in 0..40 {
+    swell = 300_000.0 * (1.1).powi(step)
+    for phase in 0..24 {
+      var detector = Detector(chosen, 1000, Band { low: 0.2, high: 0.4 }), count = 0
+      for second in 0..300 {
+        if second == 240 { continue }
+
+        size = if second < 200 { 50.0 } else { 250.0 }
+        value = swell * (tau * 0.002 * F64(second)).sin()
+          + size * (tau * (0.39 * F64(second) + F64(phase) / 24.0)).sin()
+        sample = Sample { time: second * 1000, value: i32(value.to_int() else panic("finite")) }
+        if detector.feed(sample) is not none { count += 1 }
+      }
+
+      expect count <= 1 and detector.onset is none
+    }
+  }
+}

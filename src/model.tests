@@ -121,8 +121,9 @@ fn biquad(input: [F64], corner: F64, quality: F64, is_high_pass: Bool) -> List<F
   copy y[2..]
 }
 
-// What's left of a run once its run-ins are taken out, each point with its filtered value.
-fn filtered(run: [Point], stream: Stream, band: Corners) -> List<(Point, F64)> {
+// What's left of a run once its run-ins are taken out, each point with its filtered value and how
+// much of that may be ringing.
+fn filtered(run: [Point], stream: Stream, band: Corners) -> List<(Point, F64, F64)> {
   var stretches = List<List<Point>>()
   for i, point in run {
     if i == 0 or point.time > run[i - 1].time + stream.period { stretches.push([]) }
@@ -132,6 +133,9 @@ fn filtered(run: [Point], stream: Stream, band: Corners) -> List<(Point, F64)> {
   // These are in cycles a sample.
   low = F64(band.low * stream.period) / 1e6
   high = min(F64(band.high * stream.period) / 1e6, 0.4)
+  cycle = 3_000_000.ceil_div(band.low * stream.period) / 3
+  alpha = min((tau * low).sin(), (tau * high).sin()) * (pi / 8.0).sin()
+  radius = ((1.0 - alpha) / (1.0 + alpha)).sqrt()
   stretches.flat_map(points => {
     var signal = points.map(point => F64(point.value))
     for (corner, is_high_pass) in [(low, true), (high, false)] {
@@ -140,9 +144,13 @@ fn filtered(run: [Point], stream: Stream, band: Corners) -> List<(Point, F64)> {
       }
     }
 
-    List
-      .filled_by(points.size, i => (points[i], signal[i]))
-      .filter(((point, _)) => not is_run_in(stream, point.time - points[0].time))
+    outputs = List.filled_by(points.size, i => {
+      var ringing = 0.0
+      for n in 1..=min(cycle, i) { ringing = max(ringing, signal[n].abs() * radius.powi(i - n)) }
+      (points[i], signal[i], ringing)
+    })
+
+    outputs.filter(((point, _, _)) => not is_run_in(stream, point.time - points[0].time))
   })
 }
 
@@ -222,7 +230,8 @@ fn shakes_in(whole_run: [Point], stream: Stream, rules: Rules) -> List<Shake> {
     size = (if heard is some(pairs) { pairs[i].1 } else { F64(point.value) - offset }).abs()
     offset += (F64(point.value) - offset) * short_share
     recent += (size - recent) * short_share
-    ratio = recent / max(background, 1.0)
+    floor = max(background, 1.0)
+    ratio = recent / floor
 
     filled = if is_settling and age < rules.short { F64(age) / F64(rules.short) } else { 1.0 }
     if mood is :quiet and ratio * filled >= rules.trigger {
@@ -254,7 +263,8 @@ fn shakes_in(whole_run: [Point], stream: Stream, rules: Rules) -> List<Shake> {
       :waiting_unlearned => learning_ends + rules.longest
     }
 
-    if is_settling { continue }
+    is_ringing = heard is some(found) and found[i].2 > max(recent, floor)
+    if is_settling or (is_ringing and mood is not :triggered) { continue }
     if ratio <= rules.release {
       mood = :quiet
     } else if point.time >= deadline {
