@@ -18,7 +18,7 @@ pub type Detector {
   pub readonly run_in: Size,                   // how long after a gap samples only feed the filter
   pub readonly expected: Int = start_of_time,  // when the next sample is due
   resumed_at: Int = start_of_time,             // the time of the first sample since the last gap
-  settled_at: Int = start_of_time,             // when `recent` can be trusted after a short gap
+  settled_at: Int,                             // when `recent` can be trusted after a short gap
   last_settled: Int = start_of_time,           // the time of the latest settled sample
   learned_at: Int,                             // when its learning ends, unless more is missing
   pub readonly onset: Int? = none,             // of the trigger that hasn't ended yet
@@ -30,6 +30,9 @@ pub type Detector {
   pub readonly fed: ProofOnly<List<Sample>> = proof_only([]),
   pub readonly found: ProofOnly<List<Trigger>> = proof_only([]),  // every trigger that has ended
 }
+  // Only a band has a run-in, and no sample in it is settled.
+  claim (@filter is none) == (@run_in == 0) and @settled_at >= @resumed_at + @run_in
+
   // A trigger only begins once it has learned and settled.
   claim if @onset is some(onset) { max(@learned_at, @settled_at) <= onset < @expected }
   claim max(@learned_at, @settled_at) >= @resumed_at + @run_in + unbroken_lead(@settings)
@@ -89,7 +92,8 @@ spec fn listed(trigger: Trigger?) -> [Trigger] {
 pub fn Detector.new(settings: Settings, period: Period, band: Band? = none) -> Detector {
   filter = band.map(chosen => Filter(chosen, period))
   run_in = band.map(chosen => chosen.run_in(period)) else 0
-  Detector { settings, period, filter, run_in, learned_at: start_of_time + run_in + settings.long }
+  settled_at = start_of_time + run_in
+  Detector { settings, period, filter, run_in, settled_at, learned_at: settled_at + settings.long }
 }
 
 // Takes the next sample, and returns the trigger that it ends, if any.

@@ -132,6 +132,11 @@ pub fn Setup.band_of(self, station: StationInfo) -> Band? {
 
 // Refuses a setup whose parts don't fit together. They can come in any order, so this is last.
 pub fn Setup.check(self) fails Refusal {
+  claim if succeeds {
+    @settings.long >= 5 * @settings.short
+      and not (@settings.trigger >= F64(@settings.long) / F64(@settings.short))
+  }
+
   // A background of just a sample or two would make triggers out of noise after each gap.
   if @settings.long < 5 * @settings.short { refuse("long has to be at least 5 times short") }
   if @stations.first_where(station => station.period > @settings.short) is some(slow) {
