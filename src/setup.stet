@@ -106,7 +106,9 @@ pub fn Setup.choose_band(edit self, words: [Str]) fails Refusal {
   choice = if words is ["off", ..] { none } else { parse_band(words) else refuse(bad_band) }
   names = words[if choice is none { 1 } else { 2 }..]
   if names.is_empty() { @band_for_all = choice }
-  for name in names {
+
+  // A line can repeat a name so often that looking each up would hold up other sessions.
+  for name in Set.of(names) {
     if not @stations.any(station => station.name == name) { refuse("unknown station") }
     @own_bands[name] = choice
   }

@@ -14,7 +14,8 @@ fn main() {
     else panic("the server didn't start")
   if Exec.stream(server, :output)?.next() is none { panic("the server didn't start") }
 
-  watch_largest_network(port)
+  watch_largest_network(port, "")
+  watch_largest_network(port, "band 0.5 400\nband 2 400{" 255".repeat(262_000)}\n")
   return_largest_backlog(port)
   refuse_too_much(port)
   outlast_wrong_clock(port)
@@ -24,10 +25,10 @@ fn main() {
 }
 
 // Ten minutes of 256 stations at 100 Hz, all sent before any report is read.
-fn watch_largest_network(port: net.Port) {
+fn watch_largest_network(port: net.Port, band_lines: Str) {
   client = net.connect("127.0.0.1", port)
   for station in 0..256 { client.add("station {station} site{station / 4} 100\n") }
-  client.add("start\n")
+  client.add("{band_lines}start\n")
   for from in 0..600_000 by 5000 {
     for station in 0..256 { client.add(data_line(station, from, 500)) }
   }
