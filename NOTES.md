@@ -1,7 +1,12 @@
 # Notes
 
 ## Open questions
-None.
+- **Is weak shaking over if it dips to `release` just after a gap?** It's taken to be, as README.md
+  says. But recent shaking is taken afresh there, so noise that hovers just above `release` can dip
+  where the whole signal didn't, and get a second onset when it rises again. That bends rules 4 and
+  9. For noise at 3 to 5 times the background, it took up to 1 gap in 100 where the band was an
+  octave or `short` was 3 or 4 samples, and about 1 in 50,000 with `band 2 8` at rate 40. It happens
+  with no band too. The alternative is a stricter end to a wait, which would lose more quakes.
 
 ## Rules that always hold
 1. An event needs triggers from the agreed number of separate sites within the allowed spread,
@@ -12,7 +17,7 @@ None.
    No sample comes back twice.
 4. A gap of any length never makes a trigger, nor a second onset for the same shaking, whatever
    offset the signal resumes at. The end of the learning or settling is never taken for an onset.
-   A kept background is believed until it expires, after `long` plus `bridge` with no settled sample.
+   A kept background is believed until it expires: `long` plus `bridge` with no settled sample.
 5. A disturbance doesn't raise the background that it's measured against while its trigger lasts.
 6. How I interleave the stations or split their lines doesn't change the results, as long as no
    station falls more than `wait` behind or jumps 30 days ahead. If samples aren't used, I'm told.

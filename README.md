@@ -58,6 +58,7 @@ time. A stretch of time includes its start and leaves out its end.
 |-|-|
 | `set NAME VALUE` | Changes a setting, before `start`. |
 | `station NAME SITE RATE` | Declares a sensor, before `start`. Its group is its SITE, and stations at one site count once. RATE is in samples a second, and has to divide 1000. |
+| `band LOW HIGH` | Listens from LOW to HIGH cycles a second, before `start`. `band off`, the default, means no band. Either is for all stations, or may end with the names of some that are already declared. A station's own choice beats the one for all, and otherwise the later line wins. |
 | `start` | Ends the setup. The reply is `ready`. |
 | `data STATION TIME VALUE...` | Consecutive samples, as 32-bit counts. The first is at TIME, which has to be a multiple of the station's sample period. Any time that you skip is a gap. With no values, it just says that nothing more will come from before TIME. |
 | `end` | Ends every stream. The server reports what's left, and closes. |
@@ -95,10 +96,11 @@ machine's memory, and tells the next client that it's full.
 
 ## How it decides
 **Triggers.** Shaking is a sample's distance from the signal's recent mean, so a sensor's offset
-doesn't matter. A trigger begins when the short average of that reaches `trigger` times the long
-one. That sample is the onset, so a gentle arrival is timed a little late. The long average stays
-frozen until the trigger ends. It rises until the trigger begins, so keep `trigger` well below
-`long` over `short`, or even strong shaking may not reach it.
+doesn't matter. With a band, it's the size of the filtered value. A trigger begins when the short
+average of that reaches `trigger` times the long one. That sample is the onset, so a gentle arrival
+is timed a little late. The long average stays frozen until the trigger ends. It rises until the
+trigger begins, so keep `trigger` well below `long` over `short`, or even strong shaking may not
+reach it.
 
 **Gaps.** A gap ends an open trigger at the first missing sample. It's short if the missing time is
 at most `bridge`, and the station has had a settled sample in the `long` plus `bridge` before its
@@ -135,10 +137,80 @@ and so is a line with no values, which is how to skip a longer outage. So a cloc
 its first line, or by 30 days or less, is still believed. That station's good samples are then
 ignored until they catch up, and two such sites make every station late.
 
+## Listening in a band
+A band only changes which triggers its own station finds. Clips still hold your raw samples.
+
+The signal passes through a fourth-order Butterworth high-pass at LOW, and then a fourth-order
+Butterworth low-pass at HIGH. They're the usual bilinear ones, each with half power exactly at its
+corner, run forward only. Onsets aren't corrected for their delay.
+
+**Limits.** LOW and HIGH are from 0.01 to 400, and HIGH is at least twice LOW. At each station, a
+HIGH above two fifths of its rate is lowered to that. `start` is refused if that leaves less than
+twice LOW, so a station's rate has to be at least 5 times LOW. It's also refused if `short` is less
+than half a cycle of LOW, so the default `short` needs a LOW of 0.5 or more.
+
+**The run-in.** At the start and after every gap, the filter starts afresh, as if the signal had
+always been at its first new value. Samples less than three cycles of LOW after that one only feed
+the filter. They aren't shaking or settled signal, don't count toward `long`, and neither begin nor
+end a wait. The learning or settling begins after them. They aren't missing, so they don't count
+against `bridge`, and they go into clips.
+
+So each gap, even of one sample, leaves a station deaf for longer. With the default settings:
+
+| Band | Run-in | Deaf after a short gap | At the start or after a long gap |
+|-|-|-|-|
+| `off` | none | 2 s | 30 s |
+| `2 8` | 1.5 s | 3.5 s | 31.5 s |
+| `0.5 8` | 6 s | 8 s | 36 s |
+
+Swell or hum that's thousands of times the background can ring on past the run-in. That's waited out
+like any shaking, or else raises the background for a while, so it can hide a weak quake. It could
+also cancel real shaking for a moment, so no wait ends until it has faded, as NOTES.md says.
+
+**Choosing one.**
+- Put LOW well above the swell, and HIGH well below any hum. Each octave beyond a corner cuts a
+  signal about 16 times. `band 2 8` is a fair start for local quakes. Distant ones are lower.
+- On a link that drops packets, keep LOW high. A station that never gets through its run-in and its
+  settling hears nothing, and its background expires.
+- Keep the band wide, or `short` long. Noise in a narrow band swells and fades by itself, so weak
+  shaking may be split into several triggers, with or without a gap. Aim for HIGH minus LOW, times
+  `short` in seconds, of 5 or more.
+- Give a slow station its own band, or `band off NAME`. Onsets in different bands are delayed by
+  different amounts, so leave room in `spread`.
+
+Here a 2 s quake at 80 s is 25 times weaker than the swell:
+
+```bash
+exec 3<>/dev/tcp/127.0.0.1/9000
+awk 'BEGIN {
+  print "station A a 40\nstation B b 40\nstation C c 40\nband 2 8\nstart"
+  tau = 8 * atan2(1, 1)
+  for (n = 0; n < 4800; n++) {
+    t = n / 40
+    value = 10000 * sin(tau * 0.2 * t) + (t >= 80 && t < 82 ? 400 : 20) * sin(tau * 5 * t)
+    for (i = 1; i <= 3; i++) printf "data %s %d %.0f\n", substr("ABC", i, 1), n * 25, value
+  }
+  print "end"
+}' >&3
+grep -v ^clip <&3
+```
+
+Without the `band` line, nothing is found. With it:
+
+```text
+ready
+event 1 70250 a b c
+onset 1 A a 80250 85400
+onset 1 B b 80250 85400
+onset 1 C c 80250 85400
+done 1 90400
+end 1 0
+```
+
 ## What's proved, and what's tested
 The proofs begin where a data line has been parsed, and stop at a report that's ready to be written
-as lines. They take each station's site and rate as given. Between those, this is proved for any
-samples in any order:
+as lines. They take each station's site, rate and length of run-in as given. Between those, this is
+proved for any samples in any order, with or without bands:
 
 - **Samples.** A line is refused only for an unknown station or a bad time, and then changes
   nothing. One that's too far ahead, as above, is ignored whole and changes nothing either.
@@ -147,12 +219,17 @@ samples in any order:
   move a stream on to `wait` behind two separate sites, and always do move it that far.
 - **Triggers.** A station's detector sees just the samples that were accepted. Given its averages,
   it begins and ends a trigger just as `trigger`, `release`, `long` and `longest` say, or ends it at
-  a gap. That includes when it waits shaking out, and when that wait ends. The background doesn't
-  change during a trigger, or during a wait for shaking that began once it had been learned. No
-  session runs with a `trigger` of `long` over `short` or more.
-- **Gaps.** No sample is missing during a reported trigger or for twice `short` before it, and
-  there's no long gap for `long` before it. A short gap keeps the background, and doesn't count
-  toward the learning. A trigger that it ends is waited out.
+  a gap. That includes when it waits shaking out, and when that wait ends, given whether its filter
+  is still ringing. The background doesn't change during a trigger, or during a wait for shaking
+  that began once it had been learned. No session runs with a `trigger` of `long` over `short` or
+  more.
+- **Gaps.** No sample is missing during a reported trigger or for twice `short` and a run-in before
+  it, and no more than `bridge` is missing at a stretch for `long` and a run-in before it. A gap is
+  short or long just as described above, expiry included. A long one starts the learning over. A
+  short one keeps the background, and doesn't count toward the learning. A trigger that it ends is
+  waited out.
+- **Run-ins.** Their samples change neither average, aren't settled, don't count toward the
+  learning, and neither begin nor end a trigger or a wait, apart from what the gap before them does.
 - **Reports.** The triggers that are reported are the detector's, each once and under its own
   station. A verdict is ready as soon as every station is past its spread and the triggers in it
   have ended, and no sooner. Once the streams have ended, the reports don't run out while a trigger
@@ -169,8 +246,12 @@ The proofs are about calls that return. They don't rule out a panic or an endles
 
 Only tested:
 - The averages themselves. That includes that sharp shaking is timed at its arrival and only once,
-  that a new offset or a run of short gaps makes no trigger, and the count of
-  settled signal that learning needs.
+  that a new offset or a run of short gaps makes no trigger, and the count of settled signal that
+  learning needs.
+- The filter, against the textbook response and a second form of it. That includes the length of its
+  run-in, how long it rings, and that starting it makes no trigger and gives steady shaking no
+  second onset. NOTES.md has a question about weak shaking.
+- Which band each station gets, the limits on it, and that it changes no other station's triggers.
 - That a station cuts a trigger short only at a gap, and that a line with no values moves it on.
 - Which agreements are merged into one event, how events are numbered and counted, that an `event`
   line names all the sites that began it, and how soon a clip is sent.
@@ -182,9 +263,9 @@ Only tested:
 - The largest sizes and the limits that end a session, on the built server, where every clipped
   sample is compared with the original.
 
-The main test is a slow model of the rules, which is compared with 600 random sessions, and 24 more
+The main test is a slow model of the rules, which is compared with 900 random sessions, and 32 more
 through the protocol. They include stations exactly `wait` behind and a millisecond more, late and
-lost lines, short and long gaps, wrong clocks, and repeats with other values.
+lost lines, short and long gaps, wrong clocks, bands, and repeats with other values.
 
 Checked on every call at run time, where a failure ends the session: that a station's samples reach
 its detector and its recording in order of time.
