@@ -1,5 +1,4 @@
 // A band of frequencies to listen in, and the filter that passes it.
-import arrays
 import math { pi }
 import ./setup { Period }
 
@@ -75,10 +74,12 @@ data Outputs { high: F64, low: F64 }
 fn butterworth(corner: Frequency, period: Period) -> [Section; 2] {
   // The tangent puts half power exactly at the corner.
   gain = (pi * corner * F64(period) / 1000.0).tan()
-  arrays.map([pi / 8.0, 3.0 * pi / 8.0], pole_angle => {
-    feedback = gain + 2.0 * pole_angle.cos()
-    Section { gain, feedback, scale: 1.0 / (1.0 + gain * feedback) }
-  })
+  [Section(gain, pi / 8.0), Section(gain, 3.0 * pi / 8.0)]
+}
+
+fn Section.new(gain: F64, pole_angle: F64) -> Section {
+  feedback = gain + 2.0 * pole_angle.cos()
+  Section { gain, feedback, scale: 1.0 / (1.0 + gain * feedback) }
 }
 
 // The radius of its poles.
