@@ -1,12 +1,10 @@
 # Notes
 
 ## Open questions
-- **Is weak shaking over if it dips to `release` just after a gap?** It's taken to be, as README.md
-  says. But recent shaking is taken afresh there, so noise that hovers just above `release` can dip
-  where the whole signal didn't, and get a second onset when it rises again. That bends rules 4 and
-  9. For noise at 3 to 5 times the background, it took up to 1 gap in 100 where the band was an
-  octave or `short` was 3 or 4 samples, and about 1 in 50,000 with `band 2 8` at rate 40. It happens
-  with no band too. The alternative is a stricter end to a wait, which would lose more quakes.
+- **Is a quake a crack if a gap cuts it short?** It's taken to be: a gap ends shaking at the first
+  missing sample, and anything briefer than `shortest` is a crack. So if a station loses one sample
+  in the first `shortest` of a quake, it has no trigger for that quake, and no line says so. The
+  alternative is to keep whatever a gap cuts short, which would let in the cracks that a gap cuts.
 
 ## Rules that always hold
 1. An event needs triggers from the agreed number of separate sites within the allowed spread,
@@ -18,18 +16,26 @@
 4. A gap of any length never makes a trigger, nor a second onset for the same shaking, whatever
    offset the signal resumes at. The end of the learning or settling is never taken for an onset.
    A kept background is believed until it expires: `long` plus `bridge` with no settled sample.
+   Here and in rule 9, weak shaking that dips to `release` is over, and may get another onset.
 5. A disturbance doesn't raise the background that it's measured against while its trigger lasts.
+   Nor does a crack, from its onset to its end.
 6. How I interleave the stations or split their lines doesn't change the results, as long as no
    station falls more than `wait` behind or jumps 30 days ahead. If samples aren't used, I'm told.
 7. A line that's ignored for being too far ahead changes no other answer.
 8. A band changes only which triggers its own station finds. Clips still hold my raw samples.
 9. Starting the filter never makes a trigger, nor a second onset for the same shaking, whatever
    offset, swell or hum the signal resumes in.
+10. Shaking that's briefer than `shortest`, from its onset to its end, is a crack and not a trigger.
+    It gets no line, isn't in the totals, and has no part in an event. Clips still hold its samples.
+11. `shortest` only takes triggers away. Those that are left have the onset and the end that they
+    have with `shortest` at 0, where none is taken away.
 
 ## Other rules
 - A background of less than one count is taken as one, so a flat signal doesn't trigger on a
   flicker.
-- A trigger that a gap ends still counts, with its own onset.
+- Shaking that a gap or the end of its stream cuts short is a trigger, with its own onset, if it had
+  lasted `shortest` by then. Trigger or crack, the rest of it is waited out after a short gap.
+- A `shortest` above `longest` is the last thing that `start` is refused for, after the bands.
 - Shaking that begins in a short gap is taken to begin when it reaches `trigger` afterward.
 - While a station settles, shaking can raise its background but not lower it. Learning doesn't end
   until a fifth of `long` has been settled signal, so on a link that hardly lets a station settle,
