@@ -8,7 +8,8 @@ import ./setup { Period, Settings }
 // infinite ratio on a flat signal.
 const min_background = 1.0
 
-// A disturbance at one station, from `onset` until just before `end`.
+// A disturbance at one station, from `onset` until just before `end`. One that's briefer than
+// `shortest` is a crack, which is followed in just the same way, and then left out.
 pub data Trigger { onset: Int, end: Int }
 
 pub type Detector {
@@ -21,7 +22,7 @@ pub type Detector {
   settled_at: Int,                             // when `recent` can be trusted after a short gap
   last_settled: Int = start_of_time,           // the time of the latest settled sample
   learned_at: Int,                             // when its learning ends, unless more is missing
-  pub readonly onset: Int? = none,             // of the trigger that hasn't ended yet
+  pub readonly onset: Int? = none,             // of the trigger or crack that hasn't ended yet
   waiting_since: Int? = none,                  // when the shaking that it's waiting out began
   offset: F64 = 0.0,                           // what the signal swings around, if there's no band
   recent: F64 = 0.0,
@@ -52,6 +53,9 @@ pub type Detector {
   // Triggers come one after another, so none is found twice.
   claim are_apart(@found)
   claim every trigger in @found { trigger.onset < trigger.end <= (@onset else @expected) }
+
+  // No crack is ever taken for a trigger.
+  claim every trigger in @found { trigger.end - trigger.onset >= @settings.shortest }
 
 pub spec fn are_apart(triggers: [Trigger]) -> Bool {
   every i in 0..triggers.size {
@@ -87,6 +91,11 @@ spec fn Detector.learned_after(self, missing: Int, settled_at: Int) -> Int {
 
 spec fn listed(trigger: Trigger?) -> [Trigger] {
   if trigger is some(ended) { [ended] } else { [] }
+}
+
+// What's returned for shaking that has ended. Exactly `shortest` is enough.
+spec fn unless_crack(onset: Int, end: Int, settings: Settings) -> Trigger? {
+  if end >= onset + settings.shortest { Trigger { onset, end } } else { none }
 }
 
 pub fn Detector.new(settings: Settings, period: Period, band: Band? = none) -> Detector {
@@ -132,10 +141,11 @@ pub fn Detector.feed(edit self, sample: Sample) -> Trigger? {
     }
   }
 
-  // A trigger is returned just when it stops being open, and it never reaches into a gap.
+  // A trigger is returned just when it stops being open, and it never reaches into a gap. A crack
+  // isn't returned.
   claim match old @onset {
     some(onset) => if @onset is none {
-      result == Trigger { onset, end: old @expected }
+      result == unless_crack(onset, old @expected, @settings)
     } else {
       result is none and @onset == onset
     }
@@ -214,10 +224,7 @@ pub fn Detector.feed(edit self, sample: Sample) -> Trigger? {
       @background = @recent
     }
 
-    ended = Trigger { onset, end: sample.time }
-    @onset = none
-    @found = proof_only(@found + [ended])
-    return ended
+    return @end_shaking(onset, sample.time)
   }
 
   shown = if is_settled { ratio } else { ratio * @share_of_short(sample.time) }
@@ -318,16 +325,28 @@ fn Detector.resume(edit self, sample: Sample) -> Trigger? {
   ended
 }
 
-// Ends the open trigger, if any, because the sample that's due will never come. The rest of its
-// shaking is waited out, so that it doesn't get a second onset.
+// Ends the open trigger or crack, if any, because the sample that's due will never come. The rest
+// of its shaking is waited out, so that it doesn't get a second onset.
 pub fn Detector.interrupt(edit self) -> Trigger? {
   claim @onset is none and @found == old @found + listed(result)
-  claim result == (old @onset).map(onset => Trigger { onset, end: @expected })
+  claim result
+    == if old @onset is some(onset) { unless_crack(onset, @expected, @settings) } else { none }
   claim @waiting_since == if old @onset is none { old @waiting_since } else { old @onset }
 
-  ended = Trigger { onset: try @onset, end: @expected }
-  @waiting_since = @onset
+  onset = try @onset
+  ended = @end_shaking(onset, @expected)
+  @waiting_since = onset
+  ended
+}
+
+// Returns none if it was a crack.
+fn Detector.end_shaking(edit self, onset: Int, end: Int) -> Trigger? {
+  proved require @onset == onset and onset < end <= @expected
+
   @onset = none
+  if end - onset < @settings.shortest { return none }
+
+  ended = Trigger { onset, end }
   @found = proof_only(@found + [ended])
   ended
 }

@@ -95,6 +95,21 @@ test "a gap ends a trigger at the first missing sample" {
   expect found == [Trigger { onset: 20_000, end: 22_000 }]
 }
 
+test "shaking that a gap cuts short is a crack unless it has lasted `shortest`, and is waited out" {
+  signal = [shaking(0, 20, 10), shaking(20, 22, 1000), shaking(23, 60, 1000)]
+  chosen = Settings { ..settings, bridge: each(0, 10_000) }
+  expect triggers_in(signal, Settings { ..chosen, shortest: 2000 })
+    == [Trigger { onset: 20_000, end: 22_000 }]
+  expect triggers_in(signal, Settings { ..chosen, shortest: 2001 }) == []
+}
+
+test "a crack freezes the background, so it doesn't hide a weak quake that follows" {
+  signal = [shaking(0, 20, 10), shaking(20, 21, 1000), shaking(21, 30, 10), shaking(30, 50, 100)]
+  [crack, quake] = triggers_in(signal) else panic("expected two triggers")
+  expect crack.end - crack.onset < 10_000
+  expect triggers_in(signal, Settings { ..settings, shortest: 10_000 }) == [quake]
+}
+
 test "a station triggers again once it has learned its background after a gap" {
   chosen = Settings { ..settings, bridge: each(0, 10_000) }
   found = triggers_in([shaking(0, 20, 10), shaking(21, 31, 10), shaking(31, 32, 1000)], chosen)

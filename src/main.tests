@@ -36,6 +36,9 @@ test "a bad setup is refused with its reason" with scenarios {
     ("set sites 1", "expected 2 to 256 sites"),
     ("set spread -1", "expected 0 to 86400000 ms"),
     ("set lead 1.5", "expected a whole number"),
+    ("set shortest -1", "expected 0 to 86400000 ms"),
+    ("set shortest 86400001", "expected 0 to 86400000 ms"),
+    ("set shortest 1.5", "expected a whole number"),
     ("set short 0", "expected 1 to 3600000 ms"),
     ("set trigger high", "expected a number"),
     ("set release 0.5", "expected a ratio from 1 to 1000"),
@@ -449,6 +452,91 @@ test "a band at the very edge of its limits is taken" with scenarios {
 
   with_server(() => {
     for i, lines in cases { expect send("client-{i}", band_setup(lines)) == "ready\n" }
+  })
+}
+
+// A crack is one loud sample. A quake is five, at every other second.
+fn ground(second: Int, quakes: [Int], cracks: [Int]) -> Int {
+  is_quaking = quakes.any(from => second - from is 0 | 2 | 4 | 6 | 8)
+  if is_quaking or cracks.has(second) { 900 } else { second % 2 }
+}
+
+test "shaking is a trigger if it lasts exactly `shortest`, and a crack if it's briefer"
+    with scenarios {
+  with_server(() => {
+    for i, line in ["", "set shortest 0\n", "set shortest 2000\n"] {
+      reply = reply_to("client-{i}", line, (_, second) => ground(second, [], [60]))
+      expect without_clips(reply) == one_event(60_000, 62_000)
+    }
+
+    expect reply_to("a", "set shortest 2001\n", (_, second) => ground(second, [], [60]))
+      == "ready\nend 0 0\n"
+  })
+}
+
+fn quake_and_crack(name: Char, second: Int) -> Int? {
+  if name == 'C' { ground(second, [], [60]) } else { ground(second, [61], []) }
+}
+
+test "a crack doesn't count toward `sites`" with scenarios {
+  with_server(() => {
+    expect reply_to("a", "set shortest 4000\n", quake_and_crack)
+      == "ready\nlone A a 61000 71000\nlone B b 61000 71000\nend 0 2\n"
+    expect reply_to("b", "", quake_and_crack).ends_with("end 1 0\n")
+  })
+}
+
+test "a crack doesn't begin an event or get a line, but its samples are in the clip"
+    with scenarios {
+  with_server(() => {
+    reply = reply_to("a", "set shortest 4000\n", (name, second) => match name {
+      'A' => ground(second, [61], [56])
+      'B' => ground(second, [61], [100])
+      else => ground(second, [61], [])
+    })
+
+    expect without_clips(reply) == one_event(61_000, 71_000)
+    expect reply.lines().filter(line => line.starts_with("clip 1 A "))
+      == ["clip 1 A 51000 1 0 1 0 1 900 1 0 1 0 900 0 900 0 900 0 900 0 900 0 1 0 1 0 1"]
+  })
+}
+
+test "a crack doesn't join two events" with scenarios {
+  with_server(() => {
+    joined = reply_to("a", "", (_, second) => ground(second, [45, 81], [68]))
+    expect without_clips(joined).filter(line => not line.starts_with("onset "))
+      == ["event 1 35000 a b c", "done 1 96000", "end 1 0"]
+
+    apart = reply_to("b", "set shortest 4000\n", (_, second) => ground(second, [45, 81], [68]))
+    expect without_clips(apart) == [
+      "event 1 35000 a b c",
+      "onset 1 A a 45000 55000",
+      "onset 1 B b 45000 55000",
+      "onset 1 C c 45000 55000",
+      "done 1 60000",
+      "event 2 71000 a b c",
+      "onset 2 A a 81000 91000",
+      "onset 2 B b 81000 91000",
+      "onset 2 C c 81000 91000",
+      "done 2 96000",
+      "end 2 0",
+    ]
+  })
+}
+
+test "a trigger that `longest` ends is long enough for an equal `shortest`" with scenarios {
+  with_server(() => {
+    lines = "set shortest 4000\nset longest 4000\n"
+    expect without_clips(reply_to("a", lines, (_, second) => ground(second, [61], [])))
+      == one_event(61_000, 65_000)
+  })
+}
+
+test "`shortest` applies in a band too" with scenarios {
+  (shortest, reports) = each((5150, one_event(80_250, 85_400)), (5151, ["end 0 0"]))
+  with_server(() => {
+    reply = band_reply("a", "band 2 8\nset shortest {shortest}", 40, time => swell(time, 80))
+    expect without_clips(reply) == reports
   })
 }
 

@@ -21,6 +21,7 @@ pub data Settings {
   long: Window = 30_000,      // the window for the background
   trigger: Ratio = 3.0,       // recent shaking over the background, to begin a trigger
   release: Ratio = 1.5,       // the same, to end it
+  shortest: Span = 0,         // briefer shaking is a crack, and not a trigger
   longest: Window = 180_000,  // a trigger is ended after this long
   lead: Span = 10_000,        // how long a clip runs before the first onset
   tail: Span = 5000,          // how long it runs after the last trigger ends
@@ -55,6 +56,7 @@ pub fn Setup.set(edit self, name: Str, value: Str) fails Refusal {
     "long" => @settings.long = window(value)
     "trigger" => @settings.trigger = ratio(value)
     "release" => @settings.release = ratio(value)
+    "shortest" => @settings.shortest = span(value)
     "longest" => @settings.longest = window(value)
     "lead" => @settings.lead = span(value)
     "tail" => @settings.tail = span(value)

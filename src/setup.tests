@@ -23,6 +23,7 @@ const unusual_values: List<(Text, Text)> = [
   ("tail", "18"),
   ("wait", "19"),
   ("bridge", "20"),
+  ("shortest", "21"),
 ]
 
 fn settings_after(changes: [(Text, Text)]) -> Settings {
@@ -44,6 +45,7 @@ test "each name sets its own setting and no other, in any order" {
     tail: 18,
     wait: 19,
     bridge: 20,
+    shortest: 21,
   }
 }
 
@@ -55,7 +57,11 @@ test "every default is the one in README.md" {
 test "each setting takes both ends of its range, and nothing beyond them" {
   cases: List<(List<Text>, List<Text>, List<Text>)> = [
     (["sites"], ["2", "256"], ["1", "257"]),
-    (["spread", "lead", "tail", "wait", "bridge"], ["0", "86400000"], ["-1", "86400001"]),
+    (
+      ["spread", "lead", "tail", "wait", "bridge", "shortest"],
+      ["0", "86400000"],
+      ["-1", "86400001"],
+    ),
     (["short", "long", "longest"], ["1", "3600000"], ["0", "3600001"]),
     (["trigger", "release"], ["1", "1000"], ["0.999", "1000.001", "nan", "NaN", "inf"]),
   ]

@@ -166,6 +166,30 @@ test "a station that dies during a trigger doesn't hold up the rest" {
   expect session.due_lines() == ["lone d1 d 10000 11000"]
 }
 
+test "a station that dies during a crack doesn't hold up the rest, and gets no line" {
+  var session = new_watch([("shortest", "2000")])
+  expect session.play("d1", 0, 11, [("d1", 10)]) == 0
+  expect session.play("c1", 0, 20, [("c1", 12)]) == 0
+  for name in ["a1", "b1"] { expect session.play(name, 80, 81, []) == 0 }
+  expect session.due_lines() == ["lone c1 c 12000 14000"]
+}
+
+test "a verdict waits for shaking in its spread to turn out to be a crack or a trigger" {
+  var session = new_watch([("shortest", "3000")])
+  spikes = [("a1", 10), ("a1", 12), ("b1", 10), ("b1", 12), ("c1", 14)]
+  for name in names { expect session.play(name, 0, 16, spikes) == 0 }
+  expect session.due_lines() == []
+
+  goes_on = each(false, true)
+  expect session.receive("c1", 16_000, [if goes_on { 90 } else { 0 }, 1, 0, 1]) == 0
+  expect session.due_lines()
+    == if goes_on {
+      ["event 1 7000 a b c", "onset 1 a1 a 10000 14000", "onset 1 b1 b 10000 14000"]
+    } else {
+      ["lone a1 a 10000 14000", "lone b1 b 10000 14000"]
+    }
+}
+
 test "a station that's exactly the wait behind two sites loses nothing" {
   (wait, ignored) = each(("20000", 0), ("19999", 1))
   var session = new_watch([("wait", wait)])
