@@ -83,7 +83,7 @@ time. A stretch of time includes its start and leaves out its end.
 | `long` | 30000 | The window for the background, at least 5 times `short`. |
 | `trigger` | 3 | Recent shaking over the background, to begin a trigger. It's less than `long` over `short`. |
 | `release` | 1.5 | The same, to end it. It's at least 1, and less than `trigger`. |
-| `shortest` | 0 | Shaking that's briefer than this, from its onset to its end, is a crack and not a trigger. |
+| `shortest` | 0 | Shaking that's briefer than this, from its onset to its end, is a crack and not a trigger. It's at most `longest`. |
 | `longest` | 180000 | A trigger ends after this long, and its shaking becomes the background. |
 | `lead` | 10000 | How long a clip runs before the first onset. |
 | `tail` | 5000 | How long it runs after the last trigger ends. |

@@ -70,6 +70,31 @@ test "a trigger has to be less than long over short" with scenarios {
   })
 }
 
+test "`shortest` has to be at most `longest`, which is the last thing that's checked"
+    with scenarios {
+  too_long = "shortest has to be at most longest"
+  cases: List<(Text, Text)> = [
+    ("set shortest 180001", too_long),
+    ("set shortest 86400000", too_long),
+    ("set shortest 4001\nset longest 4000", too_long),
+    ("set longest 4000\nset shortest 4001", too_long),
+    ("set shortest 180001\nset sites 4", "an event needs 4 sites, and the stations are at 3"),
+    ("set shortest 180001\nset trigger 30", "trigger has to be less than long over short"),
+    ("set shortest 180001\nband 2 8", "A is too slow for its band"),
+    ("set shortest 180001\nband 0.2 0.4 C", "short is less than half a cycle of C's band"),
+  ]
+
+  stations = network("ABC").trim_suffix("start\n")
+  with_server(() => {
+    for i, (lines, reason) in cases {
+      expect_refusal("client-{i}", "{stations}{lines}\nstart\n", reason)
+    }
+
+    expect send("a", "set shortest 180000\n{network("ABC")}") == "ready\n"
+    expect send("b", "set shortest 3600000\nset longest 3600000\n{network("ABC")}") == "ready\n"
+  })
+}
+
 // One sample a second. A and A2 are at one site.
 const small_network = """
   set sites 2

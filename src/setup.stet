@@ -139,6 +139,7 @@ pub fn Setup.check(self) fails Refusal {
   claim if succeeds {
     @settings.long >= 5 * @settings.short
       and not (@settings.trigger >= F64(@settings.long) / F64(@settings.short))
+      and @settings.shortest <= @settings.longest
   }
 
   // A background of just a sample or two would make triggers out of noise after each gap.
@@ -166,4 +167,7 @@ pub fn Setup.check(self) fails Refusal {
       refuse("short is less than half a cycle of {station.name}'s band")
     }
   }
+
+  // Shaking is ended after `longest`, so the strongest quake would be taken for a crack.
+  if @settings.shortest > @settings.longest { refuse("shortest has to be at most longest") }
 }

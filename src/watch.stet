@@ -35,6 +35,7 @@ pub type Watch {
   // No session runs with too brief a background, or a trigger that's out of reach.
   claim @settings.long >= 5 * @settings.short
   claim not (@settings.trigger >= F64(@settings.long) / F64(@settings.short))
+  claim @settings.shortest <= @settings.longest
 
   claim start_of_time <= @judged_until <= end_of_time
   claim every each in @stations { each.is_judged_until(@judged_until) }
