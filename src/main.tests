@@ -683,8 +683,13 @@ test "random sessions get the model's lines, several at once and however they're
     with scenarios {
   set_time_limit(120s)
   with_server(() => {
-    replies = tasks.map_index(32, max_tasks: 4, seed => {
-      session = model.Session(seed, uses_defaults: seed % 2 == 0, has_bands: seed >= 24)
+    replies = tasks.map_index(40, max_tasks: 4, seed => {
+      session = model.Session(
+        seed,
+        uses_defaults: seed < 32 and seed % 2 == 0,
+        has_bands: 24 <= seed < 36,
+        has_shortest: seed >= 32,
+      )
       var reply = ""
       for piece in session.input.bytes.chunks(300 + seed * 97) {
         reply.add(write_bytes("client-{seed}", piece, 200ms).bytes().utf8_lossy())

@@ -13,6 +13,7 @@ data Rules {
   long: Int,
   trigger: F64,
   release: F64,
+  shortest: Int,
   longest: Int,
   lead: Int,
   tail: Int,
@@ -27,6 +28,7 @@ const default_rules: Rules = Rules {
   long: 30_000,
   trigger: 3.0,
   release: 1.5,
+  shortest: 0,
   longest: 180_000,
   lead: 10_000,
   tail: 5000,
@@ -289,6 +291,7 @@ fn expected_facts(sent: [Stream], lines: [Line], rules: Rules) -> List<Text> {
   (streams, notices) = take_in(sent, believed, rules)
   shakes = streams
     .flat_map(stream => bridged_runs(stream, rules).flat_map(run => shakes_in(run, stream, rules)))
+    .filter(shake => shake.onset + rules.shortest <= shake.end)
     .sorted_by(shake => shake.onset)
   agreed_starts = shakes
     .map(shake => shake.onset)
@@ -359,12 +362,25 @@ fn random_rules(edit rng: random.Rng) -> Rules {
     long,
     trigger: pick(edit rng, [2.25, 3.0, if long == 6000 { 4.9 } else { 8.0 }]),
     release: pick(edit rng, [1.0, 1.5, 2.0]),
+    shortest: 0,
     longest: pick(edit rng, [1, 4000, 180_000]),
     lead: pick(edit rng, [0, 1000, 4300, 65_000]),
     tail: pick(edit rng, [0, 2000, 9100]),
     wait: 180_000,
     bridge: pick(edit rng, [0, 500, 999, 10_000, 30_000]),
   }
+}
+
+// Most of these are lengths that shaking can have exactly, or a millisecond more.
+fn with_shortest(rules: Rules, edit rng: random.Rng) -> Rules {
+  shortest = pick(edit rng, [1, 1000, 1001, 2000, 4000, 4001, 6000, 9000])
+  longest = if shortest > rules.longest {
+    pick(edit rng, [shortest, 180_000])
+  } else {
+    rules.longest
+  }
+
+  Rules { ..rules, shortest, longest }
 }
 
 // Three minutes around time 0, in which each station feels most of the same bursts a little apart.
@@ -477,6 +493,7 @@ fn Rules.named_values(self) -> List<(Text, Text)> {
     ("long", "{@long}"),
     ("trigger", "{@trigger}"),
     ("release", "{@release}"),
+    ("shortest", "{@shortest}"),
     ("longest", "{@longest}"),
     ("lead", "{@lead}"),
     ("tail", "{@tail}"),
@@ -512,14 +529,15 @@ fn server_output(streams: [Stream], lines: [Line], rules: Rules) -> Text {
 pub type Session { streams: List<Stream>, lines: List<Line>, rules: Rules, pub input: Text }
 
 // If it `uses_defaults`, it sets nothing, and is judged by the defaults in README.md.
-pub fn Session.new(seed: Int, uses_defaults: Bool, has_bands: Bool) -> Session {
+pub fn Session.new(seed: Int, uses_defaults: Bool, has_bands: Bool, has_shortest: Bool) -> Session {
   var rng = random.new(u64(seed)), input = ""
-  rules = if uses_defaults {
+  var rules = if uses_defaults {
     default_rules
   } else {
     Rules { ..random_rules(edit rng), wait: pick(edit rng, [1000, 29_000]) }
   }
 
+  if has_shortest { rules = with_shortest(rules, edit rng) }
   var streams = random_streams(edit rng)
   if has_bands { streams = with_bands(streams, rules, edit rng) }
   lines = with_mishaps(random_lines(streams, edit rng), streams, edit rng)
@@ -638,6 +656,61 @@ test "a band changes no other station's triggers, and no sample in a clip" {
   }
 
   expect changed > 100
+}
+
+test "with cracks left out, the reports match the model's however the input is interleaved" {
+  set_time_limit(120s)
+  var events = 0, dismissed = 0
+  for seed in 0..300 {
+    var rng = random.new(u64(6000 + seed))
+    usual = if seed % 2 == 0 { random_rules(edit rng) } else { slower_rules(edit rng) }
+    rules = with_shortest(usual, edit rng)
+    var streams = random_streams(edit rng)
+    if seed % 4 == 1 { streams = with_bands(streams, rules, edit rng) }
+    lines = with_repeats(random_lines(streams, edit rng), edit rng)
+    output = server_output(streams, lines, rules)
+    expect facts_in(output, streams) == expected_facts(streams, lines, rules)
+    expect server_output(streams, random_lines(streams, edit rng), rules).lines()
+      == without_notices(output)
+
+    events += output.count("event ")
+    dismissed += output.count("lone ")
+  }
+
+  expect events > 100 and dismissed > 200
+}
+
+// `times` is a trigger's onset and end, as they're reported.
+fn length_of(times: Str) -> Int {
+  [onset, end] = times.words().filter_map(word => word.to_int()) else panic("not two times")
+  end - onset
+}
+
+// This compares the server with itself, on links that lose and delay lines.
+test "`shortest` takes away just the briefer triggers, and moves no other" {
+  set_time_limit(120s)
+  var dropped = 0, kept = 0, edges = 0
+  for seed in 0..200 {
+    var rng = random.new(u64(7000 + seed))
+    usual = if seed % 2 == 0 { random_rules(edit rng) } else { slower_rules(edit rng) }
+    rules = Rules { ..with_shortest(usual, edit rng), wait: pick(edit rng, [1000, 29_000]) }
+    var streams = random_streams(edit rng)
+    if seed % 4 == 1 { streams = with_bands(streams, rules, edit rng) }
+    lines = with_mishaps(random_lines(streams, edit rng), streams, edit rng)
+    before = server_output(streams, lines, Rules { ..rules, shortest: 0 })
+    after = server_output(streams, lines, rules)
+    for stream in streams {
+      all = triggers_of(stream, before)
+      left = triggers_of(stream, after)
+      expect left == all.filter(times => length_of(times) >= rules.shortest)
+
+      dropped += all.size - left.size
+      kept += left.size
+      edges += left.count(times => length_of(times) == rules.shortest)
+    }
+  }
+
+  expect dropped > 200 and kept > 200 and edges > 20
 }
 
 test "a station that's exactly `wait` behind changes nothing, and one that's further is told" {
