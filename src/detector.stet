@@ -152,6 +152,13 @@ pub fn Detector.feed(edit self, sample: Sample) -> Trigger? {
     none => result is none and (@onset is none or @onset == sample.time)
   }
 
+  // Shaking that's still going on at `longest` is never lost as a crack.
+  claim if old @onset is some(onset)
+      and @settings.shortest <= @settings.longest
+      and old @expected >= onset + @settings.longest {
+    result == Trigger { onset, end: old @expected }
+  }
+
   // The run-in isn't shaking or settled signal, and neither begins nor ends a trigger or a wait.
   claim if sample.time == old @expected and sample.time < @resumed_at + @run_in {
     identical(self, Detector { ..old self, filter: @filter, expected: @expected, fed: @fed })
@@ -194,8 +201,8 @@ pub fn Detector.feed(edit self, sample: Sample) -> Trigger? {
     }
   }
 
-  // The background is frozen from a trigger's first sample to its last, and likewise while it waits
-  // out shaking that began once it had learned.
+  // The background is frozen from the first sample of a trigger or a crack to its last, and
+  // likewise while it waits out shaking that began once it had learned.
   claim if @onset is not none or (@waiting_since is some(began) and began >= @learned_at) {
     identical(@background, old @background)
   }
@@ -349,6 +356,42 @@ fn Detector.end_shaking(edit self, onset: Int, end: Int) -> Trigger? {
   ended = Trigger { onset, end }
   @found = proof_only(@found + [ended])
   ended
+}
+
+// Whether two detectors differ only in `shortest`, which is 0 for `all`, and in the cracks that
+// `sifted` has therefore left out.
+spec fn differ_by_cracks(all: Detector, sifted: Detector) -> Bool {
+  shortest = sifted.settings.shortest
+  identical(all, Detector {
+    ..sifted,
+    settings: Settings { ..sifted.settings, shortest: 0 },
+    found: all.found,
+  }) and sifted.found == all.found.filter(trigger => trigger.end - trigger.onset >= shortest)
+}
+
+// `shortest` only takes triggers away. Two such detectors start out differing just by their cracks,
+// and no sample or gap changes that. These three are only for the prover.
+pub proof fn start_alike(settings: Settings, period: Period, band: Band?) {
+  claim differ_by_cracks(
+    Detector(Settings { ..settings, shortest: 0 }, period, band),
+    Detector(settings, period, band),
+  )
+}
+
+pub fn feed_both(edit all: Detector, edit sifted: Detector, sample: Sample) {
+  proved require differ_by_cracks(all, sifted) and sample.time >= all.expected
+  claim differ_by_cracks(all, sifted)
+
+  _ = all.feed(sample)
+  _ = sifted.feed(sample)
+}
+
+pub fn interrupt_both(edit all: Detector, edit sifted: Detector) {
+  proved require differ_by_cracks(all, sifted)
+  claim differ_by_cracks(all, sifted)
+
+  _ = all.interrupt()
+  _ = sifted.interrupt()
 }
 
 // One sample's share of a moving average. Until the window has filled, it's a plain mean, so that

@@ -32,7 +32,7 @@ pub type Watch {
 
   claim every each in @stations { identical(each.detector.settings, @settings) }
 
-  // No session runs with too brief a background, or a trigger that's out of reach.
+  // No session runs with too brief a background, or a `trigger` or `shortest` that's out of reach.
   claim @settings.long >= 5 * @settings.short
   claim not (@settings.trigger >= F64(@settings.long) / F64(@settings.short))
   claim @settings.shortest <= @settings.longest
@@ -198,7 +198,7 @@ pub fn Watch.next_report(edit self) -> Report? {
     every each in @stations { has_whole_clip(each, open.from, to) }
   }
 
-  // A gap never counts as a trigger.
+  // Neither a gap nor a crack ever counts as a trigger.
   claim if result is some(:onset(_, station, trigger) | :lone(station, trigger)) {
     (old self).has_detected(station, trigger)
   }

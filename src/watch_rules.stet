@@ -61,9 +61,10 @@ spec fn has_same_input(before: [Station], after: [Station]) -> Bool {
   }
 }
 
-// Whether that station's detector found `trigger`, with no gap in it or too soon before it.
+// Whether that station's detector found `trigger`, with no gap in it or too soon before it, and it
+// lasted at least `shortest`.
 spec fn Watch.has_detected(self, station: StationInfo, trigger: Trigger) -> Bool {
-  any each in @stations {
+  trigger.end - trigger.onset >= @settings.shortest and any each in @stations {
     each.info == station
       and each.detector.found.has(trigger)
       and is_clear_of_gaps(
