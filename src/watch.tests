@@ -1,3 +1,5 @@
+import random
+
 // Each station sends one sample a second, and its site is the first letter of its name. A spike at
 // second n is a trigger from n to n + 2.
 const names: List<Text> = ["a1", "a2", "a3", "b1", "c1", "d1"]
@@ -231,4 +233,48 @@ test "only a station's first line is believed at any distance, even if it had no
   expect session.receive("a1", 9_000_000_000, [1, 2]) == 2
   expect session.receive("b1", 9_000_000_000, [1, 2]) == 0
   expect session.receive("b1", 18_000_000_000, [1, 2]) == 2
+}
+
+// An hour of noise at six sites, at ten samples a second. Each site has a crack of its own early in
+// every minute, and a quake of 5 s reaches them all 45 s into every sixth minute.
+fn frosty_hour(shortest: Int, seed: Int) -> Watch {
+  var declared = Setup(), rng = random.new(u64(seed))
+  declared.set("shortest", "{shortest}")
+  for site in 0..6 { declared.add_station("{site}", "{site}", 10) }
+
+  var session = Watch(declared)
+  for minute in 0..60 {
+    for site in 0..6 {
+      crack = rng.below(350)
+      values = List.filled_by(600, tick => {
+        is_quaking = minute % 6 == 5 and 450 <= tick < 500
+        swing = (5 + rng.below(11)) * if tick % 2 == 0 { 1 } else { -1 }
+        i32(if tick == crack { 1000 } else if is_quaking { swing * 100 } else { swing })
+      })
+
+      expect session.receive("{site}", minute * 60_000, values) == 0
+    }
+  }
+
+  session.finish()
+  session
+}
+
+// This goes by when the quakes really came, and not by the triggers' lengths.
+test "a frosty hour gives its quakes and nothing else, once `shortest` outlasts a crack's trigger" {
+  seed = each(0..3)
+
+  // These cracks trigger for 3 to 4.5 s, and the quakes for about 10 s.
+  var session = frosty_hour(5000, seed)
+  onsets = session.due_lines().filter(line => line.starts_with("onset "))
+  expect session.event_count == 10 and session.lone_count == 0 and onsets.size == 60
+  for i, line in onsets {
+    quake = i / 6
+    expect line.starts_with("onset {quake + 1} {i % 6} {i % 6} {quake * 360_000 + 345_000} ")
+  }
+
+  // A value that's near the length of the crack itself does nothing.
+  var plain = frosty_hour(0, seed), matched = frosty_hour(1000, seed)
+  expect plain.due_lines() == matched.due_lines()
+  expect plain.event_count > 30 and plain.lone_count > 10
 }

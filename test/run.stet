@@ -16,6 +16,7 @@ fn main() {
 
   watch_largest_network(port, "")
   watch_largest_network(port, "band 0.5 400\nband 2 400{" 255".repeat(262_000)}\n")
+  watch_largest_network(port, "set shortest 10000\n", has_cracks: true)
   return_largest_backlog(port)
   refuse_too_much(port)
   outlast_wrong_clock(port)
@@ -25,12 +26,14 @@ fn main() {
 }
 
 // Ten minutes of 256 stations at 100 Hz, all sent before any report is read.
-fn watch_largest_network(port: net.Port, band_lines: Str) {
+fn watch_largest_network(port: net.Port, setup_lines: Str, has_cracks: Bool = false) {
   client = net.connect("127.0.0.1", port)
   for station in 0..256 { client.add("station {station} site{station / 4} 100\n") }
-  client.add("{band_lines}start\n")
+  client.add("{setup_lines}start\n")
   for from in 0..600_000 by 5000 {
-    for station in 0..256 { client.add(data_line(station, from, 500)) }
+    // Well after the quake's clip, frost cracks at every station at once.
+    crack = if has_cracks and from >= 400_000 and from % 10_000 == 0 { 20_000 } else { 0 }
+    for station in 0..256 { client.add(data_line(station, from, 500, crack)) }
   }
 
   client.add("end\n")
@@ -150,9 +153,10 @@ fn value_at(station: Int, time: Int) -> Int {
   station * 10 + if is_loud { noise * 1000 + 500_000 * (time / 10 % 2 * 2 - 1) } else { noise }
 }
 
-fn data_line(station: Int, from: Int, count: Int) -> Text {
-  var line = "data {station} {from}"
-  for i in 0..count { line.add(" {value_at(station, from + i * 10)}") }
+// `crack` is added to the first sample.
+fn data_line(station: Int, from: Int, count: Int, crack: Int = 0) -> Text {
+  var line = "data {station} {from} {value_at(station, from) + crack}"
+  for i in 1..count { line.add(" {value_at(station, from + i * 10)}") }
   line + "\n"
 }
 
