@@ -103,10 +103,16 @@ is timed a little late. The long average stays frozen until the trigger ends. It
 trigger begins, so keep `trigger` well below `long` over `short`, or even strong shaking may not
 reach it.
 
-**Gaps.** A gap ends an open trigger at the first missing sample. It's short if the missing time is
-at most `bridge`, and the station has had a settled sample in the `long` plus `bridge` before its
-first new one. Otherwise it's long. Zeros that fill a gap count as real samples and can trigger, so
-leave them out.
+**Cracks.** Shaking is a trigger only if it lasts at least `shortest`, from its onset to its end.
+Anything briefer is a crack. It gets no line, isn't in the totals, doesn't count toward `sites`, and
+doesn't begin, lengthen or join events. Its samples are still in any clip that covers them. The
+station follows a crack just as it does a trigger, so `shortest` only takes triggers away, and those
+that are left keep their onsets and ends.
+
+**Gaps.** A gap ends an open trigger or crack at the first missing sample. It's short if the missing
+time is at most `bridge`, and the station has had a settled sample in the `long` plus `bridge`
+before its first new one. Otherwise it's long. Zeros that fill a gap count as real samples and can
+trigger, so leave them out.
 
 At the start and after a long gap, a station learns its background for `long` before it can trigger.
 Those samples count as settled. Shaking that begins in that time isn't reported, even if it goes on,
@@ -124,19 +130,39 @@ So a kept background expires on a link that never lets the station settle. Until
 believed: if the wind rises by nearly `trigger` times in a short gap or a run of them, the next gust
 can trigger. A larger `bridge` or `long` leaves more time for that.
 
+Weak shaking that dips to `release` is over, and may get another onset when it rises again. Recent
+shaking is taken afresh after a gap, so it can dip there where the whole signal didn't, with or
+without a band. For noise at 3 to 5 times the background, that took up to 1 gap in 100 where the
+band was an octave or `short` was 3 or 4 samples, and about 1 in 50,000 with `band 2 8` at rate 40.
+
 **Events.** A trigger is part of an event if it falls in any stretch of `spread` that has onsets
 from `sites` separate sites. Otherwise it's lone. Events whose clips would overlap are one event.
 
 **Order.** Send lines roughly in order of their TIME. A trigger is judged once every station is past
-its spread and the triggers in it have ended. To send one whole station after another, set `wait` to
-the length of the recording. One site's triggers aren't judged while no other site is sending, and
-its samples count toward the limit meanwhile.
+its spread and the triggers and cracks in it have ended. To send one whole station after another,
+set `wait` to the length of the recording. One site's triggers aren't judged while no other site is
+sending, and its samples count toward the limit meanwhile.
 
 **Wrong clocks.** A line with values is ignored whole, and changes nothing, if its TIME is more than
 30 days past the furthest point that any stream has reached. A station's first data line is exempt,
 and so is a line with no values, which is how to skip a longer outage. So a clock that's wrong from
 its first line, or by 30 days or less, is still believed. That station's good samples are then
 ignored until they catch up, and two such sites make every station late.
+
+## Choosing `shortest`
+It's for all stations, with or without a band. A trigger outlasts its shaking while the recent
+average falls, so a value that matches the crack itself does nothing. With the default `short`, the
+cracks in one made-up hour needed 4000, and that's a fair start.
+
+- Run a frosty stretch with `shortest` at 0, and take END minus ONSET from its `lone` and `onset`
+  lines. Choose a value above most of the cracks', and below your weakest quake's.
+- Louder cracks need more. Each tenfold adds about 2.5 times `short`, so a very loud crack can
+  outlast a weak quake. A smaller `short` leaves more room between them.
+- Cracks that come so close that the shaking doesn't fall to `release` between them count as one,
+  and may be a trigger. One that comes that close before a quake still gives the quake its onset.
+- Keep it low on a link that drops packets. A quake that's cut off by a gap, or by the end of the
+  stream, before it has lasted `shortest` is a crack at that station, and the rest of it gets no
+  onset. A weak quake that's split into brief pieces is lost too.
 
 ## Listening in a band
 A band only changes which triggers its own station finds. Clips still hold your raw samples.
@@ -221,20 +247,24 @@ proved for any samples in any order, with or without bands:
 - **Triggers.** A station's detector sees just the samples that were accepted. Given its averages,
   it begins and ends a trigger just as `trigger`, `release`, `long` and `longest` say, or ends it at
   a gap. That includes when it waits shaking out, and when that wait ends, given whether its filter
-  is still ringing. The background doesn't change during a trigger, or during a wait for shaking
-  that began once it had been learned. No session runs with a `trigger` of `long` over `short` or
-  more.
+  is still ringing. The background doesn't change during a trigger or a crack, or during a wait for
+  shaking that began once it had been learned. No session runs with a `trigger` of `long` over
+  `short` or more, or a `shortest` above `longest`.
+- **Cracks.** Shaking that has ended is a trigger just if it lasted at least `shortest`, so shaking
+  that `longest` ends always is. No crack is reported or counts toward an event. Given the same
+  samples and gaps, a detector finds just the triggers that it would with `shortest` at 0, less the
+  briefer ones, with the same onsets and ends.
 - **Gaps.** No sample is missing during a reported trigger or for twice `short` and a run-in before
   it, and no more than `bridge` is missing at a stretch for `long` and a run-in before it. A gap is
   short or long just as described above, expiry included. A long one starts the learning over. A
-  short one keeps the background, and doesn't count toward the learning. A trigger that it ends is
-  waited out.
+  short one keeps the background, and doesn't count toward the learning. A trigger or a crack that
+  it ends is waited out.
 - **Run-ins.** Their samples change neither average, aren't settled, don't count toward the
   learning, and neither begin nor end a trigger or a wait, apart from what the gap before them does.
 - **Reports.** The triggers that are reported are the detector's, each once and under its own
-  station. A verdict is ready as soon as every station is past its spread and the triggers in it
-  have ended, and no sooner. Once the streams have ended, the reports don't run out while a trigger
-  or an event is left.
+  station. A verdict is ready as soon as every station is past its spread and the triggers and
+  cracks in it have ended, and no sooner. Once the streams have ended, the reports don't run out
+  while a trigger or an event is left.
 - **Events.** An event begins only for at least `sites` separate sites within the spread. A trigger
   is an event's onset if it falls in any stretch of `spread` with onsets from that many, and is lone
   otherwise.
@@ -251,8 +281,10 @@ Only tested:
   learning needs.
 - The filter, against the textbook response and a second form of it. That includes the length of its
   run-in, how long it rings, and that starting it makes no trigger and gives steady shaking no
-  second onset. NOTES.md has a question about weak shaking.
+  second onset. Weak shaking may get one, as said above.
 - Which band each station gets, the limits on it, and that it changes no other station's triggers.
+- That `shortest` moves no trigger over a whole session with late and lost lines, and that a `start`
+  is refused for it only when it's above `longest` and nothing else is wrong.
 - That a station cuts a trigger short only at a gap, and that a line with no values moves it on.
 - Which agreements are merged into one event, how events are numbered and counted, that an `event`
   line names all the sites that began it, and how soon a clip is sent.
@@ -264,9 +296,9 @@ Only tested:
 - The largest sizes and the limits that end a session, on the built server, where every clipped
   sample is compared with the original.
 
-The main test is a slow model of the rules, which is compared with 900 random sessions, and 32 more
-through the protocol. They include stations exactly `wait` behind and a millisecond more, late and
-lost lines, short and long gaps, wrong clocks, bands, and repeats with other values.
+The main test is a slow model of the rules, which is compared with 1,200 random sessions, and 40
+more through the protocol. They include stations exactly `wait` behind and a millisecond more, late
+and lost lines, short and long gaps, wrong clocks, bands, cracks, and repeats with other values.
 
 Checked on every call at run time, where a failure ends the session: that a station's samples reach
 its detector and its recording in order of time.
