@@ -236,49 +236,52 @@ end 1 0
 
 ## What's proved, and what's tested
 The proofs begin where a data line has been parsed, and stop at a report that's ready to be written
-as lines. They take each station's site, rate and length of run-in as given. Between those, this is
-proved for any samples in any order, with or without bands:
+as lines. They take as given each station's site, rate and length of run-in, what its two averages
+come to, and whether its filter is still ringing. So it isn't proved that a quake makes a trigger,
+or that a gap never leads to one. Nor do the proofs rule out a panic or an endless loop.
 
-- **Samples.** A line is refused only for an unknown station or a bad time, and then changes
-  nothing. One that's too far ahead, as above, is ignored whole and changes nothing either.
-  Otherwise the station that it names accepts its samples unchanged and at their own times, apart
-  from those that its stream is already past, which are counted exactly. Other stations' lines only
-  move a stream on to `wait` behind two separate sites, and always do move it that far.
-- **Triggers.** A station's detector sees just the samples that were accepted. Given its averages,
-  it begins and ends a trigger just as `trigger`, `release`, `long` and `longest` say, or ends it at
-  a gap. That includes when it waits shaking out, and when that wait ends, given whether its filter
-  is still ringing. The background doesn't change during a trigger or a crack, or during a wait for
-  shaking that began once it had been learned. No session runs with a `trigger` of `long` over
-  `short` or more, or a `shortest` above `longest`.
-- **Cracks.** Shaking that has ended is a trigger just if it lasted at least `shortest`, so shaking
-  that `longest` ends always is. No crack is reported or counts toward an event. Given the same
-  samples and gaps, a detector finds just the triggers that it would with `shortest` at 0, less the
-  briefer ones, with the same onsets and ends.
-- **Gaps.** No sample is missing during a reported trigger or for twice `short` and a run-in before
-  it, and no more than `bridge` is missing at a stretch for `long` and a run-in before it. A gap is
-  short or long just as described above, expiry included. A long one starts the learning over. A
-  short one keeps the background, and doesn't count toward the learning. A trigger or a crack that
-  it ends is waited out.
-- **Run-ins.** Their samples change neither average, aren't settled, don't count toward the
-  learning, and neither begin nor end a trigger or a wait, apart from what the gap before them does.
+This is proved for any samples in any order, with or without bands:
+
+- **Samples.** A line is refused only for an unknown station or a bad time. A line that's refused,
+  or ignored for being too far ahead, changes nothing. Otherwise the station that it names accepts
+  its samples unchanged and at their own times. It leaves out only those that its stream is already
+  past, and counts them exactly.
+- **Late stations.** A station that falls more than `wait` behind two separate sites is moved on to
+  just `wait` behind them. Other stations' lines never move it any further.
+- **Triggers.** A station's detector sees just the samples that were accepted. It begins and ends a
+  trigger just as `trigger`, `release`, `long` and `longest` say, or ends it at a gap. It begins and
+  ends a wait for shaking just as described above. The background doesn't change during a trigger or
+  a crack, or during a wait for shaking that began after the learning. No session runs with a
+  `trigger` of `long` over `short` or more, or a `shortest` above `longest`.
+- **Cracks.** Shaking that has ended is a trigger if it lasted at least `shortest`, and a crack
+  otherwise. Shaking that goes on for `longest` is never a crack. No crack is reported or counts
+  toward an event. Given the same samples and gaps, a station finds the triggers that it would with
+  `shortest` at 0, less the briefer ones, with the same onsets and ends.
+- **Gaps.** No reported trigger has a missing sample in it, or in the twice `short` plus a run-in
+  before it. No gap of more than `bridge` lies in the `long` plus a run-in before it. A gap is short
+  or long just as described above, expiry included. A long one starts the time for learning over. A
+  short one keeps the background, and doesn't count toward the learning. If a short gap ends a
+  trigger or a crack, the station starts to wait that shaking out.
+- **Run-ins.** Their samples only feed the filter. They change neither average, aren't settled,
+  don't count toward the learning, and neither begin nor end a trigger or a wait.
 - **Reports.** The triggers that are reported are the detector's, each once and under its own
-  station. A verdict is ready as soon as every station is past its spread and the triggers and
-  cracks in it have ended, and no sooner. Once the streams have ended, the reports don't run out
-  while a trigger or an event is left.
+  station. A trigger is judged as soon as every station is past its spread and the triggers and
+  cracks in that spread have ended, and no sooner. Once the streams have ended, no trigger or event
+  is left unreported.
 - **Events.** An event begins only for at least `sites` separate sites within the spread. A trigger
   is an event's onset if it falls in any stretch of `spread` with onsets from that many, and is lone
   otherwise.
 - **Clips.** An event's clip runs from `lead` before its first onset to `tail` after its last
-  trigger ends. By `done`, each station's clips hold exactly its accepted samples from that stretch,
-  in order, and no more can be accepted there. Before `done`, they're the first of those, with none
-  left out. No sample is in two clips.
-
-The proofs are about calls that return. They don't rule out a panic or an endless loop.
+  trigger ends, even if a gap ended that trigger while the shaking went on. By `done`, each
+  station's clips hold exactly its accepted samples from that stretch, in order, and no more can be
+  accepted there. Before `done`, they're the first of those, with none left out. No sample is in two
+  clips.
 
 Only tested:
 - The averages themselves. That includes that sharp shaking is timed at its arrival and only once,
-  that a new offset or a run of short gaps makes no trigger, and the count of settled signal that
-  learning needs.
+  that a new offset or a run of short gaps makes no trigger, that a long gap drops the old
+  background, and the count of settled signal that learning needs. With no band, slow waves can get
+  a second onset after a gap even if they're strong, as REVIEWS.md shows.
 - The filter, against the textbook response and a second form of it. That includes the length of its
   run-in, how long it rings, and that starting it makes no trigger and gives steady shaking no
   second onset. Weak shaking may get one, as said above.
