@@ -89,3 +89,129 @@ I don't count these as bugs. Most are gaps that README.md or NOTES.md names, and
   server, and a client that took 92 s to read 15 MB.
 - 256 stations with 9.7 million samples held, and over a million lines of reports due at once.
   Other clients were answered within a second meanwhile.
+
+## 2027-01-07, a second review, at 61bc8f9
+Two more bugs found. I looked where the review above didn't: at the learning, at `longest`, and at
+disturbances that overlap. All runs were on the built server, with default settings unless they say
+otherwise.
+
+### Bug: strong shaking that begins in the learning gets a late onset, and can make a false event
+**Input.** Three sites, with `band 2 8`. Each has 80 s of 5 Hz shaking that swells and fades,
+between 30 and 170 times the background. It begins at 105 s at C, and at 125 s at A and B, so only
+two sites agree. C has a long gap from 65 to 80 s, so it's learning until 111.5 s.
+
+```bash
+exec 3<>/dev/tcp/127.0.0.1/9000
+awk -v gap=15 'BEGIN {
+  print "station A a 40\nstation B b 40\nstation C c 40\nband 2 8\nstart"
+  tau = 8 * atan2(1, 1)
+  for (n = 0; n < 10000; n++) for (i = 1; i <= 3; i++) {
+    t = n / 40 - (i == 3 ? 105 : 125)
+    size = 20 + (t >= 0 && t < 80 ? 2000 + 1400 * sin(tau * t / 8) : 0)
+    if (i == 3 && n >= (80 - gap) * 40 && n < 80 * 40) continue
+    printf "data %s %d %.0f\n", substr("ABC", i, 1), n * 25, size * sin(tau * 5 * n / 40)
+  }
+  print "end"
+}' >&3
+grep -v ^clip <&3
+```
+
+**The right answer** is `lone A a 125100 209850`, `lone B b 125100 209850` and `end 0 2`. README.md
+says that shaking that begins in the learning "isn't reported, even if it goes on", and rule 4 in
+NOTES.md says that a gap of any length never makes a trigger. Its exception is only for weak
+shaking. With `gap=0`, the server gives those two lines, `lone C c 105100 189850`, and no event.
+
+**What it did.** It gave C an onset 18 s after its shaking began, which agreed with the others:
+
+```text
+ready
+event 1 113375 a b c
+onset 1 C c 123375 126525
+onset 1 A a 125100 209850
+onset 1 B b 125100 209850
+done 1 214850
+end 1 0
+```
+
+The start of a stream does the same, as `gap=80` shows. It needs no regular signal. I began
+random shaking, at 100 times the noise, in the last 20 s of the learning, 300 times for each row:
+
+| Shaking | Band | Got an onset |
+|-|-|-|
+| around 1 Hz | `off` | 33% |
+| around 2 Hz | `off`, or `0.5 8` | 12% |
+| around 4 Hz | `2 8` | 8% |
+| white | `1 2` | 18% |
+| white | `off`, or `2 8` | none |
+
+With no band, steady waves of 10 to 30 s got one in 10% to 68% of 100 tries.
+
+### Bug: steady shaking can go on triggering after `longest`
+This one is minor, since all that I saw from it was extra triggers at one station.
+
+**Input.** No band and no gap. Station A has steady 34 s waves from 60 s on, and B is quiet.
+
+```bash
+exec 3<>/dev/tcp/127.0.0.1/9000
+awk -v from=60 'BEGIN {
+  print "set sites 2\nstation A a 40\nstation B b 40\nstart"
+  for (n = 0; n < 24000; n++) {
+    t = n / 40 - from
+    wave = t >= 0 ? 5000 * sin(8 * atan2(1, 1) * t / 34) : 0
+    printf "data A %d %.0f\ndata B %d 0\n", n * 25, wave + (n % 2 ? 10 : -10), n * 25
+  }
+  print "end"
+}' >&3
+grep -v ^clip <&3
+```
+
+**The right answer** is `lone A a 60250 240250` and `end 0 1`. README.md says that after `longest`,
+a trigger's "shaking becomes the background", and these waves never change. When they are the
+background, as with `from=0`, they make no trigger.
+
+**What it did.**
+
+```text
+ready
+lone A a 60250 240250
+lone A a 242875 256250
+lone A a 260350 273050
+lone A a 277975 289775
+lone A a 295975 306400
+end 0 5
+```
+
+It happened in 17 of 120 tries with waves of about 20 to 60 s, and in none with waves of about 15 s
+or less. Random shaking around 1 Hz did it in 6 of 300, and never if it was there from the start.
+
+### For the owner to decide
+I don't count these as bugs, but each could hurt.
+
+1. **A station that's already triggered can't hear a quake.** A train at 6 times the background
+   passed C from 90 to 150 s, and a quake at 200 times reached all three sites at 120 s. That gave
+   three `lone` lines and no clip. Without the train, it's an event. README.md doesn't warn of this.
+2. **One spike in the learning leaves a station deaf for minutes.** After one sample of 8 million
+   counts at 5 s, on noise of 10, C missed a quake at 20 times the background as late as 180 s, and
+   no line said why. A digitizer may well do that as it restarts. At 35 s, the spike hid nothing.
+3. **The longest quakes can end a large session.** With 256 stations at 200 Hz and none late, 200 s
+   of shaking gave `error more than 10000000 samples are waiting`, and a clip that was cut short. At
+   250 Hz, 150 s did. At 100 Hz it was fine. README.md gives the limit, but not what it allows.
+4. **`longest` also ends the clip.** Of 300 s of strong shaking at three sites, the last 115 s came
+   back in no clip. Only the triggers' length of `longest` shows that the shaking went on.
+5. **In irregular swell, a gap can lead to a trigger that the whole signal lacks.** With no band,
+   that took 3% to 5% of long gaps, and 1% to 2% of gaps of 5 or 10 s. Rule 4 says never. But such
+   swell also triggers by itself, in about 7% of two-minute stretches, so it needs a band anyway.
+6. **A station's own lines have to be strictly in order.** README.md says "roughly". With A's lines
+   for 59 and 60 s swapped, the first was `ignored`, and the gap that left lost a quake at 60 s.
+7. **Lines after `end` are dropped without a word.** Two days' data, each closed by `end` and sent
+   one after the other, got the first day's totals and no error. Rule 6 says that I'm told.
+
+### What else I tried, and found nothing wrong in
+- Odd spellings of numbers and odd spaces, a byte order mark, a comment after a command, `end` with
+  no newline, and the server's own output as its input. Each was read rightly or got an error.
+- 256 stations at 100 Hz in one-sample lines, with names of up to 63 characters. That ran at ten
+  times real time.
+- Over 100 MB sent and the sending side closed before any report was read. Both events came back,
+  and other clients were answered within 5 ms meanwhile.
+- A line that took over a minute to arrive, Ctrl-C during an event, a restart on the same port just
+  after a kill, and a port that's in use.
