@@ -565,6 +565,57 @@ test "`shortest` applies in a band too" with scenarios {
   })
 }
 
+// A line for each sample of A, B and C at rate 40, from second `from` until just before `to`.
+fn single_samples(from: Int, to: Int, value_at: fn(Char, Int) -> F64?) -> Text {
+  var lines = ""
+  for time in from * 1000..to * 1000 by 25 {
+    for name in "ABC".chars {
+      if value_at(name, time) is some(value) { lines.add("data {name} {time} {rounded(value)}\n") }
+    }
+  }
+
+  lines
+}
+
+// The whole reply to `length` seconds of those lines.
+fn full_reply(lines: Str, length: Int, value_at: fn(Char, Int) -> F64?) -> Text {
+  send("a", "{band_setup(lines)}{single_samples(0, length, value_at)}end\n")
+}
+
+// A tone that swells and fades for 80 s. That begins at 105 s at C, and at 125 s at the others.
+fn swelling_tone(name: Char, time: Int) -> F64 {
+  since = time - if name == 'C' { 105_000 } else { 125_000 }
+  wave(if 0 <= since < 80_000 { 2020.0 + wave(1400.0, 0.125, since) } else { 20.0 }, 5.0, time)
+}
+
+const two_lone_tones: List<Text> = ["lone A a 125100 209850", "lone B b 125100 209850"]
+
+test "strong shaking that begins in the learning gets no late onset" with scenarios {
+  missing_from = each(0, 65_000)
+  with_server(() => {
+    reply = full_reply("band 2 8", 250, (name, time) => {
+      if name == 'C' and missing_from <= time < 80_000 { none } else { swelling_tone(name, time) }
+    })
+
+    expect without_clips(reply) == two_lone_tones + ["end 0 2"]
+  })
+}
+
+test "a quake is found once shaking that began in the learning has died away" with scenarios {
+  with_server(() => {
+    reply = full_reply("band 2 8", 350, (name, time) => {
+      if name == 'C' and 65_000 <= time < 80_000 { return none }
+      if 300_000 <= time < 310_000 { wave(2020.0, 5.0, time) } else { swelling_tone(name, time) }
+    })
+
+    lines = without_clips(reply)
+    expect lines[..2] == two_lone_tones and lines.last() == "end 1 2"
+    onsets = lines.filter(line => line.starts_with("onset 1 ")).map(line => line.words().list())
+    expect onsets.map(words => words[2]).sorted() == ["A", "B", "C"]
+    expect onsets.all(words => words[4].to_int() is some(onset) and 300_000 <= onset <= 300_500)
+  })
+}
+
 test "a far-future line at each of two sites is ignored, and stops no station" with scenarios {
   before = seconds("ABCDEF", 0, 5, (_, second) => quake_at_80(second))
   after = seconds("ABCDEF", 5, 120, (_, second) => quake_at_80(second))
