@@ -571,3 +571,106 @@ test "ringing that outlasts the run-in doesn't cancel shaking and give it a seco
     }
   }
 }
+
+// Strong shaking whose size rises and falls, at 40 samples a second.
+type Uneven = slow_waves | random_tones | swelling_tone
+
+// At 100 times the noise or more. Slow waves take from 10 to 60 s, and have no band.
+fn Uneven.draw(self, ticks: Int, edit rng: random.Rng) -> List<F64> {
+  // Each is a size, a frequency and a phase.
+  waves: List<(F64, F64, F64)> = match self {
+    :slow_waves => {
+      cycle = 10.0 + 50.0 * rng.float()
+      [(cycle * cycle * (1.0 + 3.0 * rng.float()) + 1000.0, 1.0 / cycle, 0.0)]
+    }
+    :random_tones => List.filled_by(12, _ => (400.0, 0.6 + 0.8 * rng.float(), rng.float()))
+    :swelling_tone => {
+      beat = 1.0 / (4.0 + 12.0 * rng.float())
+      [(2000.0, 5.0, 0.0), (1400.0, 5.0 + beat, rng.float())]
+    }
+  }
+
+  List.filled_by(ticks, tick => {
+    var value = 0.0
+    for (size, frequency, phase) in waves {
+      value += size * (tau * (phase + frequency * F64(tick) / 40.0)).sin()
+    }
+
+    value
+  })
+}
+
+fn Uneven.draw_band(self, edit rng: random.Rng) -> Band? {
+  if self is :slow_waves or rng.below(2) == 0 { none } else { Band { low: 0.5, high: 8.0 } }
+}
+
+// The ticks of the onsets in noise plus what's added at each tick, which is none if it's missing.
+fn onsets_in_noise(
+  ticks: Int,
+  band: Band?,
+  edit rng: random.Rng,
+  added_at: fn(Int) -> F64?,
+  chosen: Settings = Settings {},
+) -> List<Int> {
+  var detector = Detector(chosen, 25, band), found = List<Trigger>()
+  for tick in 0..ticks {
+    added = added_at(tick) else continue
+    value = i32((added + 40.0 * (rng.float() - 0.5)).to_int() else panic("it's finite"))
+    if detector.feed(Sample { time: tick * 25, value }) is some(ended) { found.push(ended) }
+  }
+
+  if detector.interrupt() is some(ended) { found.push(ended) }
+  found.map(trigger => trigger.onset / 25)
+}
+
+// A second of 5 Hz, at 100 times the noise.
+fn quake_from(arrival: Int, tick: Int) -> F64 {
+  if 0 <= tick - arrival < 40 { 1500.0 * (tau * F64(tick) / 8.0).sin() } else { 0.0 }
+}
+
+// This goes by when the shaking really began and ended.
+test "uneven shaking that begins in the learning gets no onset, and a quake after it does" {
+  set_time_limit(120s)
+  for seed in 0..600 {
+    var rng = random.new(u64(seed))
+    kind = Uneven.all[seed % 3]
+    band = kind.draw_band(edit rng)
+
+    // The station learns from the start or after a long gap, and may lose a second meanwhile.
+    resumed = [0, 3000][rng.below(2)]
+    learning = resumed + if band is none { 0 } else { 240 }
+    began = learning + 160 + rng.below(980)
+    lost = if rng.below(3) == 0 { learning + 160 + rng.below(1000) } else { -40 }
+    values = kind.draw(400 + rng.below(5000), edit rng)
+    quake = max(began + values.size, learning + 1200) + 800
+    onsets = onsets_in_noise(quake + 40, band, edit rng, tick => {
+      if resumed - 600 <= tick < resumed or lost <= tick < lost + 40 { return none }
+      (values.get(tick - began) else 0.0) + quake_from(quake, tick)
+    })
+
+    expect onsets.size == 1 and quake <= onsets[0] < quake + 20
+  }
+}
+
+test "a station on quiet noise hears a quake as soon as it has learned, or settled" {
+  set_time_limit(120s)
+  for seed in 0..2000 {
+    var rng = random.new(u64(seed))
+    period = Period.of([10, 25, 100, 250][seed % 4]) else panic("it's a period")
+    resumed = [0, 1000, 28_000, 40_000][rng.below(4)]
+    quake = match resumed {
+      0 => 30_000
+      40_000 => 42_000
+      else => 30_000 + period
+    }
+
+    var detector = Detector(Settings {}, period)
+    for time in 0..quake by period {
+      if time == resumed - period { continue }
+      expect detector.feed(Sample { time, value: i32(rng.below(100)) }) is none
+    }
+
+    expect detector.feed(Sample { time: quake, value: 1_000_000 }) is none
+    expect detector.onset == quake
+  }
+}
