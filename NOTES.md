@@ -36,6 +36,8 @@
 - Shaking that a gap or the end of its stream cuts short is a trigger, with its own onset, if it had
   lasted `shortest` by then. Trigger or crack, the rest of it is waited out after a short gap.
 - A `shortest` above `longest` is the last thing that `start` is refused for, after the bands.
+- Strong shaking in the learning is measured against the background as it was when recent shaking
+  was last down to `release`. It doesn't put off the end of the learning.
 - Shaking that begins in a short gap is taken to begin when it reaches `trigger` afterward.
 - While a station settles, shaking can raise its background but not lower it. Learning doesn't end
   until a fifth of `long` has been settled signal, so on a link that hardly lets a station settle,

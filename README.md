@@ -115,9 +115,11 @@ before its first new one. Otherwise it's long. Zeros that fill a gap count as re
 trigger, so leave them out.
 
 At the start and after a long gap, a station learns its background for `long` before it can trigger.
-Those samples count as settled. Shaking that begins in that time isn't reported, even if it goes on,
-and it doesn't freeze the background. The station waits for it to fall to `release`, for up to
-`longest` after the learning ends.
+Those samples count as settled. Shaking that reaches `trigger` in that time isn't reported, even if
+it goes on. The station waits for it to fall to `release`, for up to `longest` after the learning
+ends. It's *strong* if it reaches three times `trigger` over the background from before it. Then
+that background is put back and frozen, and the shaking has to stay down for five times `short`.
+Other shaking is learned as background, and so is any in the first three times `short`.
 
 After a short gap, it keeps its background, or goes on learning it. Missing time doesn't count
 toward `long`. It takes its level and its recent shaking afresh, and settles for twice `short`, in

@@ -12,6 +12,12 @@ const min_background = 1.0
 // `shortest` is a crack, which is followed in just the same way, and then left out.
 pub data Trigger { onset: Int, end: Int }
 
+// What's known of the latest shaking to reach `trigger`.
+data Shaking {
+  is_strong: Bool = false,  // whether it began in the learning, and is too strong to be learned
+  calm_for: Int = 0,  // how long a wait has had it down to `release` since it was at `trigger`
+}
+
 pub type Detector {
   pub readonly settings: Settings,
   pub readonly period: Period,
@@ -27,7 +33,9 @@ pub type Detector {
   offset: F64 = 0.0,                           // what the signal swings around, if there's no band
   recent: F64 = 0.0,
   background: F64 = 0.0,
-  averaged: Int = 0,  // how much settled signal has gone into the background
+  averaged: Int = 0,             // how much settled signal has counted toward the background
+  calm_background: F64? = none,  // the background before any shaking that has since raised it
+  shaking: Shaking = Shaking {},
   pub readonly fed: ProofOnly<List<Sample>> = proof_only([]),
   pub readonly found: ProofOnly<List<Trigger>> = proof_only([]),  // every trigger that has ended
 }
@@ -177,8 +185,8 @@ pub fn Detector.feed(edit self, sample: Sample) -> Trigger? {
   }
 
   // An onset is only missed while learning or settling. Shaking is waited out until the station has
-  // settled and its filter has stopped ringing, and then just until it's released or has lasted too
-  // long.
+  // settled and its filter has stopped ringing, and then just until it has died away or has lasted
+  // too long.
   claim if sample.time == old @expected and sample.time >= @resumed_at + @run_in {
     level = @recent / max(old @background, 1.0)
     heard = sample.time - @resumed_at - if @run_in > @period { @run_in - @period } else { 0 }
@@ -192,8 +200,12 @@ pub fn Detector.feed(edit self, sample: Sample) -> Trigger? {
       }
       some(began) => if sample.time < @settled_at
           or @is_ringing_over(max(old @background, 1.0))
-          or (level > @settings.release
-            and sample.time < max(began, @learned_at) + @settings.longest) {
+          or @shaking.is_strong != old @shaking.is_strong
+          or if level > @settings.release {
+            sample.time < max(began, @learned_at) + @settings.longest
+          } else {
+            @shaking.is_strong and @shaking.calm_for < 5 * @settings.short
+          } {
         @waiting_since == began
       } else {
         @waiting_since is none
@@ -202,8 +214,12 @@ pub fn Detector.feed(edit self, sample: Sample) -> Trigger? {
   }
 
   // The background is frozen from the first sample of a trigger or a crack to its last, and
-  // likewise while it waits out shaking that began once it had learned.
-  claim if @onset is not none or (@waiting_since is some(began) and began >= @learned_at) {
+  // likewise while it waits out shaking that began once it had learned, or was found to be strong.
+  claim if @onset is not none
+      or (@waiting_since is some(began) and began >= @learned_at)
+      or (@waiting_since is not none
+        and old @waiting_since is not none
+        and old @shaking.is_strong) {
     identical(@background, old @background)
   }
 
@@ -237,6 +253,7 @@ pub fn Detector.feed(edit self, sample: Sample) -> Trigger? {
   shown = if is_settled { ratio } else { ratio * @share_of_short(sample.time) }
   earlier_wait = @waiting_since
   if earlier_wait is none and shown >= @settings.trigger {
+    @shaking = Shaking {}
     if is_settled and sample.time >= @learned_at {
       @onset = sample.time
       return none
@@ -247,13 +264,49 @@ pub fn Detector.feed(edit self, sample: Sample) -> Trigger? {
     @waiting_since = sample.time
   }
 
-  is_frozen = @waiting_since is some(began) and began >= @learned_at
-  if not is_frozen { @learn(swing, is_settled) }
-  if is_settled and earlier_wait is some(began) {
-    @end_wait_if_due(began, sample.time, ratio, background)
+  if @is_frozen() {
+    // The learning ends when it would have without the shaking.
+    if is_settled and sample.time < @learned_at { @averaged += @period }
+  } else {
+    // A background of less than three times `short` is too rough to call any shaking strong.
+    is_calm = is_settled and @waiting_since is none and ratio <= @settings.release
+    if is_calm and @averaged >= 3 * @settings.short { @calm_background = background }
+    @learn(swing, is_settled)
+    if @waiting_since is not none and @freeze_if_strong(shown * background) { return none }
+  }
+
+  if earlier_wait is some(began) {
+    @count_calm(shown, sample.time)
+    if is_settled { @end_wait_if_due(began, sample.time, ratio, background) }
   }
 
   none
+}
+
+// Whether it's waiting out shaking that it doesn't learn.
+fn Detector.is_frozen(self) -> Bool {
+  @waiting_since is some(began) and (began >= @learned_at or @shaking.is_strong)
+}
+
+// A background that has learned part of some strong shaking is so high that a dip would end the
+// wait, and so low that the next rise would trigger. Weaker shaking is still learned, since noise
+// can reach `trigger` by chance while the background is rough.
+fn Detector.freeze_if_strong(edit self, level: F64) -> Bool {
+  calm = @calm_background else return false
+  if level < 3.0 * @settings.trigger * calm { return false }
+
+  @background = calm
+  @shaking.is_strong = true
+  true
+}
+
+// Recent shaking reads too low to count until it has had a whole `short` since the last gap.
+fn Detector.count_calm(edit self, ratio: F64, now: Int) {
+  if ratio >= @settings.trigger {
+    @shaking.calm_for = 0
+  } else if ratio <= @settings.release and @heard_for(now) > @settings.short {
+    @shaking.calm_for += @period
+  }
 }
 
 // How much shaking has been measured since the last gap, with the sample at `now`. That leaves out
@@ -284,9 +337,16 @@ fn Detector.end_wait_if_due(edit self, began: Int, now: Int, ratio: F64, backgro
   if ratio > @settings.release {
     if now < max(began, @learned_at) + @settings.longest { return }
     @background = @recent
+  } else if @may_be_a_dip() {
+    return
   }
 
   @waiting_since = none
+}
+
+// Whether shaking that's down to `release` can't be taken to be over yet.
+fn Detector.may_be_a_dip(self) -> Bool {
+  @shaking.is_strong and @shaking.calm_for < 5 * @settings.short
 }
 
 fn Detector.is_ringing_over(self, background: F64) -> Bool {
@@ -321,6 +381,7 @@ fn Detector.resume(edit self, sample: Sample) -> Trigger? {
     @waiting_since = none
     @background = 0.0
     @averaged = 0
+    @calm_background = none
   }
 
   @expected = sample.time + @period

@@ -184,6 +184,21 @@ test "shaking that began while learning is waited out until `longest` after the 
   expect found.map(trigger => trigger.onset).has(quake * 1000) == is_found
 }
 
+test "strong shaking in the learning is over once it has been down for five times `short`" {
+  // It's down to `release` from 12.9 s. Had it been learned, this quake would be too weak.
+  (quake, is_found) = each((17, false), (18, true))
+  signal = [shaking(0, 5, 10), shaking(5, 8, 1000), shaking(8, quake, 10), shaking(quake, 19, 200)]
+  expect triggers_in(signal).map(trigger => trigger.onset / 1000).has(quake) == is_found
+}
+
+test "shaking in the learning is learned if it's under three times `trigger`, or comes too early" {
+  (arrival, size, is_learned) =
+    each((6, 85, true), (6, 95, false), (3, 1000, true), (4, 1000, false))
+  signal = [shaking(0, arrival, 10), shaking(arrival, 20, size), shaking(20, 21, 100_000)]
+  expect triggers_in(signal)
+    == if is_learned { [Trigger { onset: 20_000, end: 21_000 }] } else { [] }
+}
+
 test "a signal that resumes at any level doesn't trigger" (size: u16, offset: i16, gap: u8) {
   resumed = 21 + Int(gap)
   expect triggers_in([shaking(0, 20, 2), shaking(resumed, resumed + 30, size, offset)]) == []
@@ -297,14 +312,16 @@ test "on a lossy link, shaking gets its true onset once, unless it came too soon
     }
 
     // A far stronger quake comes once that's over, or has become the background. A station can only
-    // see shaking from the second sample of a run.
+    // see shaking from the second sample of a run, and may need 6 s of one to tell that it's over.
+    length = [1, 30, 100_000][rng.below(3)]
+    delay = if length == 100_000 { 21 } else { 61 }
     seen_in = runs.find_where(run => run.to > max(arrival, run.from + 1)) else panic("it's seen")
     over_at = max(max(arrival, runs[seen_in].from + 1), learning_end(runs, seen_in, long)) + longest
-    last = runs.first_where(run => run.from > over_at and run.to - run.from > 21)
+    last = runs.first_where(run => run.from > over_at and run.to - run.from > delay)
       else panic("the link is up for long enough")
     bursts = [
-      Burst { from: arrival, to: arrival + [1, 30, 100_000][rng.below(3)], size: 2000 },
-      Burst { from: last.from + 21, to: last.to, size: 1_000_000 },
+      Burst { from: arrival, to: arrival + length, size: 2000 },
+      Burst { from: last.from + delay, to: last.to, size: 1_000_000 },
     ]
 
     chosen = Settings { long: long * 100, longest: longest * 100 }

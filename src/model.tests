@@ -191,6 +191,7 @@ type Mood =
   | triggered
   | waiting_frozen(deadline: Int)
   | waiting_unlearned  // for shaking that began while it was learning
+  | waiting_strong     // the same, once it has turned out to be strong
 
 fn shakes_in(whole_run: [Point], stream: Stream, rules: Rules) -> List<Shake> {
   heard = stream.band.map(band => filtered(whole_run, stream, band))
@@ -203,6 +204,7 @@ fn shakes_in(whole_run: [Point], stream: Stream, rules: Rules) -> List<Shake> {
   var offset = F64(run[0].value), recent = 0.0, background = 0.0, swings = 0
   var first = 0  // the index of the first point since the last gap
   var learning_ends = run[0].time + rules.long
+  var calm_backgrounds = List<F64>(), calm_points = 0
   for i, point in run {
     if i > 0 and point.time > run[i - 1].time + stream.period {
       missing_from = run[i - 1].time + stream.period
@@ -236,6 +238,8 @@ fn shakes_in(whole_run: [Point], stream: Stream, rules: Rules) -> List<Shake> {
     ratio = recent / floor
 
     filled = if is_settling and age < rules.short { F64(age) / F64(rules.short) } else { 1.0 }
+    if ratio * filled >= rules.trigger { calm_points = 0 }
+    if ratio <= rules.release and age > rules.short { calm_points += 1 }
     if mood is :quiet and ratio * filled >= rules.trigger {
       if point.time < learning_ends {
         mood = :waiting_unlearned
@@ -252,22 +256,37 @@ fn shakes_in(whole_run: [Point], stream: Stream, rules: Rules) -> List<Shake> {
       }
     }
 
+    if mood is :quiet and not is_settling and ratio <= rules.release {
+      if swings * stream.period >= 3 * rules.short { calm_backgrounds.push(floor) }
+    }
+
+    if mood is :waiting_strong and not is_settling and point.time < learning_ends { swings += 1 }
     if mood is :quiet | :waiting_unlearned and (recent > background or not is_settling) {
       if not is_settling { swings += 1 }
       window = if is_settling { rules.long } else { min(swings * stream.period, rules.long) }
       background += (size - background) * (F64(stream.period) / F64(window))
     }
 
+    if mood is :waiting_unlearned
+        and calm_backgrounds.last() is some(calm)
+        and recent * filled / calm >= rules.trigger * 3.0 {
+      mood = :waiting_strong
+      background = calm
+      calm_points = 0
+      continue
+    }
+
     deadline = match mood {
       :quiet => continue
       :triggered => shakes[shakes.size - 1].onset + rules.longest
       :waiting_frozen(time) => time
-      :waiting_unlearned => learning_ends + rules.longest
+      :waiting_unlearned | :waiting_strong => learning_ends + rules.longest
     }
 
     is_ringing = heard is some(found) and found[i].2 > max(recent, floor)
     if is_settling or (is_ringing and mood is not :triggered) { continue }
     if ratio <= rules.release {
+      if mood is :waiting_strong and calm_points * stream.period < 5 * rules.short { continue }
       mood = :quiet
     } else if point.time >= deadline {
       mood = :quiet
