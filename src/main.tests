@@ -616,6 +616,23 @@ test "a quake is found once shaking that began in the learning has died away" wi
   })
 }
 
+fn noise(time: Int, size: F64 = 10.0) -> F64 {
+  if time / 25 % 2 == 0 { -size } else { size }
+}
+
+test "one missing sample gives strong, slow waves no second onset" with scenarios {
+  with_server(() => {
+    reply = full_reply("", 200, (name, time) => {
+      if time == 124_000 { return none }
+      since = time - 60_000 - 20_000 * (Int(name) - Int('A'))
+      noise(time) + if 0 <= since < 80_000 { wave(1000.0, 0.05, since) } else { 0.0 }
+    })
+
+    expect without_clips(reply)
+      == ["lone A a 60475 124000", "lone B b 80475 124000", "lone C c 100475 124000", "end 0 3"]
+  })
+}
+
 test "a far-future line at each of two sites is ignored, and stops no station" with scenarios {
   before = seconds("ABCDEF", 0, 5, (_, second) => quake_at_80(second))
   after = seconds("ABCDEF", 5, 120, (_, second) => quake_at_80(second))
