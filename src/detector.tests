@@ -631,8 +631,9 @@ fn onsets_in_noise(
 ) -> List<Int> {
   var detector = Detector(chosen, 25, band), found = List<Trigger>()
   for tick in 0..ticks {
+    noise = 40.0 * (rng.float() - 0.5)
     added = added_at(tick) else continue
-    value = i32((added + 40.0 * (rng.float() - 0.5)).to_int() else panic("it's finite"))
+    value = i32((added + noise).to_int() else panic("it's finite"))
     if detector.feed(Sample { time: tick * 25, value }) is some(ended) { found.push(ended) }
   }
 
@@ -690,4 +691,38 @@ test "a station on quiet noise hears a quake as soon as it has learned, or settl
     expect detector.feed(Sample { time: quake, value: 1_000_000 }) is none
     expect detector.onset == quake
   }
+}
+
+// This compares a station with itself on the whole signal.
+test "short gaps give uneven shaking no onset that the whole signal lacks" {
+  set_time_limit(120s)
+  var compared = 0
+  for seed in 0..900 {
+    var rng = random.new(u64(seed))
+    kind = Uneven.all[seed % 3]
+    band = kind.draw_band(edit rng)
+    scale = [0.15, 0.3, 1.0][rng.below(3)]
+    values = List.filled(1600, 0.0) + kind.draw(4400, edit rng).map(value => value * scale)
+
+    // The link goes down once, or up and down for as long as 20 s.
+    from = 2000 + rng.below(2000)
+    to = from + [1, 800][rng.below(2)]
+    down = [1, 1, 40, 400][rng.below(4)]
+    round = down + [2, 40, 81, 120, 200][rng.below(5)]
+    is_lost = List.filled_by(values.size, tick => {
+      tick >= from and (tick - from) % round < down and tick - (tick - from) % round < to
+    })
+
+    var same_noise = copy rng
+    whole = onsets_in_noise(values.size, band, edit rng, tick => values[tick])
+    if whole.size > 1 { continue }  // It's so weak that it dips to `release` by itself.
+
+    expect whole == onsets_in_noise(values.size, band, edit same_noise, tick => {
+      if is_lost[tick] { none } else { values[tick] }
+    })
+
+    compared += 1
+  }
+
+  expect compared > 600
 }
