@@ -118,7 +118,7 @@ At the start and after a long gap, a station learns its background for `long` be
 Those samples count as settled. Shaking that reaches `trigger` in that time isn't reported, even if
 it goes on. The station waits for it to fall to `release`, for up to `longest` after the learning
 ends. It's *strong* if it reaches three times `trigger` over the background from before it. Then
-that background is put back and frozen, and the shaking has to stay down for five times `short`.
+that background is put back and frozen, and the wait lasts until the shaking has stayed down.
 Other shaking is learned as background, and so is any in the first three times `short`.
 
 After a short gap, it keeps its background, or goes on learning it. Missing time doesn't count
@@ -126,7 +126,11 @@ toward `long`. It takes its level and its recent shaking afresh, and settles for
 which no trigger begins. It waits out any shaking that reaches `trigger` meanwhile, or that was
 already under way, and doesn't report it. A background that it had learned before that shaking stays
 frozen. The wait ends once the station has settled, and the shaking either is down to `release` or
-began `longest` ago, in which case it becomes the background.
+began `longest` ago, in which case it becomes the background. Slow waves can read as quiet just
+after a gap, so for six times `short` after one, the shaking also has to have stayed down.
+
+Shaking has *stayed down* once it has been at or below `release` for five times `short` in all,
+since it last reached `trigger`. That leaves out gaps, run-ins and the first `short` after them.
 
 So a kept background expires on a link that never lets the station settle. Until then, it's
 believed: if the wind rises by nearly `trigger` times in a short gap or a run of them, the next gust
@@ -282,8 +286,8 @@ This is proved for any samples in any order, with or without bands:
 Only tested:
 - The averages themselves. That includes that sharp shaking is timed at its arrival and only once,
   that a new offset or a run of short gaps makes no trigger, that a long gap drops the old
-  background, and the count of settled signal that learning needs. With no band, slow waves can get
-  a second onset after a gap even if they're strong, as REVIEWS.md shows.
+  background, and the count of settled signal that learning needs. It also includes that slow or
+  uneven shaking gets no late onset from the learning, and no second one from short gaps.
 - The filter, against the textbook response and a second form of it. That includes the length of its
   run-in, how long it rings, and that starting it makes no trigger and gives steady shaking no
   second onset. Weak shaking may get one, as said above.

@@ -204,7 +204,8 @@ pub fn Detector.feed(edit self, sample: Sample) -> Trigger? {
           or if level > @settings.release {
             sample.time < max(began, @learned_at) + @settings.longest
           } else {
-            @shaking.is_strong and @shaking.calm_for < 5 * @settings.short
+            (@shaking.is_strong or (began >= @learned_at and heard < 6 * @settings.short))
+              and @shaking.calm_for < 5 * @settings.short
           } {
         @waiting_since == began
       } else {
@@ -337,16 +338,18 @@ fn Detector.end_wait_if_due(edit self, began: Int, now: Int, ratio: F64, backgro
   if ratio > @settings.release {
     if now < max(began, @learned_at) + @settings.longest { return }
     @background = @recent
-  } else if @may_be_a_dip() {
+  } else if @may_be_a_dip(now) {
     return
   }
 
   @waiting_since = none
 }
 
-// Whether shaking that's down to `release` can't be taken to be over yet.
-fn Detector.may_be_a_dip(self) -> Bool {
-  @shaking.is_strong and @shaking.calm_for < 5 * @settings.short
+// Whether shaking that's down to `release` can't be taken to be over yet. Soon after a gap, slow
+// waves read as quiet near a crest, since the level was taken afresh and nothing recent is kept.
+fn Detector.may_be_a_dip(self, now: Int) -> Bool {
+  is_after_gap = @is_frozen() and @heard_for(now) < 6 * @settings.short
+  (@shaking.is_strong or is_after_gap) and @shaking.calm_for < 5 * @settings.short
 }
 
 fn Detector.is_ringing_over(self, background: F64) -> Bool {

@@ -154,6 +154,17 @@ test "the background stays frozen while shaking is waited out" {
     == if arrival < 20 { [18_000, 46_000] } else { [46_000] }
 }
 
+test "soon after a gap, a wait ends only once its shaking has been down for five times `short`" {
+  // Only the second half of the settling counts, and another gap doesn't start the count over.
+  train: List<Stretch> = [shaking(0, 20, 10), shaking(20, 22, 1000)]
+  (before, over) = each((train, 29), (train + [shaking(23, 26, 10)], 31))
+  resumed = before[before.size - 1].to + 1
+  for quake in [over, over + 1] {
+    found = triggers_in(before + [shaking(resumed, quake, 10), shaking(quake, quake + 1, 1000)])
+    expect found.map(trigger => trigger.onset / 1000).has(quake) == (quake > over)
+  }
+}
+
 test "a wait ends `longest` after its shaking began, or else once the station has settled" {
   // The shaking begins at 20 s, and becomes the background at the first sample of second `over`.
   (resumed, over) = each((70, 80), (78, 80), (79, 81), (82, 84))

@@ -217,6 +217,7 @@ fn shakes_in(whole_run: [Point], stream: Stream, rules: Rules) -> List<Shake> {
 
       if mood is :triggered {
         mood = :waiting_frozen(shakes[shakes.size - 1].onset + rules.longest)
+        calm_points = 0
       }
 
       first = i
@@ -286,7 +287,8 @@ fn shakes_in(whole_run: [Point], stream: Stream, rules: Rules) -> List<Shake> {
     is_ringing = heard is some(found) and found[i].2 > max(recent, floor)
     if is_settling or (is_ringing and mood is not :triggered) { continue }
     if ratio <= rules.release {
-      if mood is :waiting_strong and calm_points * stream.period < 5 * rules.short { continue }
+      is_doubted = mood is :waiting_strong or (mood is :waiting_frozen(_) and age < 6 * rules.short)
+      if is_doubted and calm_points * stream.period < 5 * rules.short { continue }
       mood = :quiet
     } else if point.time >= deadline {
       mood = :quiet
