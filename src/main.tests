@@ -633,6 +633,17 @@ test "one missing sample gives strong, slow waves no second onset" with scenario
   })
 }
 
+test "steady, slow waves become the background after `longest`" with scenarios {
+  with_server(() => {
+    reply = full_reply("", 600, (name, time) => {
+      has_waves = name == 'A' and time >= 60_000
+      noise(time) + if has_waves { wave(5000.0, 1.0 / 34.0, time - 60_000) } else { 0.0 }
+    })
+
+    expect without_clips(reply) == ["lone A a 60250 240250", "end 0 1"]
+  })
+}
+
 test "a far-future line at each of two sites is ignored, and stops no station" with scenarios {
   before = seconds("ABCDEF", 0, 5, (_, second) => quake_at_80(second))
   after = seconds("ABCDEF", 5, 120, (_, second) => quake_at_80(second))
