@@ -737,3 +737,42 @@ test "short gaps give uneven shaking no onset that the whole signal lacks" {
 
   expect compared > 600
 }
+
+// This compares a station with one that has had the same shaking from the start.
+test "uneven shaking that outlasts `longest` is no more a trigger than if it had always been there" {
+  set_time_limit(120s)
+  var compared = 0
+  for seed in 0..600 {
+    var rng = random.new(u64(seed))
+    kind = Uneven.all[seed % 3]
+    band = kind.draw_band(edit rng)
+    longest = [800, 2400, 7200][rng.below(3)]
+    chosen = Settings { longest: longest * 25 }
+    values = kind.draw(longest + 2400, edit rng)
+    if onsets_in_noise(values.size, band, edit rng, tick => values[tick], chosen) != [] { continue }
+
+    // A gap may turn the trigger into a wait, shortly before it would have ended.
+    lost_from = 1600 + longest - rng.below(400)
+    lost = [0, 0, 1, 400][rng.below(4)]
+    added = List.filled(1600, 0.0) + values
+    onsets = onsets_in_noise(added.size, band, edit rng, tick => {
+      if lost_from <= tick < lost_from + lost { none } else { added[tick] }
+    }, chosen)
+
+    expect onsets.size == 1 and 1600 <= onsets[0] < 1700
+    compared += 1
+  }
+
+  expect compared > 550
+}
+
+test "a weak aftershock is found once a quake that outlasted `longest` has faded" {
+  // The quake falls to a third in about 30 s. It's at 4 times the noise when `longest` ends it.
+  var rng = random.new(1)
+  onsets = onsets_in_noise(10_840, none, edit rng, tick => {
+    fading = if tick < 1600 { 0.0 } else { 25_000.0 * (F64(1600 - tick) / 1200.0).exp() }
+    fading * (tau * F64(tick) / 8.0).sin() + quake_from(10_800, tick) / 5.0
+  })
+
+  expect onsets.map(tick => tick / 40) == [40, 270]
+}
