@@ -103,6 +103,9 @@ is timed a little late. The long average stays frozen until the trigger ends. It
 trigger begins, so keep `trigger` well below `long` over `short`, or even strong shaking may not
 reach it.
 
+Shaking that lasts for `longest` becomes the background. That's set to the loudest that the short
+average has been, where each level fades to about a third in half of `long` of settled signal.
+
 **Cracks.** Shaking is a trigger only if it lasts at least `shortest`, from its onset to its end.
 Anything briefer is a crack. It gets no line, isn't in the totals, doesn't count toward `sites`, and
 doesn't begin, lengthen or join events. Its samples are still in any clip that covers them. The

@@ -16,6 +16,7 @@ pub data Trigger { onset: Int, end: Int }
 data Shaking {
   is_strong: Bool = false,  // whether it began in the learning, and is too strong to be learned
   calm_for: Int = 0,  // how long a wait has had it down to `release` since it was at `trigger`
+  loudest: F64 = 0.0,  // the most that recent shaking has been, fading over half of `long`
 }
 
 pub type Detector {
@@ -236,7 +237,10 @@ pub fn Detector.feed(edit self, sample: Sample) -> Trigger? {
   if filtered is none { @offset += swing * short_weight }
   @recent += (swing.abs() - @recent) * short_weight
   is_settled = sample.time >= @settled_at
-  if is_settled { @last_settled = sample.time }
+  if is_settled {
+    @last_settled = sample.time
+    @follow_loudest()
+  }
 
   background = max(@background, min_background)
   ratio = @recent / background
@@ -245,7 +249,7 @@ pub fn Detector.feed(edit self, sample: Sample) -> Trigger? {
       if sample.time - onset < @settings.longest { return none }
 
       // Shaking that lasts this long is the new background, or the trigger might never end.
-      @background = @recent
+      @background = @shaking.loudest
     }
 
     return @end_shaking(onset, sample.time)
@@ -282,6 +286,13 @@ pub fn Detector.feed(edit self, sample: Sample) -> Trigger? {
   }
 
   none
+}
+
+// This is what lasting shaking leaves as the background. Recent shaking may be in a dip just then,
+// and a long average would stay high after a quake that's fading, and hide its aftershocks.
+fn Detector.follow_loudest(edit self) {
+  faded = @shaking.loudest * (1.0 - F64(2 * @period) / F64(@settings.long))
+  @shaking.loudest = max(faded, @recent)
 }
 
 // Whether it's waiting out shaking that it doesn't learn.
@@ -337,7 +348,7 @@ fn Detector.end_wait_if_due(edit self, began: Int, now: Int, ratio: F64, backgro
 
   if ratio > @settings.release {
     if now < max(began, @learned_at) + @settings.longest { return }
-    @background = @recent
+    @background = @shaking.loudest
   } else if @may_be_a_dip(now) {
     return
   }

@@ -205,6 +205,7 @@ fn shakes_in(whole_run: [Point], stream: Stream, rules: Rules) -> List<Shake> {
   var first = 0  // the index of the first point since the last gap
   var learning_ends = run[0].time + rules.long
   var calm_backgrounds = List<F64>(), calm_points = 0
+  var levels = List<F64>()  // recent shaking at each settled point since the shaking began
   for i, point in run {
     if i > 0 and point.time > run[i - 1].time + stream.period {
       missing_from = run[i - 1].time + stream.period
@@ -241,7 +242,9 @@ fn shakes_in(whole_run: [Point], stream: Stream, rules: Rules) -> List<Shake> {
     filled = if is_settling and age < rules.short { F64(age) / F64(rules.short) } else { 1.0 }
     if ratio * filled >= rules.trigger { calm_points = 0 }
     if ratio <= rules.release and age > rules.short { calm_points += 1 }
+    if not is_settling { levels.push(recent) }
     if mood is :quiet and ratio * filled >= rules.trigger {
+      levels.clear()
       if point.time < learning_ends {
         mood = :waiting_unlearned
       } else if is_settling {
@@ -292,7 +295,11 @@ fn shakes_in(whole_run: [Point], stream: Stream, rules: Rules) -> List<Shake> {
       mood = :quiet
     } else if point.time >= deadline {
       mood = :quiet
+      fade = 1.0 - F64(stream.period) / (F64(rules.long) / 2.0)
       background = recent
+      for since, level in levels.reversed() {
+        background = max(background, level * fade.powi(since))
+      }
     } else if mood is :triggered {
       shakes[shakes.size - 1].end += stream.period
     }
