@@ -644,6 +644,75 @@ test "steady, slow waves become the background after `longest`" with scenarios {
   })
 }
 
+// A quake from 80 to 140 s.
+fn long_quake(time: Int) -> F64 {
+  noise(time, if 80_000 <= time < 140_000 { 2000.0 } else { 10.0 })
+}
+
+fn cut_quake(time: Int) -> F64? {
+  if time == 82_000 { none } else { long_quake(time) }
+}
+
+// The reports of one event, whose triggers a gap at 82 s ended.
+fn cut_event(to: Int) -> List<Text> { one_event(80_000, 82_000)[..4] + ["done 1 {to}", "end 1 0"] }
+
+// Each sample in a station's clips, as its time and its value.
+fn clipped_from(reply: Str, name: Str) -> List<Text> {
+  reply.lines().filter_map(line => line.strip_prefix("clip 1 {name} ")).flat_map(rest => {
+    words = rest.words().list()
+    start = words[0].to_int() else panic("not a time")
+    List.filled_by(words.size - 1, i => "{start + i * 25} {words[i + 1]}")
+  })
+}
+
+test "a clip runs on through shaking whose trigger a missing sample ended" with scenarios {
+  with_server(() => {
+    reply = full_reply("", 200, (_, time) => cut_quake(time))
+    expect without_clips(reply) == cut_event(150_900)
+    sent = List
+      .filled_by(3236, i => 70_000 + i * 25)
+      .filter_map(time => cut_quake(time).map(value => "{time} {rounded(value)}"))
+    for name in ["A", "B", "C"] { expect clipped_from(reply, name) == sent }
+  })
+}
+
+test "a quake that a gap cuts short of `shortest` is a crack, and has no clip" with scenarios {
+  with_server(() => {
+    expect full_reply("set shortest 4000", 200, (_, time) => cut_quake(time)) == "ready\nend 0 0\n"
+  })
+}
+
+test "a long gap or the end of the stream ends that clip `tail` after it begins" with scenarios {
+  (from, until, to) = each((100, 150, 105_000), (100, 200, 105_000), (82, 150, 87_000))
+  with_server(() => {
+    reply = full_reply("", 200, (_, time) => {
+      if from * 1000 <= time < until * 1000 { none } else { cut_quake(time) }
+    })
+
+    expect without_clips(reply) == cut_event(to)
+  })
+}
+
+test "a station that falls silent in a quake doesn't hold up its clip" with scenarios {
+  lines = single_samples(0, 300, (name, time) => {
+    if name == 'A' and time >= 82_000 { none } else { long_quake(time) }
+  })
+
+  with_server(() => {
+    expect without_clips(send("a", "{band_setup("")}{lines}")).last() == "done 1 150900"
+  })
+}
+
+test "a quake whose clip overlaps one that has run on is part of that event" with scenarios {
+  with_server(() => {
+    reply = full_reply("", 200, (_, time) => {
+      if 158_000 <= time < 168_000 { noise(time, 2000.0) } else { cut_quake(time) }
+    })
+
+    expect without_clips(reply) == one_event(80_000, 82_000)[..4] + one_event(158_000, 173_900)[1..]
+  })
+}
+
 test "a far-future line at each of two sites is ignored, and stops no station" with scenarios {
   before = seconds("ABCDEF", 0, 5, (_, second) => quake_at_80(second))
   after = seconds("ABCDEF", 5, 120, (_, second) => quake_at_80(second))
