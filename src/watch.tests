@@ -278,3 +278,47 @@ test "a frosty hour gives its quakes and nothing else, once `shortest` outlasts 
   expect plain.due_lines() == matched.due_lines()
   expect plain.event_count > 30 and plain.lone_count > 10
 }
+
+// This goes by when the quake really ended, and by which samples were sent.
+test "a clip holds the whole quake, however many short gaps follow its onsets" {
+  set_time_limit(120s)
+  for seed in 0..200 {
+    var declared = Setup(), rng = random.new(u64(seed))
+    declared.set("wait", "300000")
+    for site in 0..4 { declared.add_station("{site}", "{site}", 10) }
+
+    // A quake reaches three sites at 40 s. A train passes the fourth from 55 s to the end.
+    var session = Watch(declared), sent = List<(Int, Text)>()
+    over = 500 + rng.below(900)
+    for site in 0..4 {
+      (from, to) = if site < 3 { (400, over) } else { (550, 2200) }
+      var tick = 0, next_gap = from + 1 + rng.below(50)
+      while tick < 2200 {
+        size = (8 + rng.below(5)) * if from <= tick < to { 100 } else { 1 }
+        value = i32(if tick % 2 == 0 { size } else { -size })
+        expect session.receive("{site}", tick * 100, [value]) == 0
+        sent.push((tick, "{site} {tick * 100} {value}"))
+        tick += 1
+        if tick == next_gap {
+          tick += [1, 1, 10, 100][rng.below(4)]
+          next_gap = tick + [25, 40, 100, 2000][rng.below(4)]
+        }
+      }
+    }
+
+    session.finish()
+    var clipped = Set<Text>(), end = 0
+    while session.next_report() is some(due) {
+      if due is :done(_, to) { end = to / 100 }
+      :clip(_, station, samples) = due else continue
+      for sample in samples {
+        expect clipped.add("{station.name} {sample.time} {sample.value}")
+      }
+    }
+
+    // Gaps may hide the quake's end for a while, but the train has no part in the event.
+    expect session.event_count == 1 and session.lone_count == 1
+    expect over + 50 <= end < over + 600
+    expect clipped == Set.of(sent.filter(each => 300 <= each.0 < end).map(each => each.1))
+  }
+}
