@@ -12,7 +12,8 @@
 2. Whenever that many sites do trigger within the spread, I get an event. Every trigger is reported
    once, as an onset or as a lone trigger.
 3. A clip has the samples that I sent, exactly and at their own times, from the lead-in to the tail.
-   No sample comes back twice.
+   No sample comes back twice. If a short gap ends one of its triggers, the tail follows the wait
+   for that shaking. A silent station can't hold a clip up for good.
 4. A gap of any length never makes a trigger, nor a second onset for the same shaking, whatever
    offset the signal resumes at. The end of the learning or settling is never taken for an onset.
    A kept background is believed until it expires: `long` plus `bridge` with no settled sample.

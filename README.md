@@ -86,7 +86,7 @@ time. A stretch of time includes its start and leaves out its end.
 | `shortest` | 0 | Shaking that's briefer than this, from its onset to its end, is a crack and not a trigger. It's at most `longest`. |
 | `longest` | 180000 | A trigger ends after this long, and its shaking becomes the background. |
 | `lead` | 10000 | How long a clip runs before the first onset. |
-| `tail` | 5000 | How long it runs after the last trigger ends. |
+| `tail` | 5000 | How long it runs after the last trigger ends, or the wait for its shaking. |
 | `wait` | 60000 | How far a station may fall behind two separate sites before it counts as having a gap. |
 | `bridge` | 10000 | The most time that may be missing in a short gap, across which a station keeps its background. |
 
@@ -147,10 +147,17 @@ band was an octave or `short` was 3 or 4 samples, and about 1 in 50,000 with `ba
 **Events.** A trigger is part of an event if it falls in any stretch of `spread` that has onsets
 from `sites` separate sites. Otherwise it's lone. Events whose clips would overlap are one event.
 
+If a short gap ends one of an event's triggers, the trigger keeps that end, but the clip runs to
+`tail` after the station has finished waiting its shaking out, however many short gaps follow. If a
+long gap or the end of the stream comes first, `tail` counts from the first sample that's missing
+there. A lone trigger or a crack lengthens no clip, and nor does shaking that got no onset.
+
 **Order.** Send lines roughly in order of their TIME. A trigger is judged once every station is past
-its spread and the triggers and cracks in it have ended. To send one whole station after another,
-set `wait` to the length of the recording. One site's triggers aren't judged while no other site is
-sending, and its samples count toward the limit meanwhile.
+its spread, the triggers and cracks in it have ended, and those triggers' shaking has been waited
+out. So a station that falls silent in a trigger holds the reports up for as long as `wait` plus
+`bridge`. To send one whole station after another, set `wait` to the length of the recording. One
+site's triggers aren't judged while no other site is sending. Samples count toward the limit while
+reports are held up.
 
 **Wrong clocks.** A line with values is ignored whole, and changes nothing, if its TIME is more than
 30 days past the furthest point that any stream has reached. A station's first data line is exempt,
@@ -274,17 +281,18 @@ This is proved for any samples in any order, with or without bands:
 - **Run-ins.** Their samples only feed the filter. They change neither average, aren't settled,
   don't count toward the learning, and neither begin nor end a trigger or a wait.
 - **Reports.** The triggers that are reported are the detector's, each once and under its own
-  station. A trigger is judged as soon as every station is past its spread and the triggers and
-  cracks in that spread have ended, and no sooner. Once the streams have ended, no trigger or event
-  is left unreported.
+  station. A trigger is judged as soon as every station is past its spread, the triggers and cracks
+  in that spread have ended, and those triggers' waits are over, and no sooner. A station that has
+  been moved more than `bridge` past its last sample holds no trigger back. Once the streams have
+  ended, no trigger or event is left unreported.
 - **Events.** An event begins only for at least `sites` separate sites within the spread. A trigger
   is an event's onset if it falls in any stretch of `spread` with onsets from that many, and is lone
   otherwise.
 - **Clips.** An event's clip runs from `lead` before its first onset to `tail` after its last
-  trigger ends, even if a gap ended that trigger while the shaking went on. By `done`, each
-  station's clips hold exactly its accepted samples from that stretch, in order, and no more can be
-  accepted there. Before `done`, they're the first of those, with none left out. No sample is in two
-  clips.
+  trigger ends. For a trigger that a short gap ended, that counts from the end of the wait, or from
+  a long gap or the end of the stream if that comes first. By `done`, each station's clips hold
+  exactly its accepted samples from that stretch, in order, and no more can be accepted there.
+  Before `done`, they're the first of those, with none left out. No sample is in two clips.
 
 Only tested:
 - The averages themselves. That includes that sharp shaking is timed at its arrival and only once,
@@ -297,6 +305,7 @@ Only tested:
 - Which band each station gets, the limits on it, and that it changes no other station's triggers.
 - That `shortest` moves no trigger over a whole session with late and lost lines, and that a `start`
   is refused for it only when it's above `longest` and nothing else is wrong.
+- That a wait lasts as long as the quake does, so that the clip holds all of it.
 - That a station cuts a trigger short only at a gap, and that a line with no values moves it on.
 - Which agreements are merged into one event, how events are numbered and counted, that an `event`
   line names all the sites that began it, and how soon a clip is sent.

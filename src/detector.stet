@@ -10,7 +10,11 @@ const min_background = 1.0
 
 // A disturbance at one station, from `onset` until just before `end`. One that's briefer than
 // `shortest` is a crack, which is followed in just the same way, and then left out.
-pub data Trigger { onset: Int, end: Int }
+pub data Trigger {
+  onset: Int,
+  end: Int,
+  waited: Int = 0,  // how long its shaking was waited out after that, if a short gap ended it
+}
 
 // What's known of the latest shaking to reach `trigger`.
 data Shaking {
@@ -30,6 +34,7 @@ pub type Detector {
   last_settled: Int = start_of_time,           // the time of the latest settled sample
   learned_at: Int,                             // when its learning ends, unless more is missing
   pub readonly onset: Int? = none,             // of the trigger or crack that hasn't ended yet
+  pub readonly held: Trigger? = none,          // one that a gap ended, until that wait is over
   waiting_since: Int? = none,                  // when the shaking that it's waiting out began
   offset: F64 = 0.0,                           // what the signal swings around, if there's no band
   recent: F64 = 0.0,
@@ -38,7 +43,7 @@ pub type Detector {
   calm_background: F64? = none,  // the background before any shaking that has since raised it
   shaking: Shaking = Shaking {},
   pub readonly fed: ProofOnly<List<Sample>> = proof_only([]),
-  pub readonly found: ProofOnly<List<Trigger>> = proof_only([]),  // every trigger that has ended
+  pub readonly found: ProofOnly<List<Trigger>> = proof_only([]),  // every trigger it has returned
 }
   // Only a band has a run-in, and no sample in it is settled.
   claim (@filter is none) == (@run_in == 0) and @settled_at >= @resumed_at + @run_in
@@ -59,9 +64,19 @@ pub type Detector {
 
   claim every trigger in @found { is_clear_of_gaps(trigger, @fed, @period, @run_in, @settings) }
 
+  // A trigger is only held back while its own shaking is waited out.
+  claim if @held is some(trigger) {
+    @waiting_since == trigger.onset
+      and trigger.onset < trigger.end <= @expected
+      and trigger.end - trigger.onset >= @settings.shortest
+      and is_clear_of_gaps(trigger, @fed, @period, @run_in, @settings)
+  }
+
   // Triggers come one after another, so none is found twice.
   claim are_apart(@found)
-  claim every trigger in @found { trigger.onset < trigger.end <= (@onset else @expected) }
+  claim every trigger in @found {
+    trigger.onset < trigger.end <= trigger.end + trigger.waited <= (@pending_onset() else @expected)
+  }
 
   // No crack is ever taken for a trigger.
   claim every trigger in @found { trigger.end - trigger.onset >= @settings.shortest }
@@ -107,6 +122,21 @@ spec fn unless_crack(onset: Int, end: Int, settings: Settings) -> Trigger? {
   if end >= onset + settings.shortest { Trigger { onset, end } } else { none }
 }
 
+// The trigger that's held back once a sample is missing.
+spec fn Detector.held_in_gap(self) -> Trigger? {
+  if @onset is some(onset) { unless_crack(onset, @expected, @settings) } else { @held }
+}
+
+// Whether `returned` is the trigger that was `held`, if any, and its wait lasted until `time`.
+spec fn is_waited_until(returned: Trigger?, held: Trigger?, time: Int) -> Bool {
+  match (returned, held) {
+    (some(now), some(was)) =>
+      now.onset == was.onset and now.end == was.end and now.end + now.waited == time
+    (none, none) => true
+    else => false
+  }
+}
+
 pub fn Detector.new(settings: Settings, period: Period, band: Band? = none) -> Detector {
   filter = band.map(chosen => Filter(chosen, period))
   run_in = band.map(chosen => chosen.run_in(period)) else 0
@@ -114,7 +144,7 @@ pub fn Detector.new(settings: Settings, period: Period, band: Band? = none) -> D
   Detector { settings, period, filter, run_in, settled_at, learned_at: settled_at + settings.long }
 }
 
-// Takes the next sample, and returns the trigger that it ends, if any.
+// Takes the next sample, and returns the trigger whose shaking it ends, if any.
 pub fn Detector.feed(edit self, sample: Sample) -> Trigger? {
   require sample.time >= @expected
 
@@ -134,7 +164,8 @@ pub fn Detector.feed(edit self, sample: Sample) -> Trigger? {
   claim @last_settled == if sample.time >= @settled_at { sample.time } else { old @last_settled }
 
   // A short gap costs just the time to settle, and any shaking is waited out. A long one starts
-  // over, and so does one after which the background has expired.
+  // over, and so does one after which the background has expired. It ends a held trigger's wait at
+  // the first missing sample.
   claim if sample.time > old @expected {
     missing = sample.time - old @expected
     if missing <= @settings.bridge
@@ -143,29 +174,40 @@ pub fn Detector.feed(edit self, sample: Sample) -> Trigger? {
         and @settled_at == sample.time + @run_in + 2 * @settings.short
         and @learned_at == (old self).learned_after(missing, @settled_at)
         and @waiting_since == if old @onset is none { old @waiting_since } else { old @onset }
+        and @held == (old self).held_in_gap()
+        and result is none
     } else {
       @settled_at == sample.time + @run_in
         and @learned_at == sample.time + @run_in + @settings.long
         and @waiting_since is none
+        and is_waited_until(result, (old self).held_in_gap(), old @expected)
     }
   }
 
-  // A trigger is returned just when it stops being open, and it never reaches into a gap. A crack
-  // isn't returned.
-  claim match old @onset {
-    some(onset) => if @onset is none {
-      result == unless_crack(onset, old @expected, @settings)
-    } else {
-      result is none and @onset == onset
+  // Otherwise a trigger is returned just when it stops being open, or when the wait for its shaking
+  // ends. A crack isn't returned.
+  claim if sample.time == old @expected {
+    match old @onset {
+      some(onset) => @held is none
+        and if @onset is none {
+          result == unless_crack(onset, old @expected, @settings)
+        } else {
+          result is none and @onset == onset
+        }
+      none => (@onset is none or @onset == sample.time)
+        and if @waiting_since is none {
+          is_waited_until(result, old @held, sample.time)
+        } else {
+          result is none and @held == old @held
+        }
     }
-    none => result is none and (@onset is none or @onset == sample.time)
   }
 
   // Shaking that's still going on at `longest` is never lost as a crack.
   claim if old @onset is some(onset)
       and @settings.shortest <= @settings.longest
       and old @expected >= onset + @settings.longest {
-    result == Trigger { onset, end: old @expected }
+    (result else @held) == Trigger { onset, end: old @expected }
   }
 
   // The run-in isn't shaking or settled signal, and neither begins nor ends a trigger or a wait.
@@ -252,7 +294,10 @@ pub fn Detector.feed(edit self, sample: Sample) -> Trigger? {
       @background = @shaking.loudest
     }
 
-    return @end_shaking(onset, sample.time)
+    @onset = none
+    ended = try @trigger_of(onset, sample.time)
+    @found = proof_only(@found + [ended])
+    return ended
   }
 
   shown = if is_settled { ratio } else { ratio * @share_of_short(sample.time) }
@@ -280,12 +325,9 @@ pub fn Detector.feed(edit self, sample: Sample) -> Trigger? {
     if @waiting_since is not none and @freeze_if_strong(shown * background) { return none }
   }
 
-  if earlier_wait is some(began) {
-    @count_calm(shown, sample.time)
-    if is_settled { @end_wait_if_due(began, sample.time, ratio, background) }
-  }
-
-  none
+  began = try earlier_wait
+  @count_calm(shown, sample.time)
+  if is_settled { @end_wait_if_due(began, sample.time, ratio, background) } else { none }
 }
 
 // This is what lasting shaking leaves as the background. Recent shaking may be in a dip just then,
@@ -342,18 +384,29 @@ fn Detector.learn(edit self, swing: F64, is_settled: Bool) {
   }
 }
 
-fn Detector.end_wait_if_due(edit self, began: Int, now: Int, ratio: F64, background: F64) {
+// Returns the trigger that was held back for the wait, if that ends.
+fn Detector.end_wait_if_due(
+  edit self,
+  began: Int,
+  now: Int,
+  ratio: F64,
+  background: F64,
+) -> Trigger? {
+  proved require if @held is some(trigger) { trigger.end <= now <= @expected }
+
   // Very strong swell or hum rings past the run-in, and that can cancel shaking for a moment.
-  if @is_ringing_over(background) { return }
+  if @is_ringing_over(background) { return none }
 
   if ratio > @settings.release {
-    if now < max(began, @learned_at) + @settings.longest { return }
+    if now < max(began, @learned_at) + @settings.longest { return none }
     @background = @shaking.loudest
   } else if @may_be_a_dip(now) {
-    return
+    return none
   }
 
+  ended = @release_held(now)
   @waiting_since = none
+  ended
 }
 
 // Whether shaking that's down to `release` can't be taken to be over yet. Soon after a gap, slow
@@ -372,13 +425,9 @@ fn Detector.is_ringing_over(self, background: F64) -> Bool {
 fn Detector.resume(edit self, sample: Sample) -> Trigger? {
   proved require sample.time > @expected
 
-  ended = @interrupt()
-  missing = sample.time - @expected
+  ended = @interrupt(sample.time)
   run_in_end = sample.time + @run_in
-
-  // The background can't follow the wind while the station never settles.
-  has_expired = sample.time - @last_settled > @settings.long + @settings.bridge
-  if missing <= @settings.bridge and not has_expired {
+  if not @is_long_gap(sample.time) {
     @settled_at = run_in_end + 2 * @settings.short
     if @expected < @learned_at {
       left_to_learn = @learned_at - max(@expected, @resumed_at + @run_in)
@@ -407,28 +456,49 @@ fn Detector.resume(edit self, sample: Sample) -> Trigger? {
   ended
 }
 
-// Ends the open trigger or crack, if any, because the sample that's due will never come. The rest
-// of its shaking is waited out, so that it doesn't get a second onset.
-pub fn Detector.interrupt(edit self) -> Trigger? {
-  claim @onset is none and @found == old @found + listed(result)
-  claim result
-    == if old @onset is some(onset) { unless_crack(onset, @expected, @settings) } else { none }
-  claim @waiting_since == if old @onset is none { old @waiting_since } else { old @onset }
-
-  onset = try @onset
-  ended = @end_shaking(onset, @expected)
-  @waiting_since = onset
-  ended
+// Whether it would be a long gap if the next sample came at `time`, or any later.
+fn Detector.is_long_gap(self, time: Int) -> Bool {
+  // The background can't follow the wind while the station never settles.
+  has_expired = time - @last_settled > @settings.long + @settings.bridge
+  time - @expected > @settings.bridge or has_expired
 }
 
-// Returns none if it was a crack.
-fn Detector.end_shaking(edit self, onset: Int, end: Int) -> Trigger? {
-  proved require @onset == onset and onset < end <= @expected
+// Ends the open trigger or crack, if any, because no more samples will come from before `until`.
+// The rest of its shaking is waited out, so that it doesn't get a second onset. The trigger is held
+// back meanwhile, since its clip has to cover that wait, and is returned once the gap is long.
+pub fn Detector.interrupt(edit self, until: Int) -> Trigger? {
+  claim @onset is none and @found == old @found + listed(result)
+  claim if until - @expected <= @settings.bridge
+      and @last_settled >= until - @settings.long - @settings.bridge {
+    result is none and @held == (old self).held_in_gap()
+  } else {
+    is_waited_until(result, (old self).held_in_gap(), @expected) and @held is none
+  }
 
-  @onset = none
-  if end - onset < @settings.shortest { return none }
+  claim @waiting_since == if old @onset is none { old @waiting_since } else { old @onset }
 
-  ended = Trigger { onset, end }
+  if @onset is some(onset) {
+    @held = @trigger_of(onset, @expected)
+    @waiting_since = onset
+    @onset = none
+  }
+
+  if @is_long_gap(until) { @release_held(@expected) } else { none }
+}
+
+// The onset of the trigger or crack that's open, or of the trigger that's held back.
+pub fn Detector.pending_onset(self) -> Int? { @onset else @held?.onset }
+
+// Returns none if the shaking was a crack.
+fn Detector.trigger_of(self, onset: Int, end: Int) -> Trigger? {
+  if end - onset < @settings.shortest { none } else { Trigger { onset, end } }
+}
+
+fn Detector.release_held(edit self, wait_end: Int) -> Trigger? {
+  proved require if @held is some(trigger) { trigger.end <= wait_end <= @expected }
+
+  trigger = try @held.take()
+  ended = Trigger { ..trigger, waited: wait_end - trigger.end }
   @found = proof_only(@found + [ended])
   ended
 }
@@ -440,8 +510,12 @@ spec fn differ_by_cracks(all: Detector, sifted: Detector) -> Bool {
   identical(all, Detector {
     ..sifted,
     settings: Settings { ..sifted.settings, shortest: 0 },
+    held: all.held,
     found: all.found,
-  }) and sifted.found == all.found.filter(trigger => trigger.end - trigger.onset >= shortest)
+  })
+    and sifted.held
+      == (if all.held is some(held) and held.end - held.onset >= shortest { held } else { none })
+    and sifted.found == all.found.filter(trigger => trigger.end - trigger.onset >= shortest)
 }
 
 // `shortest` only takes triggers away. Two such detectors start out differing just by their cracks,
@@ -461,12 +535,12 @@ pub fn feed_both(edit all: Detector, edit sifted: Detector, sample: Sample) {
   _ = sifted.feed(sample)
 }
 
-pub fn interrupt_both(edit all: Detector, edit sifted: Detector) {
+pub fn interrupt_both(edit all: Detector, edit sifted: Detector, until: Int) {
   proved require differ_by_cracks(all, sifted)
   claim differ_by_cracks(all, sifted)
 
-  _ = all.interrupt()
-  _ = sifted.interrupt()
+  _ = all.interrupt(until)
+  _ = sifted.interrupt(until)
 }
 
 // One sample's share of a moving average. Until the window has filled, it's a plain mean, so that

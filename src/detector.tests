@@ -1,5 +1,6 @@
 import math { tau }
 import random
+import ./sample { end_of_time }
 
 // Ten samples a second, with a short window of 1 s and a long one of 10 s.
 const settings: Settings = Settings { long: 10_000, longest: 60_000 }
@@ -16,7 +17,7 @@ fn triggers_in(stretches: [Stretch], chosen: Settings = settings) -> List<Trigge
     }
   }
 
-  if detector.interrupt() is some(ended) { found.push(ended) }
+  if detector.interrupt(end_of_time) is some(ended) { found.push(ended) }
   found
 }
 
@@ -90,16 +91,16 @@ test "a lasting rise becomes the background, and a quake on top of it still trig
 }
 
 test "a gap ends a trigger at the first missing sample" {
-  chosen = Settings { ..settings, bridge: each(0, 10_000) }
+  (chosen, waited) = each((Settings { ..settings, bridge: 0 }, 0), (settings, 38_000))
   found = triggers_in([shaking(0, 20, 10), shaking(20, 22, 1000), shaking(23, 60, 1000)], chosen)
-  expect found == [Trigger { onset: 20_000, end: 22_000 }]
+  expect found == [Trigger { onset: 20_000, end: 22_000, waited }]
 }
 
 test "shaking that a gap cuts short is a crack unless it has lasted `shortest`, and is waited out" {
   signal = [shaking(0, 20, 10), shaking(20, 22, 1000), shaking(23, 60, 1000)]
-  chosen = Settings { ..settings, bridge: each(0, 10_000) }
+  (chosen, waited) = each((Settings { ..settings, bridge: 0 }, 0), (settings, 38_000))
   expect triggers_in(signal, Settings { ..chosen, shortest: 2000 })
-    == [Trigger { onset: 20_000, end: 22_000 }]
+    == [Trigger { onset: 20_000, end: 22_000, waited }]
   expect triggers_in(signal, Settings { ..chosen, shortest: 2001 }) == []
 }
 
@@ -244,7 +245,7 @@ fn onsets_of(bursts: [Burst], has_gap: Bool, chosen: Settings, edit rng: random.
     if detector.feed(Sample { time: tick * 100, value }) is some(ended) { found.push(ended) }
   }
 
-  if detector.interrupt() is some(ended) { found.push(ended) }
+  if detector.interrupt(end_of_time) is some(ended) { found.push(ended) }
   found.map(trigger => trigger.onset)
 }
 
@@ -344,7 +345,7 @@ test "on a lossy link, shaking gets its true onset once, unless it came too soon
       }
     }
 
-    if detector.interrupt() is some(ended) { found.push(ended) }
+    if detector.interrupt(end_of_time) is some(ended) { found.push(ended) }
     heard = bursts.filter(burst => {
       runs.find_where(run => run.from + 20 <= burst.from < run.to) is some(index)
         and burst.from >= learning_end(runs, index, long)
@@ -365,7 +366,7 @@ fn trigger_count(period: Period, ticks: Int, value_at: fn(Int) -> Int?) -> Int {
     if detector.feed(Sample { time: tick * period, value: i32(value) }) is not none { count += 1 }
   }
 
-  count + if detector.interrupt() is none { 0 } else { 1 }
+  count + if detector.interrupt(end_of_time) is none { 0 } else { 1 }
 }
 
 test "ocean swell doesn't trigger once a link stops losing every other second" {
@@ -444,7 +445,7 @@ fn onsets_in_band(stretches: [Stretch], chosen: Settings = settings) -> List<Int
     }
   }
 
-  if detector.interrupt() is some(ended) { found.push(ended) }
+  if detector.interrupt(end_of_time) is some(ended) { found.push(ended) }
   found.map(trigger => trigger.onset)
 }
 
@@ -545,7 +546,7 @@ fn onsets_on_bad_link(
     }
   }
 
-  if detector.interrupt() is some(ended) { found.push(ended) }
+  if detector.interrupt(end_of_time) is some(ended) { found.push(ended) }
   found.map(trigger => trigger.onset)
 }
 
@@ -648,7 +649,7 @@ fn onsets_in_noise(
     if detector.feed(Sample { time: tick * 25, value }) is some(ended) { found.push(ended) }
   }
 
-  if detector.interrupt() is some(ended) { found.push(ended) }
+  if detector.interrupt(end_of_time) is some(ended) { found.push(ended) }
   found.map(trigger => trigger.onset / 25)
 }
 

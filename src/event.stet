@@ -23,7 +23,7 @@ pub fn Event.new(number: Int, onset: Int, agreed: Agreement, settings: Settings)
 pub fn Event.renew(edit self, agreed: Agreement) { @agreed_until = agreed.until }
 
 pub fn Event.add(edit self, trigger: Trigger, settings: Settings) {
-  @to = max(@to, trigger.end + settings.tail)
+  @to = max(@to, trigger.end + trigger.waited + settings.tail)
 }
 
 // Whether no trigger that begins at `now` or later could join it.

@@ -39,7 +39,9 @@ const default_rules: Rules = Rules {
 data Point { time: Int, value: i32 }
 data Stream { name: Text, site: Text, period: Int, points: List<Point>, band: Corners? = none }
 data Line { station: Int, start: Int, values: List<i32> }
-data Shake { name: Text, site: Text, onset: Int, end: Int }
+
+// `over` is when its station stopped following it, which is after `end` if a short gap ended it.
+data Shake { name: Text, site: Text, onset: Int, end: Int, over: Int }
 
 // A band as it was asked for, in thousandths of a cycle a second.
 data Corners { low: Int, high: Int }
@@ -206,7 +208,10 @@ fn shakes_in(whole_run: [Point], stream: Stream, rules: Rules) -> List<Shake> {
   var learning_ends = run[0].time + rules.long
   var calm_backgrounds = List<F64>(), calm_points = 0
   var levels = List<F64>()  // recent shaking at each settled point since the shaking began
+  var is_following = false  // whether it's in the latest shake, or waiting that out
   for i, point in run {
+    if mood is :quiet { is_following = false }
+    if is_following { shakes[shakes.size - 1].over = point.time }
     if i > 0 and point.time > run[i - 1].time + stream.period {
       missing_from = run[i - 1].time + stream.period
       if missing_from < learning_ends {
@@ -251,11 +256,13 @@ fn shakes_in(whole_run: [Point], stream: Stream, rules: Rules) -> List<Shake> {
         mood = :waiting_frozen(point.time + rules.longest)
       } else {
         mood = :triggered
+        is_following = true
         shakes.push(Shake {
           name: stream.name,
           site: stream.site,
           onset: point.time,
           end: point.time,
+          over: point.time,
         })
       }
     }
@@ -305,6 +312,11 @@ fn shakes_in(whole_run: [Point], stream: Stream, rules: Rules) -> List<Shake> {
     }
   }
 
+  // A long gap or the end of the stream came first.
+  if is_following and mood is not :quiet {
+    shakes[shakes.size - 1].over = whole_run[whole_run.size - 1].time + stream.period
+  }
+
   shakes
 }
 
@@ -334,7 +346,7 @@ fn expected_facts(sent: [Stream], lines: [Line], rules: Rules) -> List<Text> {
     }
 
     from = shake.onset - rules.lead
-    to = shake.end + rules.tail
+    to = shake.over + rules.tail
     if edit quakes.last() is some(quake)
         and (from < quake.to or shake.onset <= quake.agreed_until) {
       quake.to = max(quake.to, to)

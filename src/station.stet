@@ -24,6 +24,9 @@ pub type Station {
   claim @detector.expected <= @known_until
   claim @detector.onset is none or @detector.expected == @known_until
 
+  // A silent station holds a trigger back for no more than `bridge`.
+  claim @detector.held is none or @known_until <= @detector.expected + @detector.settings.bridge
+
 pub fn Station.new(info: StationInfo, settings: Settings, band: Band?) -> Station {
   Station { info, detector: Detector(settings, info.period, band) }
 }
@@ -98,7 +101,7 @@ pub spec fn Station.accepted(self) -> [Sample] { @recording.added }
 // Every sample that has gone into a clip.
 pub spec fn Station.clipped(self) -> [Sample] { @recording.clipped }
 
-// Whether no trigger that's queued, open or still to come begins before `time`.
+// Whether no trigger that's queued, open, held or still to come begins before `time`.
 pub spec fn Station.is_judged_until(self, time: Int) -> Bool {
   time <= @settled_until() and every trigger in @triggers.items() { time <= trigger.onset }
 }
@@ -162,11 +165,11 @@ pub fn Station.skip_to(edit self, time: Int) {
 
   if time <= @known_until { return }
   @known_until = time
-  if @detector.interrupt() is some(trigger) { @triggers.push_back(trigger) }
+  if @detector.interrupt(time) is some(trigger) { @triggers.push_back(trigger) }
 }
 
-// Every trigger that begins before this time has ended.
-pub fn Station.settled_until(self) -> Int { @detector.onset else @known_until }
+// Every trigger that begins before this time has ended, and so has any wait for its shaking.
+pub fn Station.settled_until(self) -> Int { @detector.pending_onset() else @known_until }
 
 pub fn Station.next_onset(self) -> Int? { @triggers.first()?.onset }
 

@@ -212,7 +212,9 @@ pub fn Watch.next_report(edit self) -> Report? {
 
   claim if result is none and (old self).has_ended() {
     @current is none and every each in @stations {
-      each.judged == each.detector.found and each.detector.onset is none
+      each.judged == each.detector.found
+        and each.detector.onset is none
+        and each.detector.held is none
     }
   }
 
@@ -249,7 +251,7 @@ pub fn Watch.next_report(edit self) -> Report? {
   none
 }
 
-// Every trigger that begins before this time has ended, at every station.
+// Every trigger that begins before this time has ended and been waited out, at every station.
 fn settled_until(stations: [Station]) -> Int {
   claim result <= end_of_time and every each in stations { result <= each.settled_until() }
   claim result == end_of_time or any each in stations { result == each.settled_until() }

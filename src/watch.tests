@@ -161,10 +161,13 @@ test "a dead station holds up an event only for the wait, and then its old sampl
   expect session.play("d1", 0, 40, []) == 16
 }
 
-test "a station that dies during a trigger doesn't hold up the rest" {
+test "a station that dies during a trigger holds up the rest only until its gap is long" {
   var session = new_watch()
   expect session.play("d1", 0, 11, [("d1", 10)]) == 0
-  for name in ["a1", "b1"] { expect session.play(name, 80, 81, []) == 0 }
+  for name in ["a1", "b1"] { expect session.play(name, 81, 82, []) == 0 }
+  expect session.due_lines() == []
+
+  for name in ["a1", "b1"] { expect session.play(name, 82, 83, []) == 0 }
   expect session.due_lines() == ["lone d1 d 10000 11000"]
 }
 

@@ -106,7 +106,7 @@ spec fn follows(before: Event?, report: Report?, after: Event?, settings: Settin
       number == was.number and is_same_clip(was, open, was.to)
     (some(was), some(:onset(number, _, trigger)), some(open)) => number == was.number
       and was.from <= trigger.onset - settings.lead
-      and is_same_clip(was, open, max(was.to, trigger.end + settings.tail))
+      and is_same_clip(was, open, max(was.to, trigger.end + trigger.waited + settings.tail))
     (some(was), some(:done(number, to)), none) => number == was.number and to == was.to
     else => false
   }
@@ -132,11 +132,14 @@ spec fn Watch.is_in_agreement(self, trigger: Trigger) -> Bool {
   }
 }
 
-// Whether every station is past a trigger's spread, and has no open trigger that began by its end.
+// Whether every station is past a trigger's spread, and has no open or held trigger that began by
+// its end.
 spec fn Watch.is_past_spread(self, trigger: Trigger) -> Bool {
   until = trigger.onset + @settings.spread
   every each in @stations {
-    each.known_until > until and not (each.detector.onset is some(open) and open <= until)
+    each.known_until > until
+      and not (each.detector.onset is some(open) and open <= until)
+      and not (each.detector.held is some(held) and held.onset <= until)
   }
 }
 
