@@ -30,8 +30,10 @@ test "a session starts once its stations are declared" with scenarios {
 
 test "a bad setup is refused with its reason" with scenarios {
   bad_name = "a name is 1 to 64 letters, digits, dots, dashes or underscores"
+  unknown_line = "expected set NAME VALUE, station NAME SITE RATE, band LOW HIGH or start"
   cases: List<(Text, Text)> = [
-    ("hello", "expected set NAME VALUE, station NAME SITE RATE or start"),
+    ("hello", unknown_line),
+    ("bands 2 8", unknown_line),
     ("set color 1", "unknown setting"),
     ("set sites 1", "expected 2 to 256 sites"),
     ("set spread -1", "expected 0 to 86400000 ms"),
