@@ -63,6 +63,26 @@ test "a bad setup is refused with its reason" with scenarios {
   })
 }
 
+const readme: [u8] = embed "../README.md"
+
+test "the errors for unknown lines name every line in README.md's table, and no other"
+    with scenarios {
+  text = readme.utf8_lossy()
+  rows = text.cut_text("| You send | Meaning |\n").1 else panic("no such table")
+  documented =
+    rows.cut_text("\n\n").0.lines().filter_map(row => row.strip_prefix("| `")?.cut('`').0)
+  with_server(() => {
+    start_session("b")
+    named = ["a", "b"].flat_map(connection => {
+      choices =
+        send(connection, "hello\n").trim().trim_prefix("error expected ").replace(" or ", ", ")
+      choices.split_text(", ").map(choice => "{choice}")
+    })
+
+    expect named.join("\n") == documented.join("\n")
+  })
+}
+
 test "a trigger has to be less than long over short" with scenarios {
   with_server(() => {
     reason = "trigger has to be less than long over short"
