@@ -101,7 +101,7 @@ fn read_setup(edit connection: listener.Connection) -> Setup {
       ["station", name, site, rate] => declared.add_station(name, site, whole_number(rate))
       ["band", ..] => declared.choose_band(words[1..])
       ["start"] => return declared
-      else => refuse("expected set NAME VALUE, station NAME SITE RATE or start")
+      else => refuse("expected set NAME VALUE, station NAME SITE RATE, band LOW HIGH or start")
     }
   }
 }
