@@ -122,7 +122,7 @@ Those samples count as settled. Shaking that reaches `trigger` in that time isn'
 it goes on. The station waits for it to fall to `release`, for up to `longest` after the learning
 ends. It's *strong* if it reaches three times `trigger` over the background from before it. Then
 that background is put back and frozen, and the wait lasts until the shaking has stayed down.
-Other shaking is learned as background, and so is any in the first three times `short`.
+Other shaking is learned as background, and so is any in the first five times `short`.
 
 After a short gap, it keeps its background, or goes on learning it. Missing time doesn't count
 toward `long`. It takes its level and its recent shaking afresh, and settles for twice `short`, in

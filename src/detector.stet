@@ -318,9 +318,9 @@ pub fn Detector.feed(edit self, sample: Sample) -> Trigger? {
     // The learning ends when it would have without the shaking.
     if is_settled and sample.time < @learned_at { @averaged += @period }
   } else {
-    // A background of less than three times `short` is too rough to call any shaking strong.
+    // A background of less than five times `short` is too rough to call any shaking strong.
     is_calm = is_settled and @waiting_since is none and ratio <= @settings.release
-    if is_calm and @averaged >= 3 * @settings.short { @calm_background = background }
+    if is_calm and @averaged >= 5 * @settings.short { @calm_background = background }
     @learn(swing, is_settled)
     if @waiting_since is not none and @freeze_if_strong(shown * background) { return none }
   }

@@ -197,15 +197,15 @@ test "shaking that began while learning is waited out until `longest` after the 
 }
 
 test "strong shaking in the learning is over once it has been down for five times `short`" {
-  // It's down to `release` from 12.9 s. Had it been learned, this quake would be too weak.
-  (quake, is_found) = each((17, false), (18, true))
-  signal = [shaking(0, 5, 10), shaking(5, 8, 1000), shaking(8, quake, 10), shaking(quake, 19, 200)]
+  // It's down to `release` from 13.9 s. Had it been learned, this quake would be too weak.
+  (quake, is_found) = each((18, false), (19, true))
+  signal = [shaking(0, 6, 10), shaking(6, 9, 1000), shaking(9, quake, 10), shaking(quake, 20, 200)]
   expect triggers_in(signal).map(trigger => trigger.onset / 1000).has(quake) == is_found
 }
 
 test "shaking in the learning is learned if it's under three times `trigger`, or comes too early" {
   (arrival, size, is_learned) =
-    each((6, 85, true), (6, 95, false), (3, 1000, true), (4, 1000, false))
+    each((6, 85, true), (6, 95, false), (5, 1000, true), (6, 1000, false))
   signal = [shaking(0, arrival, 10), shaking(arrival, 20, size), shaking(20, 21, 100_000)]
   expect triggers_in(signal)
     == if is_learned { [Trigger { onset: 20_000, end: 21_000 }] } else { [] }
@@ -669,8 +669,8 @@ test "uneven shaking that begins in the learning gets no onset, and a quake afte
     // The station learns from the start or after a long gap, and may lose a second meanwhile.
     resumed = [0, 3000][rng.below(2)]
     learning = resumed + if band is none { 0 } else { 240 }
-    began = learning + 160 + rng.below(980)
-    lost = if rng.below(3) == 0 { learning + 160 + rng.below(1000) } else { -40 }
+    began = learning + 210 + rng.below(930)
+    lost = if rng.below(3) == 0 { learning + 210 + rng.below(950) } else { -40 }
     values = kind.draw(400 + rng.below(5000), edit rng)
     quake = max(began + values.size, learning + 1200) + 800
     onsets = onsets_in_noise(quake + 40, band, edit rng, tick => {
@@ -776,4 +776,25 @@ test "a weak aftershock is found once a quake that outlasted `longest` has faded
   })
 
   expect onsets.map(tick => tick / 40) == [40, 270]
+}
+
+test "steady swell isn't taken for strong shaking, though gaps leave only its crest to learn from" {
+  set_time_limit(120s)
+  for cycle in [300, 400, 500, 600] {
+    for phase in 0..cycle / 2 by 2 {
+      for lost in [[10, 45, 65], [35, 55, 75], [40, 60, 80], [50, 70, 90]] {
+        var detector = Detector(Settings {}, 100)
+        for tick in 0..310 {
+          if lost.has(tick) { continue }
+
+          swell = 5000.0 * (tau * F64(phase + tick) / F64(cycle)).sin()
+          value = i32(swell.to_int() else panic("it's finite"))
+          expect detector.feed(Sample { time: tick * 100, value }) is none
+        }
+
+        expect detector.feed(Sample { time: 31_000, value: 10_000_000 }) is none
+        expect detector.onset == 31_000
+      }
+    }
+  }
 }

@@ -268,7 +268,7 @@ fn shakes_in(whole_run: [Point], stream: Stream, rules: Rules) -> List<Shake> {
     }
 
     if mood is :quiet and not is_settling and ratio <= rules.release {
-      if swings * stream.period >= 3 * rules.short { calm_backgrounds.push(floor) }
+      if swings * stream.period >= 5 * rules.short { calm_backgrounds.push(floor) }
     }
 
     if mood is :waiting_strong and not is_settling and point.time < learning_ends { swings += 1 }
