@@ -1,10 +1,7 @@
 # Notes
 
 ## Open questions
-- **Is a quake a crack if a gap cuts it short?** It's taken to be: a gap ends shaking at the first
-  missing sample, and anything briefer than `shortest` is a crack. So if a station loses one sample
-  in the first `shortest` of a quake, it has no trigger for that quake, and no line says so. The
-  alternative is to keep whatever a gap cuts short, which would let in the cracks that a gap cuts.
+None.
 
 ## Rules that always hold
 1. An event needs triggers from the agreed number of separate sites within the allowed spread,

@@ -178,7 +178,9 @@ cracks in one made-up hour needed 4000, and that's a fair start.
   and may be a trigger. One that comes that close before a quake still gives the quake its onset.
 - Keep it low on a link that drops packets. A quake that's cut off by a gap, or by the end of the
   stream, before it has lasted `shortest` is a crack at that station, and the rest of it gets no
-  onset. A weak quake that's split into brief pieces is lost too.
+  onset. With 2% of one-second packets lost, three sites found 32 of 40 quakes at `shortest` 0, and
+  25 at 4000. With 5%, it was 25 and 9, while six sites found 38 and 34.
+- A weak quake that's split into brief pieces is lost too.
 
 ## Listening in a band
 A band only changes which triggers its own station finds. Clips still hold your raw samples.
