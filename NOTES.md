@@ -15,6 +15,7 @@ None.
    offset the signal resumes at. The end of the learning or settling is never taken for an onset.
    A kept background is believed until it expires: `long` plus `bridge` with no settled sample.
    Here and in rule 9, weak shaking that dips to `release` is over, and may get another onset.
+   Strong shaking that begins in the learning gets no onset, within the limits in README.md.
 5. A disturbance doesn't raise the background that it's measured against while its trigger lasts.
    Nor does a crack, from its onset to its end.
 6. How I interleave the stations or split their lines doesn't change the results, as long as no
@@ -27,6 +28,7 @@ None.
     It gets no line, isn't in the totals, and has no part in an event. Clips still hold its samples.
 11. `shortest` only takes triggers away. Those that are left have the onset and the end that they
     have with `shortest` at 0, where none is taken away.
+12. Steady shaking that lasts for `longest` is the background from then on, and triggers no more.
 
 ## Other rules
 - A background of less than one count is taken as one, so a flat signal doesn't trigger on a

@@ -104,7 +104,8 @@ trigger begins, so keep `trigger` well below `long` over `short`, or even strong
 reach it.
 
 Shaking that lasts for `longest` becomes the background. That's set to the loudest that the short
-average has been, where each level fades to about a third in half of `long` of settled signal.
+average has been in it, where an earlier level fades to about a third for each half of `long`. Only
+settled signal counts.
 
 **Cracks.** Shaking is a trigger only if it lasts at least `shortest`, from its onset to its end.
 Anything briefer is a crack. It gets no line, isn't in the totals, doesn't count toward `sites`, and
@@ -132,17 +133,31 @@ frozen. The wait ends once the station has settled, and the shaking either is do
 began `longest` ago, in which case it becomes the background. Slow waves can read as quiet just
 after a gap, so for six times `short` after one, the shaking also has to have stayed down.
 
-Shaking has *stayed down* once it has been at or below `release` for five times `short` in all,
-since it last reached `trigger`. That leaves out gaps, run-ins and the first `short` after them.
-
 So a kept background expires on a link that never lets the station settle. Until then, it's
 believed: if the wind rises by nearly `trigger` times in a short gap or a run of them, the next gust
 can trigger. A larger `bridge` or `long` leaves more time for that.
+
+Shaking has *stayed down* once it has been at or below `release` for five times `short` in all,
+since it last reached `trigger`. That leaves out gaps, run-ins and the first `short` after them.
 
 Weak shaking that dips to `release` is over, and may get another onset when it rises again. Recent
 shaking is taken afresh after a gap, so it can dip there where the whole signal didn't, with or
 without a band. For noise at 3 to 5 times the background, that took up to 1 gap in 100 where the
 band was an octave or `short` was 3 or 4 samples, and about 1 in 50,000 with `band 2 8` at rate 40.
+
+**Old shaking or new.** The samples can't always tell them apart, so those rules have limits.
+- A quake that comes during a wait gets no onset, even while the old shaking has yet to stay down.
+- A lasting rise in the learning that's strong leaves a station deaf until `longest` after it. So
+  does noise after a flat start. Quiet noise looked strong by chance, and hid a quake just after the
+  learning, in about 1 start in 600 at rate 1, and 1 in 400 in irregular swell with no band.
+- Shaking that's learned can still get a late onset if it swells and fades. For random shaking
+  around 1 Hz, that took 1 try in 5 at 5 times the noise. At 100 times, it took 1 in 1,000 of those
+  that began 3 to 7 s into the learning, and none that began later. So keep `long` well above five
+  times `short`.
+- Strong shaking that pauses for long enough to stay down is over, and gets an onset if it returns.
+- After `longest`, shaking triggers again if it grows to `trigger` times its new background, as it
+  may after a lull of more than `long`. A loud burst just before `longest` raises that background,
+  and hides weaker quakes until it has fallen again.
 
 **Events.** A trigger is part of an event if it falls in any stretch of `spread` that has onsets
 from `sites` separate sites. Otherwise it's lone. Events whose clips would overlap are one event.
@@ -255,8 +270,9 @@ end 1 0
 ## What's proved, and what's tested
 The proofs begin where a data line has been parsed, and stop at a report that's ready to be written
 as lines. They take as given each station's site, rate and length of run-in, what its two averages
-come to, and whether its filter is still ringing. So it isn't proved that a quake makes a trigger,
-or that a gap never leads to one. Nor do the proofs rule out a panic or an endless loop.
+come to, whether shaking is strong, how long it has stayed down, and whether the filter is still
+ringing. So it isn't proved that a quake makes a trigger, or that a gap never leads to one. Nor do
+the proofs rule out a panic or an endless loop.
 
 This is proved for any samples in any order, with or without bands:
 
@@ -269,8 +285,8 @@ This is proved for any samples in any order, with or without bands:
 - **Triggers.** A station's detector sees just the samples that were accepted. It begins and ends a
   trigger just as `trigger`, `release`, `long` and `longest` say, or ends it at a gap. It begins and
   ends a wait for shaking just as described above. The background doesn't change during a trigger or
-  a crack, or during a wait for shaking that began after the learning. No session runs with a
-  `trigger` of `long` over `short` or more, or a `shortest` above `longest`.
+  a crack, or during a wait for shaking that began after the learning or has been found strong. No
+  session runs with a `trigger` of `long` over `short` or more, or a `shortest` above `longest`.
 - **Cracks.** Shaking that has ended is a trigger if it lasted at least `shortest`, and a crack
   otherwise. Shaking that goes on for `longest` is never a crack. No crack is reported or counts
   toward an event. Given the same samples and gaps, a station finds the triggers that it would with
@@ -299,8 +315,10 @@ This is proved for any samples in any order, with or without bands:
 Only tested:
 - The averages themselves. That includes that sharp shaking is timed at its arrival and only once,
   that a new offset or a run of short gaps makes no trigger, that a long gap drops the old
-  background, and the count of settled signal that learning needs. It also includes that slow or
-  uneven shaking gets no late onset from the learning, and no second one from short gaps.
+  background, and the count of settled signal that learning needs.
+- Which shaking is strong, when it has stayed down, and the background after `longest`. That
+  includes that strong, uneven shaking gets no late onset from the learning and no second one from
+  short gaps or `longest`, and that quiet noise puts off neither the learning nor the settling.
 - The filter, against the textbook response and a second form of it. That includes the length of its
   run-in, how long it rings, and that starting it makes no trigger and gives steady shaking no
   second onset. Weak shaking may get one, as said above.
