@@ -2,22 +2,17 @@
 import math { tau }
 import tasks
 import server/scenarios { checkpoint, send_sigterm, wait, write_bytes }
+import ./client { Network, expect_refusal, one_event, reports_in, send, station_lines }
 import ./model
 
 fn with_server(scenario: fn()) {
   scenarios.run(main, settings: ["--listen", "127.0.0.1:8090"], scenario)
 }
 
-// Sends text on the named connection, which stays open, and returns what arrives within a second.
-fn send(connection: Str, text: Str) -> Text {
-  write_bytes(connection, text, 1s).bytes().utf8_lossy()
-}
-
-fn expect_refusal(connection: Str, text: Str, reason: Str) {
-  reply = write_bytes(connection, text, 1s)
-  expect reply.bytes().utf8_lossy() == "error {reason}\n"
-  expect reply.is_closed()
-}
+// Each has stations A, B and C, at separate sites.
+const slow: Network = Network { rates: [1, 1, 1] }
+const batched: Network = Network { rates: [40, 40, 40] }      // a second to a line
+const live: Network = Network { ..batched, line_length: 25 }  // a sample to a line
 
 const three_sites = "station A north 100\nstation B south 40\nstation C east 1\n"
 
@@ -86,9 +81,9 @@ test "the errors for unknown lines name every line in README.md's table, and no 
 test "a trigger has to be less than long over short" with scenarios {
   with_server(() => {
     reason = "trigger has to be less than long over short"
-    expect_refusal("a", "set long 5000\nset trigger 5\n{network("ABC")}", reason)
-    expect send("b", "set long 5000\nset trigger 4.9\n{network("ABC")}") == "ready\n"
-    expect send("c", "set long 5500\nset trigger 5\n{network("ABC")}") == "ready\n"
+    expect_refusal("a", slow.setup("set long 5000\nset trigger 5"), reason)
+    expect send("b", slow.setup("set long 5000\nset trigger 4.9")) == "ready\n"
+    expect send("c", slow.setup("set long 5500\nset trigger 5")) == "ready\n"
   })
 }
 
@@ -106,14 +101,11 @@ test "`shortest` has to be at most `longest`, which is the last thing that's che
     ("set shortest 180001\nband 0.2 0.4 C", "short is less than half a cycle of C's band"),
   ]
 
-  stations = network("ABC").trim_suffix("start\n")
   with_server(() => {
-    for i, (lines, reason) in cases {
-      expect_refusal("client-{i}", "{stations}{lines}\nstart\n", reason)
-    }
+    for i, (lines, reason) in cases { expect_refusal("client-{i}", slow.setup(lines), reason) }
 
-    expect send("a", "set shortest 180000\n{network("ABC")}") == "ready\n"
-    expect send("b", "set shortest 3600000\nset longest 3600000\n{network("ABC")}") == "ready\n"
+    expect send("a", slow.setup("set shortest 180000")) == "ready\n"
+    expect send("b", slow.setup("set shortest 3600000\nset longest 3600000")) == "ready\n"
   })
 }
 
@@ -177,32 +169,28 @@ test "an event's clip comes back as soon as no later event could overlap it" wit
   })
 }
 
-// Ten samples a second, from tick `from` until just before `to`. A train passes for 40 s.
-fn train_line(name: Str, from: Int, to: Int, arrival: Int) -> Text {
-  var line = "data {name} {from * 100}"
-  for tick in from..to {
-    size = if arrival <= tick < arrival + 400 { 1000 } else { 10 }
-    line.add(" {tick % 2 * size}")
-  }
-
-  line + "\n"
+// At ten samples a second, from `from` until just before `to`. A train passes for 40 s.
+fn train_line(name: Char, from: Int, to: Int, arrival: Int) -> Text {
+  station_lines(name, 10, from, to, time => {
+    time / 100 % 2 * if arrival <= time < arrival + 40_000 { 1000 } else { 10 }
+  })
 }
 
 test "a missing sample doesn't make an event of trains that are 17 s apart" with scenarios {
   bridge = each(0, 10_000)
   with_server(() => {
     expect send("a", "set bridge {bridge}\n") == ""
-    expect send("a", "station A a 10\nstation B b 10\nstation C c 10\nstart\n") == "ready\n"
+    expect send("a", Network { rates: [10, 10, 10] }.setup()) == "ready\n"
 
     // A's gap ends at 60 s, so unless it's bridged, A is learning when its train comes at 82 s.
     lines = [
-      train_line("A", 0, 599, 820),
-      train_line("B", 0, 2000, 905),
-      train_line("C", 0, 2000, 991),
-      train_line("A", 600, 2000, 820),
+      train_line('A', 0, 59_900, 82_000),
+      train_line('B', 0, 200_000, 90_500),
+      train_line('C', 0, 200_000, 99_100),
+      train_line('A', 60_000, 200_000, 82_000),
     ]
 
-    expect without_clips(send("a", "{lines.join("")}end\n"))
+    expect reports_in(send("a", "{lines.join("")}end\n"))
       == if bridge == 0 {
         ["lone B b 90500 136900", "lone C c 99100 145500", "end 0 2"]
       } else {
@@ -211,119 +199,84 @@ test "a missing sample doesn't make an event of trains that are 17 s apart" with
   })
 }
 
-// Declares a station for each letter, at a site of its own and one sample a second, and starts.
-fn network(names: Str) -> Text {
-  names.char_list().map(name => "station {name} {name.lower_ascii()} 1\n").join("") + "start\n"
+// A background of one count, at one sample a second.
+fn flicker(time: Int) -> Int { time / 1000 % 2 }
+
+fn spike_at(spike: Int?, time: Int) -> Int {
+  if time == spike { 900 } else { flicker(time) }
 }
 
-// A line for each sample from second `from` until just before `to`, in order of time.
-fn seconds(names: Str, from: Int, to: Int, value_at: fn(Char, Int) -> Int?) -> Text {
-  var lines = ""
-  for second in from..to {
-    for name in names.chars {
-      if value_at(name, second) is some(value) {
-        lines.add("data {name} {second * 1000} {value}\n")
-      }
-    }
-  }
-
-  lines
-}
-
-fn quake_at_80(second: Int) -> Int {
-  if second == 80 { 900 } else { second % 2 }
-}
-
-// The whole reply to two minutes of samples from A, B and C.
-fn reply_to(connection: Str, settings: Str, value_at: fn(Char, Int) -> Int?) -> Text {
-  send(connection, "{settings}{network("ABC")}{seconds("ABC", 0, 120, value_at)}end\n")
-}
-
-fn without_clips(reply: Str) -> List<Text> {
-  reply.lines()
-    .filter(line => line != "ready" and not line.starts_with("clip "))
-    .map(line => copy line)
-}
-
-// What's said of a spike at one second, if it's the first event and each of these stations has it.
-fn event_lines(names: Str, second: Int) -> List<Text> {
-  time = second * 1000
-  sites = names.char_list().map(name => "{name.lower_ascii()}")
-  onsets = names.char_list().map(name => "onset 1 {name} {name.lower_ascii()} {time} {time + 2000}")
-  ["event 1 {time - 10_000} {sites.join(" ")}"] + onsets + ["done 1 {time + 7000}"]
-}
-
-fn lossy_quake(name: Char, second: Int) -> Int? {
-  if name == 'C' and second % 25 == 24 { none } else { quake_at_80(second) }
+fn lossy_quake(name: Char, time: Int) -> Int? {
+  if name == 'C' and time % 25_000 == 24_000 { none } else { spike_at(80_000, time) }
 }
 
 test "a station that loses a sample every 25 s still has its part in an event" with scenarios {
   with_server(() => {
-    reply = reply_to("a", "", lossy_quake)
-    expect without_clips(reply) == event_lines("ABC", 80) + ["end 1 0"]
+    reply = slow.reply("a", "", 120_000, lossy_quake)
+    expect reports_in(reply) == one_event(80_000, 82_000)
     expect reply.lines().filter(line => line.starts_with("clip 1 C "))
       == ["clip 1 C 70000 0 1 0 1", "clip 1 C 75000 1 0 1 0 1 900 1 0 1 0 1 0"]
-    expect without_clips(reply_to("b", "set bridge 0\n", lossy_quake))
+    expect reports_in(slow.reply("b", "set bridge 0", 120_000, lossy_quake))
       == ["lone A a 80000 82000", "lone B b 80000 82000", "end 0 2"]
   })
 }
 
 test "a station may come back at another offset, and triggers once it has settled" with scenarios {
-  // Each case is the first second that's missing, the second of a spike if any, and the reports.
+  // Each case is the first time that's missing, the time of a spike if any, and the reports.
   cases: List<(Int, Int?, List<Text>)> = [
-    (60, none, ["end 0 0"]),
-    (60, 72, event_lines("ABC", 72) + ["end 1 0"]),
-    (60, 71, ["end 0 0"]),
-    (59, 72, ["end 0 0"]),
+    (60_000, none, ["end 0 0"]),
+    (60_000, 72_000, one_event(72_000, 74_000)),
+    (60_000, 71_000, ["end 0 0"]),
+    (59_000, 72_000, ["end 0 0"]),
   ]
 
   with_server(() => {
     for i, (gap, spike, reports) in cases {
-      reply = reply_to("client-{i}", "", (_, second) => {
-        if second < gap { return second % 2 }
-        if second < 70 { return none }
-        50_000 + if spike == second { 900 } else { second % 2 }
+      reply = slow.reply("client-{i}", "", 120_000, (_, time) => {
+        if time < gap { return flicker(time) }
+        if time < 70_000 { none } else { 50_000 + spike_at(spike, time) }
       })
 
-      expect without_clips(reply) == reports
+      expect reports_in(reply) == reports
     }
   })
 }
 
 test "a background expires `long` plus `bridge` after the last settled sample" with scenarios {
-  (last_lost, reports) = each((79, event_lines("ABC", 90) + ["end 1 0"]), (81, ["end 0 0"]))
+  (last_lost, reports) = each((79_000, one_event(90_000, 92_000)), (81_000, ["end 0 0"]))
   with_server(() => {
-    reply = reply_to("a", "", (_, second) => {
-      if 41 <= second <= last_lost and second % 2 == 1 { return none }
-      if second == 90 { 900 } else { second % 2 }
+    reply = slow.reply("a", "", 120_000, (_, time) => {
+      if 41_000 <= time <= last_lost and time % 2000 == 1000 { return none }
+      spike_at(90_000, time)
     })
 
-    expect without_clips(reply) == reports
+    expect reports_in(reply) == reports
   })
 }
 
 test "separate trains don't get a second onset together after a gap" with scenarios {
   with_server(() => {
-    reply = reply_to("a", "", (name, second) => {
-      if second == 90 { return none }
-      arrival = 41 + 20 * (Int(name) - Int('A'))
-      second % 2 * if arrival <= second <= 109 { 900 } else { 1 }
+    reply = slow.reply("a", "", 120_000, (name, time) => {
+      if time == 90_000 { return none }
+      arrival = 41_000 + 20_000 * (Int(name) - Int('A'))
+      flicker(time) * if arrival <= time < 110_000 { 900 } else { 1 }
     })
 
-    expect without_clips(reply)
+    expect reports_in(reply)
       == ["lone A a 41000 90000", "lone B b 61000 90000", "lone C c 81000 90000", "end 0 3"]
   })
 }
 
 test "a lasting rise becomes the background, however many gaps it has" with scenarios {
   with_server(() => {
-    reply = reply_to("a", "set longest 20000\n", (name, second) => {
-      if second == 100 { return 9000 }
-      if name != 'C' or second < 41 { return second % 2 }
-      if second % 10 == 5 { none } else { second % 2 * 100 }
+    reply = slow.reply("a", "set longest 20000", 120_000, (name, time) => {
+      if time == 100_000 { return 9000 }
+      if name != 'C' or time < 41_000 { return flicker(time) }
+      if time % 10_000 == 5000 { none } else { flicker(time) * 100 }
     })
 
-    expect without_clips(reply) == ["lone C c 41000 45000"] + event_lines("ABC", 100) + ["end 1 1"]
+    expect reports_in(reply)
+      == ["lone C c 41000 45000"] + one_event(100_000, 102_000, lone_count: 1)
   })
 }
 
@@ -335,56 +288,18 @@ fn rounded(value: F64) -> Int { value.round().to_int() else panic("it's finite")
 
 // Ocean swell over a little noise, which a quake makes 20 times as strong for 2 s.
 fn swell(time: Int, quake: Int?) -> Int {
-  is_quaking = quake is some(second) and second * 1000 <= time < (second + 2) * 1000
+  is_quaking = quake is some(from) and from <= time < from + 2000
   rounded(wave(10_000.0, 0.2, time) + wave(if is_quaking { 400.0 } else { 20.0 }, 5.0, time))
 }
 
-fn band_setup(lines: Str, rate_of_c: Int = 40) -> Text {
-  "station A a 40\nstation B b 40\nstation C c {rate_of_c}\n{lines}\nstart\n"
-}
-
-// The whole reply to two minutes from A, B and C, a second to a line. `value_at` takes a time.
-fn band_reply(connection: Str, lines: Str, rate_of_c: Int, value_at: fn(Int) -> Int?) -> Text {
-  var input = band_setup(lines, rate_of_c)
-  for second in 0..120 {
-    for (name, rate) in [("A", 40), ("B", 40), ("C", rate_of_c)] {
-      values = List
-        .filled_by(rate, i => second * 1000 + i * 1000 / rate)
-        .filter_map(time => value_at(time).map(value => "{value}"))
-      if not values.is_empty() {
-        input.add("data {name} {second * 1000} {values.join(" ")}\n")
-      }
-    }
-  }
-
-  send(connection, "{input}end\n")
-}
-
-// The reports of one event, in which A, B and C all trigger from `onset` to `end`.
-fn one_event(onset: Int, end: Int) -> List<Text> {
-  [
-    "event 1 {onset - 10_000} a b c",
-    "onset 1 A a {onset} {end}",
-    "onset 1 B b {onset} {end}",
-    "onset 1 C c {onset} {end}",
-    "done 1 {end + 5000}",
-    "end 1 0",
-  ]
-}
-
-// Checks that each station's clip is `count` of the samples that were sent, from `from` on.
-fn expect_clips(reply: Str, from: Int, count: Int, value_at: fn(Int) -> Int) {
-  values = List.filled_by(count, i => "{value_at(from + i * 25)}").join(" ")
-  expect reply.lines().filter(line => line.starts_with("clip ")).join("\n")
-    == ["A", "B", "C"].map(name => "clip 1 {name} {from} {values}").join("\n")
-}
+fn quake_in_swell(_name: Char, time: Int) -> Int? { swell(time, 80_000) }
 
 test "a band finds a quake under the swell, and the clips still have the swell" with scenarios {
   with_server(() => {
-    expect without_clips(band_reply("a", "", 40, time => swell(time, 80))) == ["end 0 0"]
-    reply = band_reply("b", "band 2 8", 40, time => swell(time, 80))
-    expect without_clips(reply) == one_event(80_250, 85_400)
-    expect_clips(reply, 70_250, 806, time => swell(time, 80))
+    expect reports_in(batched.reply("a", "", 120_000, quake_in_swell)) == ["end 0 0"]
+    reply = batched.reply("b", "band 2 8", 120_000, quake_in_swell)
+    expect reports_in(reply) == one_event(80_250, 85_400)
+    batched.expect_clip(reply, 70_250, 90_400, quake_in_swell)
   })
 }
 
@@ -403,7 +318,7 @@ test "a station's own band beats the one for all, and otherwise the later line w
 
   with_server(() => {
     for i, (lines, reports) in cases {
-      expect without_clips(band_reply("client-{i}", lines, 40, time => swell(time, 80))) == reports
+      expect reports_in(batched.reply("client-{i}", lines, 120_000, quake_in_swell)) == reports
     }
   })
 }
@@ -411,33 +326,36 @@ test "a station's own band beats the one for all, and otherwise the later line w
 test "hum above the band doesn't trigger" with scenarios {
   (lines, reports) = each(("", one_event(50_100, 55_300)), ("band 2 8", ["end 0 0"]))
   with_server(() => {
-    reply = band_reply("a", lines, 40, time => {
+    reply = batched.reply("a", lines, 120_000, (_, time) => {
       hum = if 50_000 <= time < 52_000 { 400.0 } else { 0.0 }
       rounded(wave(20.0, 5.0, time) + wave(hum, 16.0, time))
     })
 
-    expect without_clips(reply) == reports
+    expect reports_in(reply) == reports
   })
 }
 
 test "with a band, the learning begins after the run-in" with scenarios {
-  (quake, reports) = each((31, ["end 0 0"]), (32, one_event(32_250, 37_400)))
+  (quake, reports) = each((31_000, ["end 0 0"]), (32_000, one_event(32_250, 37_400)))
   with_server(() => {
-    expect without_clips(band_reply("a", "band 2 8", 40, time => swell(time, quake))) == reports
+    expect reports_in(batched.reply("a", "band 2 8", 120_000, (_, time) => swell(time, quake)))
+      == reports
   })
 }
 
-test "with a band, a station settles after the run-in, which goes into clips" with scenarios {
-  quake: Int? = each(none, 63, 64)
-  with_server(() => {
-    reply = band_reply("a", "band 2 8", 40, time => {
-      if 50_000 <= time < 60_000 { return none }
-      swell(time, quake) + if time >= 60_000 { 50_000 } else { 0 }
-    })
+// It comes back from 10 s of silence at another offset.
+fn swell_with_gap(time: Int, quake: Int?) -> Int? {
+  if 50_000 <= time < 60_000 { return none }
+  swell(time, quake) + if time >= 60_000 { 50_000 } else { 0 }
+}
 
-    if quake == 64 {
-      expect without_clips(reply) == one_event(64_250, 69_400)
-      expect_clips(reply, 60_000, 576, time => swell(time, quake) + 50_000)
+test "with a band, a station settles after the run-in, which goes into clips" with scenarios {
+  quake: Int? = each(none, 63_000, 64_000)
+  with_server(() => {
+    reply = batched.reply("a", "band 2 8", 120_000, (_, time) => swell_with_gap(time, quake))
+    if quake == 64_000 {
+      expect reports_in(reply) == one_event(64_250, 69_400)
+      batched.expect_clip(reply, 54_250, 74_400, (_, time) => swell_with_gap(time, quake))
     } else {
       expect reply == "ready\nend 0 0\n"
     }
@@ -445,8 +363,10 @@ test "with a band, a station settles after the run-in, which goes into clips" wi
 }
 
 test "a slower station's band ends at two fifths of its rate" with scenarios {
+  too_slow = Network { rates: [40, 40, 8] }
   with_server(() => {
-    expect without_clips(band_reply("a", "band 2 16", 20, time => swell(time, 80))) == [
+    reply = Network { rates: [40, 40, 20] }.reply("a", "band 2 16", 120_000, quake_in_swell)
+    expect reports_in(reply) == [
       "event 1 70200 a b c",
       "onset 1 A a 80200 85375",
       "onset 1 B b 80200 85375",
@@ -455,9 +375,9 @@ test "a slower station's band ends at two fifths of its rate" with scenarios {
       "end 1 0",
     ]
 
-    expect send("b", band_setup("band 2 16", 10)) == "ready\n"
-    expect_refusal("c", band_setup("band 2 16", 8), "C is too slow for its band")
-    expect send("d", band_setup("band 2 16\nband off C", 8)) == "ready\n"
+    expect send("b", Network { rates: [40, 40, 10] }.setup("band 2 16")) == "ready\n"
+    expect_refusal("c", too_slow.setup("band 2 16"), "C is too slow for its band")
+    expect send("d", too_slow.setup("band 2 16\nband off C")) == "ready\n"
   })
 }
 
@@ -483,7 +403,7 @@ test "a bad band is refused with its reason" with scenarios {
   ]
 
   with_server(() => {
-    for i, (lines, reason) in cases { expect_refusal("client-{i}", band_setup(lines), reason) }
+    for i, (lines, reason) in cases { expect_refusal("client-{i}", batched.setup(lines), reason) }
   })
 }
 
@@ -498,64 +418,66 @@ test "a band at the very edge of its limits is taken" with scenarios {
   ]
 
   with_server(() => {
-    for i, lines in cases { expect send("client-{i}", band_setup(lines)) == "ready\n" }
+    for i, lines in cases { expect send("client-{i}", batched.setup(lines)) == "ready\n" }
   })
 }
 
 // A crack is one loud sample. A quake is five, at every other second.
-fn ground(second: Int, quakes: [Int], cracks: [Int]) -> Int {
-  is_quaking = quakes.any(from => second - from is 0 | 2 | 4 | 6 | 8)
-  if is_quaking or cracks.has(second) { 900 } else { second % 2 }
+fn ground(time: Int, quakes: [Int], cracks: [Int]) -> Int {
+  is_quaking = quakes.any(from => time - from is 0 | 2000 | 4000 | 6000 | 8000)
+  if is_quaking or cracks.has(time) { 900 } else { flicker(time) }
 }
 
 test "shaking is a trigger if it lasts exactly `shortest`, and a crack if it's briefer"
     with scenarios {
   with_server(() => {
-    for i, line in ["", "set shortest 0\n", "set shortest 2000\n"] {
-      reply = reply_to("client-{i}", line, (_, second) => ground(second, [], [60]))
-      expect without_clips(reply) == one_event(60_000, 62_000)
+    for i, line in ["", "set shortest 0", "set shortest 2000"] {
+      reply = slow.reply("client-{i}", line, 120_000, (_, time) => ground(time, [], [60_000]))
+      expect reports_in(reply) == one_event(60_000, 62_000)
     }
 
-    expect reply_to("a", "set shortest 2001\n", (_, second) => ground(second, [], [60]))
+    expect slow.reply("a", "set shortest 2001", 120_000, (_, time) => ground(time, [], [60_000]))
       == "ready\nend 0 0\n"
   })
 }
 
-fn quake_and_crack(name: Char, second: Int) -> Int? {
-  if name == 'C' { ground(second, [], [60]) } else { ground(second, [61], []) }
+fn quake_and_crack(name: Char, time: Int) -> Int? {
+  if name == 'C' { ground(time, [], [60_000]) } else { ground(time, [61_000], []) }
 }
 
 test "a crack doesn't count toward `sites`" with scenarios {
   with_server(() => {
-    expect reply_to("a", "set shortest 4000\n", quake_and_crack)
+    expect slow.reply("a", "set shortest 4000", 120_000, quake_and_crack)
       == "ready\nlone A a 61000 71000\nlone B b 61000 71000\nend 0 2\n"
-    expect reply_to("b", "", quake_and_crack).ends_with("end 1 0\n")
+    expect slow.reply("b", "", 120_000, quake_and_crack).ends_with("end 1 0\n")
   })
 }
 
 test "a crack doesn't begin an event or get a line, but its samples are in the clip"
     with scenarios {
   with_server(() => {
-    reply = reply_to("a", "set shortest 4000\n", (name, second) => match name {
-      'A' => ground(second, [61], [56])
-      'B' => ground(second, [61], [100])
-      else => ground(second, [61], [])
+    reply = slow.reply("a", "set shortest 4000", 120_000, (name, time) => match name {
+      'A' => ground(time, [61_000], [56_000])
+      'B' => ground(time, [61_000], [100_000])
+      else => ground(time, [61_000], [])
     })
 
-    expect without_clips(reply) == one_event(61_000, 71_000)
+    expect reports_in(reply) == one_event(61_000, 71_000)
     expect reply.lines().filter(line => line.starts_with("clip 1 A "))
       == ["clip 1 A 51000 1 0 1 0 1 900 1 0 1 0 900 0 900 0 900 0 900 0 900 0 1 0 1 0 1"]
   })
 }
 
+fn crack_between_quakes(_name: Char, time: Int) -> Int? { ground(time, [45_000, 81_000], [68_000]) }
+
 test "a crack doesn't join two events" with scenarios {
   with_server(() => {
-    joined = reply_to("a", "", (_, second) => ground(second, [45, 81], [68]))
-    expect without_clips(joined).filter(line => not line.starts_with("onset "))
+    joined = slow.reply("a", "", 120_000, crack_between_quakes)
+    expect reports_in(joined).filter(line => not line.starts_with("onset "))
       == ["event 1 35000 a b c", "done 1 96000", "end 1 0"]
 
-    apart = reply_to("b", "set shortest 4000\n", (_, second) => ground(second, [45, 81], [68]))
-    expect without_clips(apart) == [
+    apart = slow.reply("b", "set shortest 4000", 120_000, crack_between_quakes)
+    expect reports_in(apart) == [
       "event 1 35000 a b c",
       "onset 1 A a 45000 55000",
       "onset 1 B b 45000 55000",
@@ -573,8 +495,8 @@ test "a crack doesn't join two events" with scenarios {
 
 test "a trigger that `longest` ends is long enough for an equal `shortest`" with scenarios {
   with_server(() => {
-    lines = "set shortest 4000\nset longest 4000\n"
-    expect without_clips(reply_to("a", lines, (_, second) => ground(second, [61], [])))
+    lines = "set shortest 4000\nset longest 4000"
+    expect reports_in(slow.reply("a", lines, 120_000, (_, time) => ground(time, [61_000], [])))
       == one_event(61_000, 65_000)
   })
 }
@@ -582,32 +504,16 @@ test "a trigger that `longest` ends is long enough for an equal `shortest`" with
 test "`shortest` applies in a band too" with scenarios {
   (shortest, reports) = each((5150, one_event(80_250, 85_400)), (5151, ["end 0 0"]))
   with_server(() => {
-    reply = band_reply("a", "band 2 8\nset shortest {shortest}", 40, time => swell(time, 80))
-    expect without_clips(reply) == reports
+    reply = batched.reply("a", "band 2 8\nset shortest {shortest}", 120_000, quake_in_swell)
+    expect reports_in(reply) == reports
   })
 }
 
-// A line for each sample of A, B and C at rate 40, from second `from` until just before `to`.
-fn single_samples(from: Int, to: Int, value_at: fn(Char, Int) -> F64?) -> Text {
-  var lines = ""
-  for time in from * 1000..to * 1000 by 25 {
-    for name in "ABC".chars {
-      if value_at(name, time) is some(value) { lines.add("data {name} {time} {rounded(value)}\n") }
-    }
-  }
-
-  lines
-}
-
-// The whole reply to `length` seconds of those lines.
-fn full_reply(lines: Str, length: Int, value_at: fn(Char, Int) -> F64?) -> Text {
-  send("a", "{band_setup(lines)}{single_samples(0, length, value_at)}end\n")
-}
-
 // A tone that swells and fades for 80 s. That begins at 105 s at C, and at 125 s at the others.
-fn swelling_tone(name: Char, time: Int) -> F64 {
+fn swelling_tone(name: Char, time: Int) -> Int {
   since = time - if name == 'C' { 105_000 } else { 125_000 }
-  wave(if 0 <= since < 80_000 { 2020.0 + wave(1400.0, 0.125, since) } else { 20.0 }, 5.0, time)
+  size = if 0 <= since < 80_000 { 2020.0 + wave(1400.0, 0.125, since) } else { 20.0 }
+  rounded(wave(size, 5.0, time))
 }
 
 const two_lone_tones: List<Text> = ["lone A a 125100 209850", "lone B b 125100 209850"]
@@ -615,22 +521,23 @@ const two_lone_tones: List<Text> = ["lone A a 125100 209850", "lone B b 125100 2
 test "strong shaking that begins in the learning gets no late onset" with scenarios {
   missing_from = each(0, 65_000)
   with_server(() => {
-    reply = full_reply("band 2 8", 250, (name, time) => {
+    reply = live.reply("a", "band 2 8", 250_000, (name, time) => {
       if name == 'C' and missing_from <= time < 80_000 { none } else { swelling_tone(name, time) }
     })
 
-    expect without_clips(reply) == two_lone_tones + ["end 0 2"]
+    expect reports_in(reply) == two_lone_tones + ["end 0 2"]
   })
 }
 
 test "a quake is found once shaking that began in the learning has died away" with scenarios {
   with_server(() => {
-    reply = full_reply("band 2 8", 350, (name, time) => {
+    reply = live.reply("a", "band 2 8", 350_000, (name, time) => {
       if name == 'C' and 65_000 <= time < 80_000 { return none }
-      if 300_000 <= time < 310_000 { wave(2020.0, 5.0, time) } else { swelling_tone(name, time) }
+      if 300_000 <= time < 310_000 { return rounded(wave(2020.0, 5.0, time)) }
+      swelling_tone(name, time)
     })
 
-    lines = without_clips(reply)
+    lines = reports_in(reply)
     expect lines[..2] == two_lone_tones and lines.last() == "end 1 2"
     onsets = lines.filter(line => line.starts_with("onset 1 ")).map(line => line.words().list())
     expect onsets.map(words => words[2]).sorted() == ["A", "B", "C"]
@@ -638,111 +545,99 @@ test "a quake is found once shaking that began in the learning has died away" wi
   })
 }
 
-fn noise(time: Int, size: F64 = 10.0) -> F64 {
+fn noise(time: Int, size: Int = 10) -> Int {
   if time / 25 % 2 == 0 { -size } else { size }
 }
 
 test "one missing sample gives strong, slow waves no second onset" with scenarios {
   with_server(() => {
-    reply = full_reply("", 200, (name, time) => {
+    reply = live.reply("a", "", 200_000, (name, time) => {
       if time == 124_000 { return none }
       since = time - 60_000 - 20_000 * (Int(name) - Int('A'))
-      noise(time) + if 0 <= since < 80_000 { wave(1000.0, 0.05, since) } else { 0.0 }
+      noise(time) + if 0 <= since < 80_000 { rounded(wave(1000.0, 0.05, since)) } else { 0 }
     })
 
-    expect without_clips(reply)
+    expect reports_in(reply)
       == ["lone A a 60475 124000", "lone B b 80475 124000", "lone C c 100475 124000", "end 0 3"]
   })
 }
 
 test "steady, slow waves become the background after `longest`" with scenarios {
   with_server(() => {
-    reply = full_reply("", 600, (name, time) => {
+    reply = live.reply("a", "", 600_000, (name, time) => {
       has_waves = name == 'A' and time >= 60_000
-      noise(time) + if has_waves { wave(5000.0, 1.0 / 34.0, time - 60_000) } else { 0.0 }
+      noise(time) + if has_waves { rounded(wave(5000.0, 1.0 / 34.0, time - 60_000)) } else { 0 }
     })
 
-    expect without_clips(reply) == ["lone A a 60250 240250", "end 0 1"]
+    expect reports_in(reply) == ["lone A a 60250 240250", "end 0 1"]
   })
 }
 
 // A quake from 80 to 140 s.
-fn long_quake(time: Int) -> F64 {
-  noise(time, if 80_000 <= time < 140_000 { 2000.0 } else { 10.0 })
+fn long_quake(time: Int) -> Int {
+  noise(time, if 80_000 <= time < 140_000 { 2000 } else { 10 })
 }
 
-fn cut_quake(time: Int) -> F64? {
+fn cut_quake(time: Int) -> Int? {
   if time == 82_000 { none } else { long_quake(time) }
-}
-
-// The reports of one event, whose triggers a gap at 82 s ended.
-fn cut_event(to: Int) -> List<Text> { one_event(80_000, 82_000)[..4] + ["done 1 {to}", "end 1 0"] }
-
-// Each sample in a station's clips, as its time and its value.
-fn clipped_from(reply: Str, name: Str) -> List<Text> {
-  reply.lines().filter_map(line => line.strip_prefix("clip 1 {name} ")).flat_map(rest => {
-    words = rest.words().list()
-    start = words[0].to_int() else panic("not a time")
-    List.filled_by(words.size - 1, i => "{start + i * 25} {words[i + 1]}")
-  })
 }
 
 test "a clip runs on through shaking whose trigger a missing sample ended" with scenarios {
   with_server(() => {
-    reply = full_reply("", 200, (_, time) => cut_quake(time))
-    expect without_clips(reply) == cut_event(150_900)
-    sent = List
-      .filled_by(3236, i => 70_000 + i * 25)
-      .filter_map(time => cut_quake(time).map(value => "{time} {rounded(value)}"))
-    for name in ["A", "B", "C"] { expect clipped_from(reply, name) == sent }
+    reply = live.reply("a", "", 200_000, (_, time) => cut_quake(time))
+    expect reports_in(reply) == one_event(80_000, 82_000, done: 150_900)
+    live.expect_clip(reply, 70_000, 150_900, (_, time) => cut_quake(time))
   })
 }
 
 test "a quake that a gap cuts short of `shortest` is a crack, and has no clip" with scenarios {
   with_server(() => {
-    expect full_reply("set shortest 4000", 200, (_, time) => cut_quake(time)) == "ready\nend 0 0\n"
+    expect live.reply("a", "set shortest 4000", 200_000, (_, time) => cut_quake(time))
+      == "ready\nend 0 0\n"
   })
 }
 
 test "a long gap or the end of the stream ends that clip `tail` after it begins" with scenarios {
-  (from, until, to) = each((100, 150, 105_000), (100, 200, 105_000), (82, 150, 87_000))
+  (from, until, to) =
+    each((100_000, 150_000, 105_000), (100_000, 200_000, 105_000), (82_000, 150_000, 87_000))
   with_server(() => {
-    reply = full_reply("", 200, (_, time) => {
-      if from * 1000 <= time < until * 1000 { none } else { cut_quake(time) }
+    reply = live.reply("a", "", 200_000, (_, time) => {
+      if from <= time < until { none } else { cut_quake(time) }
     })
 
-    expect without_clips(reply) == cut_event(to)
+    expect reports_in(reply) == one_event(80_000, 82_000, done: to)
   })
 }
 
 test "a station that falls silent in a quake doesn't hold up its clip" with scenarios {
-  lines = single_samples(0, 300, (name, time) => {
+  lines = live.data_lines(0, 300_000, (name, time) => {
     if name == 'A' and time >= 82_000 { none } else { long_quake(time) }
   })
 
   with_server(() => {
-    expect without_clips(send("a", "{band_setup("")}{lines}")).last() == "done 1 150900"
+    expect reports_in(send("a", live.setup() + lines)).last() == "done 1 150900"
   })
 }
 
 test "a quake whose clip overlaps one that has run on is part of that event" with scenarios {
   with_server(() => {
-    reply = full_reply("", 200, (_, time) => {
-      if 158_000 <= time < 168_000 { noise(time, 2000.0) } else { cut_quake(time) }
+    reply = live.reply("a", "", 200_000, (_, time) => {
+      if 158_000 <= time < 168_000 { noise(time, 2000) } else { cut_quake(time) }
     })
 
-    expect without_clips(reply) == one_event(80_000, 82_000)[..4] + one_event(158_000, 173_900)[1..]
+    expect reports_in(reply) == one_event(80_000, 82_000)[..4] + one_event(158_000, 173_900)[1..]
   })
 }
 
 test "a far-future line at each of two sites is ignored, and stops no station" with scenarios {
-  before = seconds("ABCDEF", 0, 5, (_, second) => quake_at_80(second))
-  after = seconds("ABCDEF", 5, 120, (_, second) => quake_at_80(second))
+  six = Network { rates: [1, 1, 1, 1, 1, 1] }
+  before = six.data_lines(0, 5000, (_, time) => spike_at(80_000, time))
+  after = six.data_lines(5000, 120_000, (_, time) => spike_at(80_000, time))
   strays = "data A 900000000000 0\ndata B 900000000000 0\n"
   with_server(() => {
-    reply = send("a", "{network("ABCDEF")}{before}{strays}{after}end\n")
+    reply = send("a", "{six.setup()}{before}{strays}{after}end\n")
     notices: List<Text> = ["ignored A 900000000000 1", "ignored B 900000000000 1"]
-    expect without_clips(reply) == notices + event_lines("ABCDEF", 80) + ["end 1 0"]
+    expect reports_in(reply) == notices + one_event(80_000, 82_000, names: "ABCDEF")
     for name in ["A", "B"] {
       expect reply.lines().has("clip 1 {name} 70000 0 1 0 1 0 1 0 1 0 1 900 1 0 1 0 1 0")
     }
@@ -750,7 +645,7 @@ test "a far-future line at each of two sites is ignored, and stops no station" w
 }
 
 test "a line may be 30 days ahead, or any distance after a line with no values" with scenarios {
-  quiet = seconds("ABC", 0, 120, (_, second) => second % 2)
+  quiet = slow.data_lines(0, 120_000, (_, time) => flicker(time))
   cases: List<(Text, Text)> = [
     ("data A 2592120000 5", ""),
     ("data A 2592121000 5", "ignored A 2592121000 1\n"),
@@ -762,7 +657,7 @@ test "a line may be 30 days ahead, or any distance after a line with no values" 
 
   with_server(() => {
     for i, (lines, reply) in cases {
-      expect send("client-{i}", "{network("ABC")}{quiet}") == "ready\n"
+      expect send("client-{i}", slow.setup() + quiet) == "ready\n"
       expect send("client-{i}", "{lines}\n") == reply
     }
   })
