@@ -46,6 +46,11 @@ fn noise(time: Int, size: Int = 10) -> Int {
   if time / 25 % 2 == 0 { -size } else { size }
 }
 
+// Noise, with shaking of this size in its place from `from` until just before `to`.
+fn shaking(time: Int, from: Int, to: Int, size: Int = 2000) -> Int {
+  if from <= time < to { noise(time, size) } else { noise(time) }
+}
+
 fn wave(size: F64, frequency: F64, time: Int) -> F64 {
   size * (tau * frequency * F64(time) / 1000.0).sin()
 }
@@ -60,10 +65,7 @@ fn swell(time: Int, quake: Int?) -> Int {
 
 fn quake_in_swell(_name: Char, time: Int) -> Int? { swell(time, 80_000) }
 
-// A quake from 80 to 140 s.
-fn long_quake(time: Int) -> Int {
-  noise(time, if 80_000 <= time < 140_000 { 2000 } else { 10 })
-}
+fn long_quake(time: Int) -> Int { shaking(time, 80_000, 140_000) }
 
 fn cut_quake(time: Int) -> Int? {
   if time == 82_000 { none } else { long_quake(time) }
@@ -261,6 +263,16 @@ test "samples that are sent again are ignored, and the rest of their line is use
   })
 }
 
+test "a line that comes after its station's next is ignored, and leaves a gap" with scenarios {
+  in_order = batched.data_lines(0, 120_000, (_, time) => shaking(time, 60_000, 70_000))
+  var lines = in_order.lines()
+  lines.swap(59 * 3, 60 * 3)  // These are A's lines for 59 and 60 s.
+  with_server(() => {
+    expect reports_in(send("a", "{batched.setup()}{lines.join("\n")}\nend\n"))
+      == ["ignored A 59000 40", "lone B b 60000 75900", "lone C c 60000 75900", "end 0 2"]
+  })
+}
+
 test "a far-future line at each of two sites is ignored, and stops no station" with scenarios {
   six = Network { rates: [1, 1, 1, 1, 1, 1] }
   before = six.data_lines(0, 5000, (_, time) => spike_at(80_000, time))
@@ -334,6 +346,33 @@ test "a station that falls silent in a quake doesn't hold up its clip" with scen
   })
 }
 
+// ## What a station can hear
+
+test "a station that a train has triggered gets no onset for a quake" with scenarios {
+  with_server(() => {
+    reply = live.reply("a", "", 200_000, (name, time) => {
+      if 120_000 <= time < 130_000 { return noise(time, 2000) }
+      if name == 'C' { shaking(time, 90_000, 150_000, 60) } else { noise(time) }
+    })
+
+    expect reports_in(reply)
+      == ["lone C c 90600 152000", "lone A a 120000 135900", "lone B b 120000 135900", "end 0 3"]
+  })
+}
+
+test "a repeated last value can trigger, where a gap in its place doesn't" with scenarios {
+  cases: List<(Int?, List<Text>)> = [(10, one_event(150_300, 330_300)), (none, ["end 0 0"])]
+  with_server(() => {
+    for i, (filler, reports) in cases {
+      reply = live.reply("client-{i}", "", 400_000, (_, time) => {
+        if 60_000 <= time < 150_000 { filler } else { noise(time) }
+      })
+
+      expect reports_in(reply) == reports
+    }
+  })
+}
+
 // ## The learning
 
 test "with a band, the learning begins after the run-in" with scenarios {
@@ -377,6 +416,32 @@ test "a quake is found once shaking that began in the learning has died away" wi
     onsets = lines.filter(line => line.starts_with("onset 1 ")).map(line => line.words().list())
     expect onsets.map(words => words[2]).sorted() == ["A", "B", "C"]
     expect onsets.all(words => words[4].to_int() is some(onset) and 300_000 <= onset <= 300_500)
+  })
+}
+
+test "a huge spike leaves a station deaf for minutes, only if it's early in the learning"
+    with scenarios {
+  without_c: List<Text> = ["lone A a 120100 133400", "lone B b 120100 133400", "end 0 2"]
+  (spike, reports) = each((3000, without_c), (10_000, one_event(120_100, 133_400)))
+  with_server(() => {
+    reply = live.reply("a", "", 200_000, (name, time) => {
+      if name == 'C' and time == spike { 8_000_000 } else { shaking(time, 120_000, 130_000, 200) }
+    })
+
+    expect reports_in(reply) == reports
+  })
+}
+
+test "noise after a flat start leaves a station deaf until `longest` after the learning"
+    with scenarios {
+  without_c: List<Text> = ["lone A a 120000 135900", "lone B b 120000 135900", "end 0 2"]
+  (quake, reports) = each((120_000, without_c), (220_000, one_event(220_000, 235_900)))
+  with_server(() => {
+    reply = live.reply("a", "", 300_000, (name, time) => {
+      if name == 'C' and time < 10_000 { 0 } else { shaking(time, quake, quake + 10_000) }
+    })
+
+    expect reports_in(reply) == reports
   })
 }
 
@@ -533,6 +598,19 @@ test "steady, slow waves become the background after `longest`" with scenarios {
   })
 }
 
+test "`longest` ends a clip though the shaking goes on, with or without a gap" with scenarios {
+  cases: List<(Int?, Int)> = [(none, 240_000), (62_000, 62_000)]
+  with_server(() => {
+    for i, (lost, end) in cases {
+      reply = live.reply("client-{i}", "", 400_000, (_, time) => {
+        if time == lost { none } else { shaking(time, 60_000, 360_000) }
+      })
+
+      expect reports_in(reply) == one_event(60_000, end, done: 245_000)
+    }
+  })
+}
+
 // ## Clips of shaking that a gap cuts into
 
 test "a clip runs on through shaking whose trigger a missing sample ended" with scenarios {
@@ -540,6 +618,20 @@ test "a clip runs on through shaking whose trigger a missing sample ended" with 
     reply = live.reply("a", "", 200_000, (_, time) => cut_quake(time))
     expect reports_in(reply) == one_event(80_000, 82_000, done: 150_900)
     live.expect_clip(reply, 70_000, 150_900, (_, time) => cut_quake(time))
+  })
+}
+
+test "with a band too, that clip ends where the whole signal's does" with scenarios {
+  cases: List<(Int?, Int)> = [(82_000, 82_000), (none, 145_225)]
+  with_server(() => {
+    for i, (lost, end) in cases {
+      reply = live.reply("client-{i}", "band 2 8", 200_000, (_, time) => {
+        size = if 80_000 <= time < 140_000 { 2000.0 } else { 20.0 }
+        if time == lost { none } else { rounded(wave(size, 5.0, time)) }
+      })
+
+      expect reports_in(reply) == one_event(80_100, end, done: 150_225)
+    }
   })
 }
 
@@ -731,6 +823,13 @@ test "end reports a trigger that's still open, and closes the connection" with s
     reply = write_bytes("a", "data B -7000 0 1 0 1 0 1 90\nend\n", 1s)
     expect reply.bytes().utf8_lossy() == "lone B south -1000 0\nend 0 1\n"
     expect reply.is_closed()
+  })
+}
+
+test "lines after end are dropped without a word" with scenarios {
+  with_server(() => {
+    expect send("a", live.setup()) == "ready\n"
+    expect send("a", "data A 0 1\nend\ndata A 25 1\nhello\nend\n") == "end 0 0\n"
   })
 }
 
