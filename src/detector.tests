@@ -1,3 +1,5 @@
+// A tick is a count of samples. Onsets and other times are in milliseconds, unless their names or
+// comments say otherwise.
 import math { tau }
 import random
 import ./sample { end_of_time }
@@ -5,20 +7,42 @@ import ./sample { end_of_time }
 // Ten samples a second, with a short window of 1 s and a long one of 10 s.
 const settings: Settings = Settings { long: 10_000, longest: 60_000 }
 
-// A stretch of signal that swings by `size` around `offset`. Its times are in seconds.
-data Stretch { from: Int, to: Int, size: Int, offset: Int = 0 }
-
-fn triggers_in(stretches: [Stretch], chosen: Settings = settings) -> List<Trigger> {
-  var detector = Detector(chosen, 100), found = List<Trigger>()
-  for stretch in stretches {
-    for tick in stretch.from * 10..stretch.to * 10 {
-      value = i32(stretch.offset + if tick % 2 == 0 { stretch.size } else { -stretch.size })
-      if detector.feed(Sample { time: tick * 100, value }) is some(ended) { found.push(ended) }
-    }
+// Feeds the detector a whole stream, and returns all its triggers. `value_at` gives the value at
+// each tick from `first` until just before `end`, or none if that sample is missing.
+fn find_triggers(
+  take detector: Detector,
+  end: Int,
+  value_at: fn(Int) -> Int?,
+  first: Int = 0,
+) -> List<Trigger> {
+  var found = List<Trigger>()
+  for tick in first..end {
+    value = value_at(tick) else continue
+    sample = Sample { time: tick * detector.period, value: i32(value) }
+    if detector.feed(sample) is some(ended) { found.push(ended) }
   }
 
   if detector.interrupt(end_of_time) is some(ended) { found.push(ended) }
   found
+}
+
+fn onsets_of(triggers: [Trigger]) -> List<Int> { triggers.map(trigger => trigger.onset) }
+
+// A stretch of signal that swings by `size` around `offset`. Its times are in seconds.
+data Stretch { from: Int, to: Int, size: Int, offset: Int = 0 }
+
+// With a band, each stretch shakes at 2.5 cycles a second. Otherwise it swings at every sample.
+fn triggers_in(
+  stretches: [Stretch],
+  chosen: Settings = settings,
+  band: Band? = none,
+) -> List<Trigger> {
+  half_cycle = if band is none { 1 } else { 2 }
+  ticks = 10 * (stretches.last() else panic("there's a stretch")).to
+  find_triggers(Detector(chosen, 100, band), ticks, tick => {
+    stretch = try stretches.first_where(each => each.from <= tick / 10 < each.to)
+    stretch.offset + if tick / half_cycle % 2 == 0 { stretch.size } else { -stretch.size }
+  })
 }
 
 fn shaking(from: Int, to: Int, size: Int, offset: Int = 0) -> Stretch {
@@ -56,13 +80,9 @@ test "a trigger ends at the ratio that was set" {
 
 test "a ratio that's exactly at a threshold begins a trigger, or ends it" {
   // With a short window of one sample, recent shaking is just the latest step.
-  var detector = Detector(Settings { short: 100, long: 500, trigger: 4.0, release: 2.0 }, 100)
-  values: List<i32> = [0, 0, 0, 0, 0, 4, 7, 9, 9]
-  var found = List<Trigger>()
-  for tick, value in values {
-    if detector.feed(Sample { time: tick * 100, value }) is some(ended) { found.push(ended) }
-  }
-
+  chosen = Settings { short: 100, long: 500, trigger: 4.0, release: 2.0 }
+  values = [0, 0, 0, 0, 0, 4, 7, 9, 9]
+  found = find_triggers(Detector(chosen, 100), values.size, tick => values[tick])
   expect found == [Trigger { onset: 500, end: 700 }]
 }
 
@@ -151,8 +171,7 @@ test "the background stays frozen while shaking is waited out" {
   }
 
   found = triggers_in(train + [shaking(40, 46, 10), shaking(46, 47, 300)])
-  expect found.map(trigger => trigger.onset)
-    == if arrival < 20 { [18_000, 46_000] } else { [46_000] }
+  expect onsets_of(found) == if arrival < 20 { [18_000, 46_000] } else { [46_000] }
 }
 
 test "soon after a gap, a wait ends only once its shaking has been down for five times `short`" {
@@ -162,7 +181,7 @@ test "soon after a gap, a wait ends only once its shaking has been down for five
   resumed = before[before.size - 1].to + 1
   for quake in [over, over + 1] {
     found = triggers_in(before + [shaking(resumed, quake, 10), shaking(quake, quake + 1, 1000)])
-    expect found.map(trigger => trigger.onset / 1000).has(quake) == (quake > over)
+    expect found.any(trigger => trigger.onset / 1000 == quake) == (quake > over)
   }
 }
 
@@ -177,7 +196,7 @@ test "a wait ends `longest` after its shaking began, or else once the station ha
       shaking(quake, quake + 1, 1_000_000),
     ])
 
-    expect found[1..].map(trigger => trigger.onset).has(quake * 1000) == (quake > over)
+    expect onsets_of(found[1..]).has(quake * 1000) == (quake > over)
   }
 }
 
@@ -193,14 +212,14 @@ test "shaking that began while learning is waited out until `longest` after the 
   ]
 
   found = triggers_in(signal, Settings { ..settings, longest: 5000 })
-  expect found.map(trigger => trigger.onset).has(quake * 1000) == is_found
+  expect onsets_of(found).has(quake * 1000) == is_found
 }
 
 test "strong shaking in the learning is over once it has been down for five times `short`" {
   // It's down to `release` from 13.9 s. Had it been learned, this quake would be too weak.
   (quake, is_found) = each((18, false), (19, true))
   signal = [shaking(0, 6, 10), shaking(6, 9, 1000), shaking(9, quake, 10), shaking(quake, 20, 200)]
-  expect triggers_in(signal).map(trigger => trigger.onset / 1000).has(quake) == is_found
+  expect triggers_in(signal).any(trigger => trigger.onset / 1000 == quake) == is_found
 }
 
 test "shaking in the learning is learned if it's under three times `trigger`, or comes too early" {
@@ -217,13 +236,12 @@ test "a signal that resumes at any level doesn't trigger" (size: u16, offset: i1
 }
 
 test "an hour of random noise doesn't trigger with the usual settings" {
-  var detector = Detector(Settings {}, 10), rng = random.new(1)
-  for tick in 0..360_000 {
-    value = i32(5000 + rng.below(100) + rng.below(100))
-    expect detector.feed(Sample { time: tick * 10, value }) is none
-  }
+  var rng = random.new(1)
+  found = find_triggers(Detector(Settings {}, 10), 360_000, _ => {
+    5000 + rng.below(100) + rng.below(100)
+  })
 
-  expect detector.onset is none
+  expect found == []
 }
 
 // Shaking of this size, with noise, from tick `from` until just before `to`.
@@ -232,21 +250,6 @@ data Burst { from: Int, to: Int, size: Int }
 fn swing_at(tick: Int, bursts: [Burst], edit rng: random.Rng) -> Int {
   size = bursts.filter(burst => burst.from <= tick < burst.to).sum(burst => burst.size) + 10
   (size - rng.below(size / 2)) * if tick % 2 == 0 { 1 } else { -1 }
-}
-
-// The signal starts at tick 0, or else resumes there after a gap of 100 ms.
-fn onsets_of(bursts: [Burst], has_gap: Bool, chosen: Settings, edit rng: random.Rng) -> List<Int> {
-  var detector = Detector(chosen, 100), found = List<Trigger>()
-  first = if has_gap { -400 } else { 0 }
-  for tick in first..(bursts.map(burst => burst.to).max() else panic("there's a burst")) {
-    if tick == -1 { continue }
-
-    value = i32(swing_at(tick, bursts, edit rng))
-    if detector.feed(Sample { time: tick * 100, value }) is some(ended) { found.push(ended) }
-  }
-
-  if detector.interrupt(end_of_time) is some(ended) { found.push(ended) }
-  found.map(trigger => trigger.onset)
 }
 
 // This goes by when the shaking really began, and not by the averages.
@@ -267,7 +270,14 @@ test "sharp shaking is timed at its arrival, or missed if the station was still 
       Burst { from: quake, to: quake + 20, size: 1_000_000 },
     ]
 
-    expect onsets_of(bursts, rng.below(2) == 0, chosen, edit rng)
+    // The signal starts at tick 0, or else resumes there after a gap of 100 ms.
+    first = if rng.below(2) == 0 { -400 } else { 0 }
+    end = max(bursts[0].to, bursts[1].to)
+    found = find_triggers(Detector(chosen, 100), end, tick => {
+      if tick == -1 { none } else { swing_at(tick, bursts, edit rng) }
+    }, first)
+
+    expect onsets_of(found)
       == bursts.map(burst => burst.from).filter(tick => tick >= long).map(tick => tick * 100)
   }
 }
@@ -337,36 +347,26 @@ test "on a lossy link, shaking gets its true onset once, unless it came too soon
     ]
 
     chosen = Settings { long: long * 100, longest: longest * 100 }
-    var detector = Detector(chosen, 100), found = List<Trigger>()
-    for run in runs.filter(each => each.from <= last.from) {
-      for tick in run.from..run.to {
-        value = i32(run.offset + swing_at(tick, bursts, edit rng))
-        if detector.feed(Sample { time: tick * 100, value }) is some(ended) { found.push(ended) }
-      }
-    }
+    found = find_triggers(Detector(chosen, 100), last.to, tick => {
+      run = try runs.first_where(each => each.from <= tick < each.to)
+      run.offset + swing_at(tick, bursts, edit rng)
+    })
 
-    if detector.interrupt(end_of_time) is some(ended) { found.push(ended) }
     heard = bursts.filter(burst => {
       runs.find_where(run => run.from + 20 <= burst.from < run.to) is some(index)
         and burst.from >= learning_end(runs, index, long)
     })
 
-    expect found.map(trigger => trigger.onset) == heard.map(burst => burst.from * 100)
+    expect onsets_of(found) == heard.map(burst => burst.from * 100)
     if heard.size == 2 { timed += 1 } else { missed += 1 }
   }
 
   expect timed > 200 and missed > 200
 }
 
-// Counts the triggers in a signal whose value at each tick is given, or none if it's missing.
-fn trigger_count(period: Period, ticks: Int, value_at: fn(Int) -> Int?) -> Int {
-  var detector = Detector(Settings {}, period), count = 0
-  for tick in 0..ticks {
-    value = value_at(tick) else continue
-    if detector.feed(Sample { time: tick * period, value: i32(value) }) is not none { count += 1 }
-  }
-
-  count + if detector.interrupt(end_of_time) is none { 0 } else { 1 }
+// Whether a station with the default settings finds no trigger.
+fn is_quiet(period: Period, ticks: Int, value_at: fn(Int) -> Int?) -> Bool {
+  find_triggers(Detector(Settings {}, period), ticks, value_at).is_empty()
 }
 
 test "ocean swell doesn't trigger once a link stops losing every other second" {
@@ -375,17 +375,17 @@ test "ocean swell doesn't trigger once a link stops losing every other second" {
     4000,
     tick => (1000.0 * (F64(tick) * tau / 70.0).sin()).to_int_clamped(-1000, 1000),
   )
-  expect trigger_count(100, 4000, tick => swell[tick]) == 0
-  expect trigger_count(100, 4000, tick => {
+  expect is_quiet(100, 4000, tick => swell[tick])
+  expect is_quiet(100, 4000, tick => {
     if from <= tick < 3000 and tick / 10 % 2 == 1 { none } else { swell[tick] }
-  }) == 0
+  })
 }
 
 test "a background isn't learned from samples that each stand alone" {
-  expect trigger_count(1000, 120, tick => tick / 2 % 2 * 100) == 0
-  expect trigger_count(1000, 120, tick => {
+  expect is_quiet(1000, 120, tick => tick / 2 % 2 * 100)
+  expect is_quiet(1000, 120, tick => {
     if tick < 70 and tick % 2 == 1 { none } else { tick / 2 % 2 * 100 }
-  }) == 0
+  })
 }
 
 test "a signal that doesn't trigger when it's whole doesn't trigger with gaps" {
@@ -408,11 +408,11 @@ test "a signal that doesn't trigger when it's whole doesn't trigger with gaps" {
     to = from + 1 + rng.below(2000)
     up = [1, 2, 5, 10, 19, 25, 50][rng.below(7)]
     round = up + [1, 10, 100, 101][rng.below(4)]
-    expect trigger_count(100, whole.size, tick => whole[tick]) == 0
-    expect trigger_count(100, whole.size, tick => {
+    expect is_quiet(100, whole.size, tick => whole[tick])
+    expect is_quiet(100, whole.size, tick => {
       if from <= tick < to and (tick - from) % round >= up { return none }
       whole[tick] + (tick.clamp(from, to - 1) - from) / round * 7919 % 100 * 10_000
-    }) == 0
+    })
   }
 }
 
@@ -425,36 +425,23 @@ test "gusty wind that rises while one second in ten arrives doesn't trigger afte
       (1000.0 * rise * gust * (rng.float() - 0.5)).to_int() else panic("it's finite")
     })
 
-    expect trigger_count(100, whole.size, tick => whole[tick]) == 0
-    expect trigger_count(100, whole.size, tick => {
+    expect is_quiet(100, whole.size, tick => whole[tick])
+    expect is_quiet(100, whole.size, tick => {
       if 600 <= tick < 2100 and tick % 100 >= 10 { none } else { whole[tick] }
-    }) == 0
+    })
   }
 }
 
 // Its run-in is 3 s.
 const one_to_four: Band = Band { low: 1.0, high: 4.0 }
 
-// Like `triggers_in` with that band, in which each stretch shakes at 2.5 cycles a second.
-fn onsets_in_band(stretches: [Stretch], chosen: Settings = settings) -> List<Int> {
-  var detector = Detector(chosen, 100, one_to_four), found = List<Trigger>()
-  for stretch in stretches {
-    for tick in stretch.from * 10..stretch.to * 10 {
-      value = i32(stretch.offset + if tick % 4 < 2 { stretch.size } else { -stretch.size })
-      if detector.feed(Sample { time: tick * 100, value }) is some(ended) { found.push(ended) }
-    }
-  }
-
-  if detector.interrupt(end_of_time) is some(ended) { found.push(ended) }
-  found.map(trigger => trigger.onset)
-}
-
 // The first second at which a spike would trigger, if quiet signal follows these stretches.
 fn first_second_heard(before: [Stretch], resumed: Int, chosen: Settings = settings) -> Int {
   var second = resumed
   loop {
     after = [shaking(resumed, second, 10), shaking(second, second + 1, 100_000)]
-    if onsets_in_band(before + after, chosen) == [second * 1000] { return second }
+    found = triggers_in(before + after, chosen, one_to_four)
+    if onsets_of(found) == [second * 1000] { return second }
     second += 1
   }
 }
@@ -491,7 +478,7 @@ test "a spike early in the run-in doesn't start a wait" {
 test "shaking that goes on through a run-in gets no second onset, even if `longest` passes in it" {
   chosen = Settings { ..settings, longest: each(5000, 60_000) }
   signal = [shaking(0, 20, 10), shaking(20, 22, 1000), shaking(23, 60, 1000, 5_000_000)]
-  expect onsets_in_band(signal, chosen).size == 1
+  expect triggers_in(signal, chosen, one_to_four).size == 1
 }
 
 // Bands with their periods: wide and narrow, and at the limits that `short` and the rate set.
@@ -533,21 +520,22 @@ fn onsets_on_bad_link(
   from: Int,
   edit rng: random.Rng,
 ) -> List<Int> {
-  var detector = Detector(Settings {}, period, band), found = List<Trigger>()
-  var time = 0, next_gap = from, offset = 0
-  while time < values.size * period {
-    value = i32(values[time / period] + offset)
-    if detector.feed(Sample { time, value }) is some(ended) { found.push(ended) }
-    time += period
-    if next_gap <= time < 180_000 {
-      time += [Int(period), period, 1000, 10_000, 11_000][rng.below(5)]
-      next_gap = time + rng.below([2000, 10_000, 60_000][rng.below(3)])
+  var resumed = 0, next_gap = from, offset = 0
+  found = find_triggers(Detector(Settings {}, period, band), values.size, tick => {
+    if tick * period < resumed { return none }
+
+    value = values[tick] + offset
+    next = (tick + 1) * period
+    if next_gap <= next < 180_000 {
+      resumed = next + [Int(period), period, 1000, 10_000, 11_000][rng.below(5)]
+      next_gap = resumed + rng.below([2000, 10_000, 60_000][rng.below(3)])
       offset = rng.below(2_000_000_000) - 1_000_000_000
     }
-  }
 
-  if detector.interrupt(end_of_time) is some(ended) { found.push(ended) }
-  found.map(trigger => trigger.onset)
+    value
+  })
+
+  onsets_of(found)
 }
 
 test "starting the filter makes no trigger, whatever offset, swell or hum it resumes in" {
@@ -585,18 +573,17 @@ test "ringing that outlasts the run-in doesn't cancel shaking and give it a seco
   for step in 0..40 {
     swell = 300_000.0 * (1.1).powi(step)
     for phase in 0..24 {
-      var detector = Detector(chosen, 1000, Band { low: 0.2, high: 0.4 }), count = 0
-      for second in 0..300 {
-        if second == 240 { continue }
+      found = find_triggers(Detector(chosen, 1000, Band { low: 0.2, high: 0.4 }), 300, second => {
+        if second == 240 { return none }
 
         size = if second < 200 { 50.0 } else { 250.0 }
         value = swell * (tau * 0.002 * F64(second)).sin()
           + size * (tau * (0.39 * F64(second) + F64(phase) / 24.0)).sin()
-        sample = Sample { time: second * 1000, value: i32(value.to_int() else panic("finite")) }
-        if detector.feed(sample) is not none { count += 1 }
-      }
+        value.to_int() else panic("it's finite")
+      })
 
-      expect count <= 1 and detector.onset is none
+      // A trigger that was still open would end with the stream.
+      expect found.size <= 1 and found.all(trigger => trigger.end < 300_000)
     }
   }
 }
@@ -633,7 +620,8 @@ fn Uneven.draw_band(self, edit rng: random.Rng) -> Band? {
   if self is :slow_waves or rng.below(2) == 0 { none } else { Band { low: 0.5, high: 8.0 } }
 }
 
-// The ticks of the onsets in noise plus what's added at each tick, which is none if it's missing.
+// At 40 samples a second, the onsets in noise plus what's added at each tick, which is none if it's
+// missing.
 fn onsets_in_noise(
   ticks: Int,
   band: Band?,
@@ -641,16 +629,13 @@ fn onsets_in_noise(
   added_at: fn(Int) -> F64?,
   chosen: Settings = Settings {},
 ) -> List<Int> {
-  var detector = Detector(chosen, 25, band), found = List<Trigger>()
-  for tick in 0..ticks {
+  found = find_triggers(Detector(chosen, 25, band), ticks, tick => {
     noise = 40.0 * (rng.float() - 0.5)
-    added = added_at(tick) else continue
-    value = i32((added + noise).to_int() else panic("it's finite"))
-    if detector.feed(Sample { time: tick * 25, value }) is some(ended) { found.push(ended) }
-  }
+    added = try added_at(tick)
+    (added + noise).to_int() else panic("it's finite")
+  })
 
-  if detector.interrupt(end_of_time) is some(ended) { found.push(ended) }
-  found.map(trigger => trigger.onset / 25)
+  onsets_of(found)
 }
 
 // A second of 5 Hz, at 100 times the noise.
@@ -678,7 +663,7 @@ test "uneven shaking that begins in the learning gets no onset, and a quake afte
       (values.get(tick - began) else 0.0) + quake_from(quake, tick)
     })
 
-    expect onsets.size == 1 and quake <= onsets[0] < quake + 20
+    expect onsets.size == 1 and quake * 25 <= onsets[0] < quake * 25 + 500
   }
 }
 
@@ -694,14 +679,12 @@ test "a station on quiet noise hears a quake as soon as it has learned, or settl
       else => 30_000 + period
     }
 
-    var detector = Detector(Settings {}, period)
-    for time in 0..quake by period {
-      if time == resumed - period { continue }
-      expect detector.feed(Sample { time, value: i32(rng.below(100)) }) is none
-    }
+    found = find_triggers(Detector(Settings {}, period), quake / period + 1, tick => {
+      if tick * period == resumed - period { return none }
+      if tick * period == quake { 1_000_000 } else { rng.below(100) }
+    })
 
-    expect detector.feed(Sample { time: quake, value: 1_000_000 }) is none
-    expect detector.onset == quake
+    expect onsets_of(found) == [quake]
   }
 }
 
@@ -760,7 +743,7 @@ test "uneven shaking that outlasts `longest` is no more a trigger than if it had
       if lost_from <= tick < lost_from + lost { none } else { added[tick] }
     }, chosen)
 
-    expect onsets.size == 1 and 1600 <= onsets[0] < 1700
+    expect onsets.size == 1 and 40_000 <= onsets[0] < 42_500
     compared += 1
   }
 
@@ -775,7 +758,7 @@ test "a weak aftershock is found once a quake that outlasted `longest` has faded
     fading * (tau * F64(tick) / 8.0).sin() + quake_from(10_800, tick) / 5.0
   })
 
-  expect onsets.map(tick => tick / 40) == [40, 270]
+  expect onsets.map(onset => onset / 1000) == [40, 270]
 }
 
 test "steady swell isn't taken for strong shaking, though gaps leave only its crest to learn from" {
@@ -783,17 +766,15 @@ test "steady swell isn't taken for strong shaking, though gaps leave only its cr
   for cycle in [300, 400, 500, 600] {
     for phase in 0..cycle / 2 by 2 {
       for lost in [[10, 45, 65], [35, 55, 75], [40, 60, 80], [50, 70, 90]] {
-        var detector = Detector(Settings {}, 100)
-        for tick in 0..310 {
-          if lost.has(tick) { continue }
+        found = find_triggers(Detector(Settings {}, 100), 311, tick => {
+          if lost.has(tick) { return none }
+          if tick == 310 { return 10_000_000 }
 
           swell = 5000.0 * (tau * F64(phase + tick) / F64(cycle)).sin()
-          value = i32(swell.to_int() else panic("it's finite"))
-          expect detector.feed(Sample { time: tick * 100, value }) is none
-        }
+          swell.to_int() else panic("it's finite")
+        })
 
-        expect detector.feed(Sample { time: 31_000, value: 10_000_000 }) is none
-        expect detector.onset == 31_000
+        expect onsets_of(found) == [31_000]
       }
     }
   }
