@@ -411,6 +411,11 @@ fn random_rules(edit rng: random.Rng) -> Rules {
   }
 }
 
+// These have room for a band at every rate.
+fn slower_rules(edit rng: random.Rng) -> Rules {
+  Rules { ..random_rules(edit rng), short: pick(edit rng, [1250, 2500]), long: 21_000 }
+}
+
 // Most of these are lengths that shaking can have exactly, or a millisecond more.
 fn with_shortest(rules: Rules, edit rng: random.Rng) -> Rules {
   shortest = pick(edit rng, [1, 1000, 1001, 2000, 4000, 4001, 6000, 9000])
@@ -613,54 +618,66 @@ fn without_notices(output: Str) -> List<Str> {
   output.lines().filter(line => not line.starts_with("ignored "))
 }
 
+// What some sessions reported in all. They have to be lively enough to show something.
+data Tally { events: Int = 0, dismissed: Int = 0, banded_triggers: Int = 0 }
+
+// Checks the streams against the model, and that a second way of splitting and ordering their lines
+// gets the same reports, byte for byte.
+fn check_interleaving(streams: [Stream], rules: Rules, edit rng: random.Rng, edit tally: Tally) {
+  lines = with_repeats(random_lines(streams, edit rng), edit rng)
+  expect take_in(streams, lines, rules).0 == streams
+
+  output = server_output(streams, lines, rules)
+  expect facts_in(output, streams) == expected_facts(streams, lines, rules)
+  expect server_output(streams, random_lines(streams, edit rng), rules).lines()
+    == without_notices(output)
+
+  tally.events += output.count("event ")
+  tally.dismissed += output.count("lone ")
+  for stream in streams.filter(each => each.band is not none) {
+    tally.banded_triggers += output.count(" {stream.name} {stream.site} ")
+  }
+}
+
 test "the reports match the model's, byte for byte the same however the input is interleaved" {
   set_time_limit(120s)
-  var events = 0, dismissed = 0
+  var tally = Tally {}
   for seed in 0..300 {
     var rng = random.new(u64(seed))
     rules = random_rules(edit rng)
     streams = random_streams(edit rng)
-    lines = with_repeats(random_lines(streams, edit rng), edit rng)
-    expect take_in(streams, lines, rules).0 == streams
-
-    output = server_output(streams, lines, rules)
-    expect facts_in(output, streams) == expected_facts(streams, lines, rules)
-    expect server_output(streams, random_lines(streams, edit rng), rules).lines()
-      == without_notices(output)
-
-    events += output.count("event ")
-    dismissed += output.count("lone ")
+    check_interleaving(streams, rules, edit rng, edit tally)
   }
 
-  // The sessions have to be lively enough to show something.
-  expect events > 200 and dismissed > 200
-}
-
-// These have room for a band at every rate.
-fn slower_rules(edit rng: random.Rng) -> Rules {
-  Rules { ..random_rules(edit rng), short: pick(edit rng, [1250, 2500]), long: 21_000 }
+  expect tally.events > 200 and tally.dismissed > 200
 }
 
 test "with bands too, the reports match the model's however the input is interleaved" {
   set_time_limit(120s)
-  var banded_triggers = 0, events = 0
+  var tally = Tally {}
   for seed in 0..300 {
     var rng = random.new(u64(4000 + seed))
     rules = if seed % 3 == 0 { random_rules(edit rng) } else { slower_rules(edit rng) }
     streams = with_bands(random_streams(edit rng), rules, edit rng)
-    lines = with_repeats(random_lines(streams, edit rng), edit rng)
-    output = server_output(streams, lines, rules)
-    expect facts_in(output, streams) == expected_facts(streams, lines, rules)
-    expect server_output(streams, random_lines(streams, edit rng), rules).lines()
-      == without_notices(output)
-
-    events += output.count("event ")
-    for stream in streams.filter(each => each.band is not none) {
-      banded_triggers += output.count(" {stream.name} {stream.site} ")
-    }
+    check_interleaving(streams, rules, edit rng, edit tally)
   }
 
-  expect events > 50 and banded_triggers > 300
+  expect tally.events > 50 and tally.banded_triggers > 300
+}
+
+test "with cracks left out, the reports match the model's however the input is interleaved" {
+  set_time_limit(120s)
+  var tally = Tally {}
+  for seed in 0..300 {
+    var rng = random.new(u64(6000 + seed))
+    usual = if seed % 2 == 0 { random_rules(edit rng) } else { slower_rules(edit rng) }
+    rules = with_shortest(usual, edit rng)
+    var streams = random_streams(edit rng)
+    if seed % 4 == 1 { streams = with_bands(streams, rules, edit rng) }
+    check_interleaving(streams, rules, edit rng, edit tally)
+  }
+
+  expect tally.events > 100 and tally.dismissed > 200
 }
 
 // A station's triggers, whether they're onsets or lone.
@@ -696,28 +713,6 @@ test "a band changes no other station's triggers, and no sample in a clip" {
   }
 
   expect changed > 100
-}
-
-test "with cracks left out, the reports match the model's however the input is interleaved" {
-  set_time_limit(120s)
-  var events = 0, dismissed = 0
-  for seed in 0..300 {
-    var rng = random.new(u64(6000 + seed))
-    usual = if seed % 2 == 0 { random_rules(edit rng) } else { slower_rules(edit rng) }
-    rules = with_shortest(usual, edit rng)
-    var streams = random_streams(edit rng)
-    if seed % 4 == 1 { streams = with_bands(streams, rules, edit rng) }
-    lines = with_repeats(random_lines(streams, edit rng), edit rng)
-    output = server_output(streams, lines, rules)
-    expect facts_in(output, streams) == expected_facts(streams, lines, rules)
-    expect server_output(streams, random_lines(streams, edit rng), rules).lines()
-      == without_notices(output)
-
-    events += output.count("event ")
-    dismissed += output.count("lone ")
-  }
-
-  expect events > 100 and dismissed > 200
 }
 
 // `times` is a trigger's onset and end, as they're reported.
