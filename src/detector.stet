@@ -4,6 +4,8 @@ import ./band { Band, Filter }
 import ./sample { Sample, is_unbroken, max_time, start_of_time }
 import ./setup { Period, Settings }
 
+part detector_rules, detector_proofs
+
 // A digitizer can't show less than one count. Without this floor, a single count would be an
 // infinite ratio on a flat signal.
 const min_background = 1.0
@@ -80,62 +82,6 @@ pub type Detector {
 
   // No crack is ever taken for a trigger.
   claim every trigger in @found { trigger.end - trigger.onset >= @settings.shortest }
-
-pub spec fn are_apart(triggers: [Trigger]) -> Bool {
-  every i in 0..triggers.size {
-    every j in i + 1..triggers.size { triggers[i].end <= triggers[j].onset }
-  }
-}
-
-// Whether no sample is missing during a trigger or for twice `short` before it, and no more than
-// `bridge` is missing at a stretch for `long` before it. A run-in adds to both.
-pub spec fn is_clear_of_gaps(
-  trigger: Trigger,
-  samples: [Sample],
-  period: Int,
-  run_in: Int,
-  settings: Settings,
-) -> Bool {
-  from = trigger.onset - run_in
-  is_unbroken(samples, period, from - unbroken_lead(settings), trigger.end)
-    and is_unbroken(samples, period + settings.bridge, from - settings.long, trigger.end)
-}
-
-// That's twice `short` in any setup that's accepted.
-spec fn unbroken_lead(settings: Settings) -> Int { min(2 * settings.short, settings.long) }
-
-// When the learning ends after a short gap. Neither missing time nor a run-in counts toward it, and
-// a fifth of `long` has to be settled signal.
-spec fn Detector.learned_after(self, missing: Int, settled_at: Int) -> Int {
-  if @expected >= @learned_at { return @learned_at }
-  put_off = @learned_at + missing + min(@expected - @resumed_at, @run_in)
-  lacking = @settings.long / 5 - @averaged
-  if lacking > 0 { max(put_off, settled_at + lacking) } else { put_off }
-}
-
-spec fn listed(trigger: Trigger?) -> [Trigger] {
-  if trigger is some(ended) { [ended] } else { [] }
-}
-
-// What's returned for shaking that has ended. Exactly `shortest` is enough.
-spec fn unless_crack(onset: Int, end: Int, settings: Settings) -> Trigger? {
-  if end >= onset + settings.shortest { Trigger { onset, end } } else { none }
-}
-
-// The trigger that's held back once a sample is missing.
-spec fn Detector.held_in_gap(self) -> Trigger? {
-  if @onset is some(onset) { unless_crack(onset, @expected, @settings) } else { @held }
-}
-
-// Whether `returned` is the trigger that was `held`, if any, and its wait lasted until `time`.
-spec fn is_waited_until(returned: Trigger?, held: Trigger?, time: Int) -> Bool {
-  match (returned, held) {
-    (some(now), some(was)) =>
-      now.onset == was.onset and now.end == was.end and now.end + now.waited == time
-    (none, none) => true
-    else => false
-  }
-}
 
 pub fn Detector.new(settings: Settings, period: Period, band: Band? = none) -> Detector {
   filter = band.map(chosen => Filter(chosen, period))
@@ -501,46 +447,6 @@ fn Detector.release_held(edit self, wait_end: Int) -> Trigger? {
   ended = Trigger { ..trigger, waited: wait_end - trigger.end }
   @found = proof_only(@found + [ended])
   ended
-}
-
-// Whether two detectors differ only in `shortest`, which is 0 for `all`, and in the cracks that
-// `sifted` has therefore left out.
-spec fn differ_by_cracks(all: Detector, sifted: Detector) -> Bool {
-  shortest = sifted.settings.shortest
-  identical(all, Detector {
-    ..sifted,
-    settings: Settings { ..sifted.settings, shortest: 0 },
-    held: all.held,
-    found: all.found,
-  })
-    and sifted.held
-      == (if all.held is some(held) and held.end - held.onset >= shortest { held } else { none })
-    and sifted.found == all.found.filter(trigger => trigger.end - trigger.onset >= shortest)
-}
-
-// `shortest` only takes triggers away. Two such detectors start out differing just by their cracks,
-// and no sample or gap changes that. These three are only for the prover.
-pub proof fn start_alike(settings: Settings, period: Period, band: Band?) {
-  claim differ_by_cracks(
-    Detector(Settings { ..settings, shortest: 0 }, period, band),
-    Detector(settings, period, band),
-  )
-}
-
-pub fn feed_both(edit all: Detector, edit sifted: Detector, sample: Sample) {
-  proved require differ_by_cracks(all, sifted) and sample.time >= all.expected
-  claim differ_by_cracks(all, sifted)
-
-  _ = all.feed(sample)
-  _ = sifted.feed(sample)
-}
-
-pub fn interrupt_both(edit all: Detector, edit sifted: Detector, until: Int) {
-  proved require differ_by_cracks(all, sifted)
-  claim differ_by_cracks(all, sifted)
-
-  _ = all.interrupt(until)
-  _ = sifted.interrupt(until)
 }
 
 // One sample's share of a moving average. Until the window has filled, it's a plain mean, so that

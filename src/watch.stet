@@ -10,7 +10,7 @@ import ./sample { Time, between, end_of_time, max_time, since, start_of_time }
 import ./setup { Refusal, Settings, Setup, StationInfo, max_period, refuse }
 import ./station { Station, is_extended, is_valid_line }
 
-part watch_rules
+part watch_rules, watch_proofs
 
 // Samples that are further than this past every stream come from a wrong clock.
 const max_jump = 30 * 24 * 3_600_000
@@ -281,23 +281,6 @@ fn earliest_trigger(stations: [Station]) -> (Int, Int) {
   }
 
   (earliest, onset)
-}
-
-// Even before it's done, a clip is the accepted samples from its start, with none left out.
-pub proof fn clip_is_faithful(session: Watch) {
-  claim if session.current is some(open) {
-    every each in session.stations {
-      since(each.clipped(), open.from).is_prefix_of(between(each.accepted(), open.from, open.to))
-    }
-  }
-
-  if session.current is some(open) {
-    prove every each in session.stations {
-      since(each.clipped(), open.from).is_prefix_of(between(each.accepted(), open.from, open.to))
-    } by {
-      recording.clipped_so_far(each.recording, open.from, open.to)
-    }
-  }
 }
 
 fn Watch.forget_before(edit self, time: Int) {
