@@ -16,7 +16,7 @@ pub spec fn is_shaking(site: Text, stations: [Station], from: Int, until: Int) -
 }
 
 // Whether enough sites have a trigger that begins within the spread after `start`. This goes by all
-// the triggers that have ended, whether or not they've been judged.
+// the resolved triggers, whether or not they've been judged.
 pub spec fn is_agreement(stations: [Station], start: Int, settings: Settings) -> Bool {
   opaque
   any sites: Set<Text> {
@@ -30,7 +30,7 @@ pub spec fn has_triggered(site: Text, stations: [Station], from: Int, until: Int
   any each in stations { each.info.site == site and each.has_onset(from, until) }
 }
 
-// Looks for agreement within the spread after `first`, which is the earliest onset that's waiting.
+// Looks for agreement within the spread after `first`, which is the earliest onset that's queued.
 pub fn find(stations: [Station], first: Int, settings: Settings) -> Agreement? {
   claim if result is some(found) {
     found.sites.size >= settings.sites
@@ -41,12 +41,12 @@ pub fn find(stations: [Station], first: Int, settings: Settings) -> Agreement? {
   claim (result is none)
     == (shaking_sites(stations, first, first + settings.spread).size < settings.sites)
 
-  // What it finds is an agreement, and it misses none whose triggers are all still waiting.
+  // What it finds is an agreement, and it misses none whose triggers are all still queued.
   claim if result is not none { is_agreement(stations, first, settings) }
   claim every start: Int {
     if start <= first
         and is_agreement(stations, start, settings)
-        and every each in stations { each.is_waiting_from(start, first) } {
+        and every each in stations { each.is_queued_from(start, first) } {
       result is not none
     }
   }
@@ -56,7 +56,7 @@ pub fn find(stations: [Station], first: Int, settings: Settings) -> Agreement? {
   prove every start: Int {
     if start <= first
         and is_agreement(stations, start, settings)
-        and every each in stations { each.is_waiting_from(start, first) } {
+        and every each in stations { each.is_queued_from(start, first) } {
       sites.size >= settings.sites
     }
   } by {
@@ -115,7 +115,7 @@ proof fn none_is_missed(
   shaking: Set<Text>,
 ) {
   require start <= first and is_agreement(stations, start, settings)
-  require every each in stations { each.is_waiting_from(start, first) }
+  require every each in stations { each.is_queued_from(start, first) }
   require every site: Text {
     shaking.has(site) == is_shaking(site, stations, first, first + settings.spread)
   }

@@ -21,7 +21,7 @@ pub data Trigger {
 // What's known of the latest shaking to reach `trigger`.
 data Shaking {
   is_strong: Bool = false,  // whether it began in the learning, and is too strong to be learned
-  calm_for: Int = 0,  // how long a wait has had it down to `release` since it was at `trigger`
+  down_for: Int = 0,  // how long a wait has had it down to `release` since it was at `trigger`
   loudest: F64 = 0.0,  // the most that recent shaking has been, fading over half of `long`
 }
 
@@ -36,7 +36,7 @@ pub type Detector {
   last_settled: Int = start_of_time,           // the time of the latest settled sample
   learned_at: Int,                             // when its learning ends, unless more is missing
   pub readonly onset: Int? = none,             // of the trigger or crack that hasn't ended yet
-  pub readonly held: Trigger? = none,          // one that a gap ended, until that wait is over
+  pub readonly deferred: Trigger? = none,      // one that a gap ended, until that wait is over
   waiting_since: Int? = none,                  // when the shaking that it's waiting out began
   offset: F64 = 0.0,                           // what the signal swings around, if there's no band
   recent: F64 = 0.0,
@@ -66,8 +66,8 @@ pub type Detector {
 
   claim every trigger in @found { is_clear_of_gaps(trigger, @fed, @period, @run_in, @settings) }
 
-  // A trigger is only held back while its own shaking is waited out.
-  claim if @held is some(trigger) {
+  // A trigger is only deferred while its own shaking is waited out.
+  claim if @deferred is some(trigger) {
     @waiting_since == trigger.onset
       and trigger.onset < trigger.end <= @expected
       and trigger.end - trigger.onset >= @settings.shortest
@@ -110,8 +110,8 @@ pub fn Detector.feed(edit self, sample: Sample) -> Trigger? {
   claim @last_settled == if sample.time >= @settled_at { sample.time } else { old @last_settled }
 
   // A short gap costs just the time to settle, and any shaking is waited out. A long one starts
-  // over, and so does one after which the background has expired. It ends a held trigger's wait at
-  // the first missing sample.
+  // over, and so does one after which the background has expired. It ends a deferred trigger's wait
+  // at the first missing sample.
   claim if sample.time > old @expected {
     missing = sample.time - old @expected
     if missing <= @settings.bridge
@@ -120,13 +120,13 @@ pub fn Detector.feed(edit self, sample: Sample) -> Trigger? {
         and @settled_at == sample.time + @run_in + 2 * @settings.short
         and @learned_at == (old self).learned_after(missing, @settled_at)
         and @waiting_since == if old @onset is none { old @waiting_since } else { old @onset }
-        and @held == (old self).held_in_gap()
+        and @deferred == (old self).deferred_in_gap()
         and result is none
     } else {
       @settled_at == sample.time + @run_in
         and @learned_at == sample.time + @run_in + @settings.long
         and @waiting_since is none
-        and is_waited_until(result, (old self).held_in_gap(), old @expected)
+        and is_waited_until(result, (old self).deferred_in_gap(), old @expected)
     }
   }
 
@@ -134,7 +134,7 @@ pub fn Detector.feed(edit self, sample: Sample) -> Trigger? {
   // ends. A crack isn't returned.
   claim if sample.time == old @expected {
     match old @onset {
-      some(onset) => @held is none
+      some(onset) => @deferred is none
         and if @onset is none {
           result == unless_crack(onset, old @expected, @settings)
         } else {
@@ -142,9 +142,9 @@ pub fn Detector.feed(edit self, sample: Sample) -> Trigger? {
         }
       none => (@onset is none or @onset == sample.time)
         and if @waiting_since is none {
-          is_waited_until(result, old @held, sample.time)
+          is_waited_until(result, old @deferred, sample.time)
         } else {
-          result is none and @held == old @held
+          result is none and @deferred == old @deferred
         }
     }
   }
@@ -153,7 +153,7 @@ pub fn Detector.feed(edit self, sample: Sample) -> Trigger? {
   claim if old @onset is some(onset)
       and @settings.shortest <= @settings.longest
       and old @expected >= onset + @settings.longest {
-    (result else @held) == Trigger { onset, end: old @expected }
+    (result else @deferred) == Trigger { onset, end: old @expected }
   }
 
   // The run-in isn't shaking or settled signal, and neither begins nor ends a trigger or a wait.
@@ -194,7 +194,7 @@ pub fn Detector.feed(edit self, sample: Sample) -> Trigger? {
             sample.time < max(began, @learned_at) + @settings.longest
           } else {
             (@shaking.is_strong or (began >= @learned_at and heard < 6 * @settings.short))
-              and @shaking.calm_for < 5 * @settings.short
+              and @shaking.down_for < 5 * @settings.short
           } {
         @waiting_since == began
       } else {
@@ -272,7 +272,7 @@ pub fn Detector.feed(edit self, sample: Sample) -> Trigger? {
   }
 
   began = try earlier_wait
-  @count_calm(shown, sample.time)
+  @count_time_down(shown, sample.time)
   if is_settled { @end_wait_if_due(began, sample.time, ratio, background) } else { none }
 }
 
@@ -301,11 +301,11 @@ fn Detector.freeze_if_strong(edit self, level: F64) -> Bool {
 }
 
 // Recent shaking reads too low to count until it has had a whole `short` since the last gap.
-fn Detector.count_calm(edit self, ratio: F64, now: Int) {
+fn Detector.count_time_down(edit self, ratio: F64, now: Int) {
   if ratio >= @settings.trigger {
-    @shaking.calm_for = 0
+    @shaking.down_for = 0
   } else if ratio <= @settings.release and @heard_for(now) > @settings.short {
-    @shaking.calm_for += @period
+    @shaking.down_for += @period
   }
 }
 
@@ -330,7 +330,7 @@ fn Detector.learn(edit self, swing: F64, is_settled: Bool) {
   }
 }
 
-// Returns the trigger that was held back for the wait, if that ends.
+// Returns the trigger that was deferred for the wait, if that ends.
 fn Detector.end_wait_if_due(
   edit self,
   began: Int,
@@ -338,7 +338,7 @@ fn Detector.end_wait_if_due(
   ratio: F64,
   background: F64,
 ) -> Trigger? {
-  proved require if @held is some(trigger) { trigger.end <= now <= @expected }
+  proved require if @deferred is some(trigger) { trigger.end <= now <= @expected }
 
   // Very strong swell or hum rings past the run-in, and that can cancel shaking for a moment.
   if @is_ringing_over(background) { return none }
@@ -350,7 +350,7 @@ fn Detector.end_wait_if_due(
     return none
   }
 
-  ended = @release_held(now)
+  ended = @return_deferred(now)
   @waiting_since = none
   ended
 }
@@ -359,7 +359,7 @@ fn Detector.end_wait_if_due(
 // waves read as quiet near a crest, since the level was taken afresh and nothing recent is kept.
 fn Detector.may_be_a_dip(self, now: Int) -> Bool {
   is_after_gap = @is_frozen() and @heard_for(now) < 6 * @settings.short
-  (@shaking.is_strong or is_after_gap) and @shaking.calm_for < 5 * @settings.short
+  (@shaking.is_strong or is_after_gap) and @shaking.down_for < 5 * @settings.short
 }
 
 fn Detector.is_ringing_over(self, background: F64) -> Bool {
@@ -410,40 +410,40 @@ fn Detector.is_long_gap(self, time: Int) -> Bool {
 }
 
 // Ends the open trigger or crack, if any, because no more samples will come from before `until`.
-// The rest of its shaking is waited out, so that it doesn't get a second onset. The trigger is held
-// back meanwhile, since its clip has to cover that wait, and is returned once the gap is long.
+// The rest of its shaking is waited out, so that it doesn't get a second onset. The trigger is
+// deferred meanwhile, since its clip has to cover that wait, and is returned once the gap is long.
 pub fn Detector.interrupt(edit self, until: Int) -> Trigger? {
   claim @onset is none and @found == old @found + listed(result)
   claim if until - @expected <= @settings.bridge
       and @last_settled >= until - @settings.long - @settings.bridge {
-    result is none and @held == (old self).held_in_gap()
+    result is none and @deferred == (old self).deferred_in_gap()
   } else {
-    is_waited_until(result, (old self).held_in_gap(), @expected) and @held is none
+    is_waited_until(result, (old self).deferred_in_gap(), @expected) and @deferred is none
   }
 
   claim @waiting_since == if old @onset is none { old @waiting_since } else { old @onset }
 
   if @onset is some(onset) {
-    @held = @trigger_of(onset, @expected)
+    @deferred = @trigger_of(onset, @expected)
     @waiting_since = onset
     @onset = none
   }
 
-  if @is_long_gap(until) { @release_held(@expected) } else { none }
+  if @is_long_gap(until) { @return_deferred(@expected) } else { none }
 }
 
-// The onset of the trigger or crack that's open, or of the trigger that's held back.
-pub fn Detector.pending_onset(self) -> Int? { @onset else @held?.onset }
+// The onset of the trigger or crack that's open, or of the trigger that's deferred.
+pub fn Detector.pending_onset(self) -> Int? { @onset else @deferred?.onset }
 
 // Returns none if the shaking was a crack.
 fn Detector.trigger_of(self, onset: Int, end: Int) -> Trigger? {
   if end - onset < @settings.shortest { none } else { Trigger { onset, end } }
 }
 
-fn Detector.release_held(edit self, wait_end: Int) -> Trigger? {
-  proved require if @held is some(trigger) { trigger.end <= wait_end <= @expected }
+fn Detector.return_deferred(edit self, wait_end: Int) -> Trigger? {
+  proved require if @deferred is some(trigger) { trigger.end <= wait_end <= @expected }
 
-  trigger = try @held.take()
+  trigger = try @deferred.take()
   ended = Trigger { ..trigger, waited: wait_end - trigger.end }
   @found = proof_only(@found + [ended])
   ended

@@ -9,11 +9,11 @@ spec fn differ_by_cracks(all: Detector, sifted: Detector) -> Bool {
   identical(all, Detector {
     ..sifted,
     settings: Settings { ..sifted.settings, shortest: 0 },
-    held: all.held,
+    deferred: all.deferred,
     found: all.found,
   })
-    and sifted.held
-      == (if all.held is some(held) and held.end - held.onset >= shortest { held } else { none })
+    and sifted.deferred
+      == (if all.deferred is some(cut) and cut.end - cut.onset >= shortest { cut } else { none })
     and sifted.found == all.found.filter(trigger => trigger.end - trigger.onset >= shortest)
 }
 

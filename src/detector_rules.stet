@@ -42,14 +42,14 @@ spec fn unless_crack(onset: Int, end: Int, settings: Settings) -> Trigger? {
   if end >= onset + settings.shortest { Trigger { onset, end } } else { none }
 }
 
-// The trigger that's held back once a sample is missing.
-spec fn Detector.held_in_gap(self) -> Trigger? {
-  if @onset is some(onset) { unless_crack(onset, @expected, @settings) } else { @held }
+// The trigger that's deferred once a sample is missing.
+spec fn Detector.deferred_in_gap(self) -> Trigger? {
+  if @onset is some(onset) { unless_crack(onset, @expected, @settings) } else { @deferred }
 }
 
-// Whether `returned` is the trigger that was `held`, if any, and its wait lasted until `time`.
-spec fn is_waited_until(returned: Trigger?, held: Trigger?, time: Int) -> Bool {
-  match (returned, held) {
+// Whether `returned` is the trigger that was `deferred`, if any, and its wait lasted until `time`.
+spec fn is_waited_until(returned: Trigger?, deferred: Trigger?, time: Int) -> Bool {
+  match (returned, deferred) {
     (some(now), some(was)) =>
       now.onset == was.onset and now.end == was.end and now.end + now.waited == time
     (none, none) => true

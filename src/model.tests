@@ -206,7 +206,7 @@ fn shakes_in(whole_run: [Point], stream: Stream, rules: Rules) -> List<Shake> {
   var offset = F64(run[0].value), recent = 0.0, background = 0.0, swings = 0
   var first = 0  // the index of the first point since the last gap
   var learning_ends = run[0].time + rules.long
-  var calm_backgrounds = List<F64>(), calm_points = 0
+  var calm_backgrounds = List<F64>(), down_points = 0
   var levels = List<F64>()  // recent shaking at each settled point since the shaking began
   var is_following = false  // whether it's in the latest shake, or waiting that out
   for i, point in run {
@@ -223,7 +223,7 @@ fn shakes_in(whole_run: [Point], stream: Stream, rules: Rules) -> List<Shake> {
 
       if mood is :triggered {
         mood = :waiting_frozen(shakes[shakes.size - 1].onset + rules.longest)
-        calm_points = 0
+        down_points = 0
       }
 
       first = i
@@ -245,8 +245,8 @@ fn shakes_in(whole_run: [Point], stream: Stream, rules: Rules) -> List<Shake> {
     ratio = recent / floor
 
     filled = if is_settling and age < rules.short { F64(age) / F64(rules.short) } else { 1.0 }
-    if ratio * filled >= rules.trigger { calm_points = 0 }
-    if ratio <= rules.release and age > rules.short { calm_points += 1 }
+    if ratio * filled >= rules.trigger { down_points = 0 }
+    if ratio <= rules.release and age > rules.short { down_points += 1 }
     if not is_settling { levels.push(recent) }
     if mood is :quiet and ratio * filled >= rules.trigger {
       levels.clear()
@@ -283,7 +283,7 @@ fn shakes_in(whole_run: [Point], stream: Stream, rules: Rules) -> List<Shake> {
         and recent * filled / calm >= rules.trigger * 3.0 {
       mood = :waiting_strong
       background = calm
-      calm_points = 0
+      down_points = 0
       continue
     }
 
@@ -298,7 +298,7 @@ fn shakes_in(whole_run: [Point], stream: Stream, rules: Rules) -> List<Shake> {
     if is_settling or (is_ringing and mood is not :triggered) { continue }
     if ratio <= rules.release {
       is_doubted = mood is :waiting_strong or (mood is :waiting_frozen(_) and age < 6 * rules.short)
-      if is_doubted and calm_points * stream.period < 5 * rules.short { continue }
+      if is_doubted and down_points * stream.period < 5 * rules.short { continue }
       mood = :quiet
     } else if point.time >= deadline {
       mood = :quiet

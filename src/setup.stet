@@ -24,7 +24,7 @@ pub data Settings {
   shortest: Span = 0,         // briefer shaking is a crack, and not a trigger
   longest: Window = 180_000,  // a trigger is ended after this long
   lead: Span = 10_000,        // how long a clip runs before the first onset
-  tail: Span = 5000,          // how long it runs after the last trigger ends
+  tail: Span = 5000,          // how long it runs after the last trigger or its wait ends
   wait: Span = 60_000,        // how far a station may fall behind before it counts as having a gap
   bridge: Span = 10_000,      // the longest gap across which a station keeps its background
 }

@@ -1,4 +1,5 @@
-// One station's stream: its recent samples, and its triggers that haven't been judged yet.
+// One station's stream: its recent samples, and its triggers that haven't been judged yet. A
+// trigger is resolved once it has ended, and so has any wait for its shaking. It's queued then.
 import ./band { Band }
 import ./detector { Detector, Trigger }
 import ./recording { Recording }
@@ -7,7 +8,7 @@ import ./setup { Refusal, Settings, StationInfo, refuse }
 
 pub type Station {
   pub readonly info: StationInfo,
-  pub readonly triggers: Deque<Trigger> = Deque(),  // those that have ended, oldest first
+  pub readonly triggers: Deque<Trigger> = Deque(),  // resolved and not yet judged, oldest first
   pub readonly known_until: Int = start_of_time,  // each earlier time is a sample or a gap
   pub readonly heard_at: Int = start_of_time,  // the latest time at which one of its lines began
   pub readonly recording: Recording = Recording(),
@@ -24,8 +25,8 @@ pub type Station {
   claim @detector.expected <= @known_until
   claim @detector.onset is none or @detector.expected == @known_until
 
-  // A silent station holds a trigger back for no more than `bridge`.
-  claim @detector.held is none or @known_until <= @detector.expected + @detector.settings.bridge
+  // A silent station defers a trigger for no more than `bridge`.
+  claim @detector.deferred is none or @known_until <= @detector.expected + @detector.settings.bridge
 
 pub fn Station.new(info: StationInfo, settings: Settings, band: Band?) -> Station {
   Station { info, detector: Detector(settings, info.period, band) }
@@ -101,19 +102,19 @@ pub spec fn Station.accepted(self) -> [Sample] { @recording.added }
 // Every sample that has gone into a clip.
 pub spec fn Station.clipped(self) -> [Sample] { @recording.clipped }
 
-// Whether no trigger that's queued, open, held or still to come begins before `time`.
+// Whether no trigger that's queued, open, deferred or still to come begins before `time`.
 pub spec fn Station.is_judged_until(self, time: Int) -> Bool {
-  time <= @settled_until() and every trigger in @triggers.items() { time <= trigger.onset }
+  time <= @resolved_until() and every trigger in @triggers.items() { time <= trigger.onset }
 }
 
-// Whether it has a trigger that has ended, and that began from `from` to `until`, inclusive.
+// Whether it has a resolved trigger, judged or not, that began from `from` to `until`, inclusive.
 pub spec fn Station.has_onset(self, from: Int, until: Int) -> Bool {
   any trigger in @detector.found { from <= trigger.onset <= until }
 }
 
 // Whether its triggers from `start` on are all still queued, and none is queued from before
 // `first`.
-pub spec fn Station.is_waiting_from(self, start: Int, first: Int) -> Bool {
+pub spec fn Station.is_queued_from(self, start: Int, first: Int) -> Bool {
   @is_judged_until(first) and every trigger in @judged { trigger.onset < start }
 }
 
@@ -126,10 +127,10 @@ pub spec fn Station.has_grown_from(self, before: Station) -> Bool {
     and @clipped() == before.clipped()
     and @recording.whole_from == before.recording.whole_from
     and @known_until >= before.known_until
-    and @settled_until() >= before.settled_until()
+    and @resolved_until() >= before.resolved_until()
     and queued.is_prefix_of(@triggers.items())
     and every i in queued.size..@triggers.size {
-      @triggers.items()[i].onset >= before.settled_until()
+      @triggers.items()[i].onset >= before.resolved_until()
     }
     and before.held().is_prefix_of(@held())
     and every i in before.held().size..@held().size { @held()[i].time >= before.known_until }
@@ -168,8 +169,8 @@ pub fn Station.skip_to(edit self, time: Int) {
   if @detector.interrupt(time) is some(trigger) { @triggers.push_back(trigger) }
 }
 
-// Every trigger that begins before this time has ended, and so has any wait for its shaking.
-pub fn Station.settled_until(self) -> Int { @detector.pending_onset() else @known_until }
+// Every trigger that begins before this time is resolved.
+pub fn Station.resolved_until(self) -> Int { @detector.pending_onset() else @known_until }
 
 pub fn Station.next_onset(self) -> Int? { @triggers.first()?.onset }
 

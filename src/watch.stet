@@ -53,9 +53,9 @@ pub type Watch {
     max(open.to - @settings.tail, open.agreed_until - @settings.spread) <= max_time + max_period
   }
 
-  // Triggers are judged in order, each once every trigger in its spread is known.
+  // Triggers are judged in order, each once every trigger in its spread is resolved.
   claim @last_judged <= @judged_until and every each in @stations {
-    @last_judged + @settings.spread < each.settled_until()
+    @last_judged + @settings.spread < each.resolved_until()
       and every trigger in each.judged { trigger.onset <= @last_judged }
   }
 
@@ -203,7 +203,7 @@ pub fn Watch.next_report(edit self) -> Report? {
     (old self).has_detected(station, trigger)
   }
 
-  // No verdict is held back, and once the streams have ended, nothing is left unreported.
+  // No verdict is put off, and once the streams have ended, nothing is left unreported.
   claim if result is none {
     every each in @stations {
       every trigger in each.triggers.items() { not @is_past_spread(trigger) }
@@ -214,15 +214,15 @@ pub fn Watch.next_report(edit self) -> Report? {
     @current is none and every each in @stations {
       each.judged == each.detector.found
         and each.detector.onset is none
-        and each.detector.held is none
+        and each.detector.deferred is none
     }
   }
 
-  settled = settled_until(@stations)
+  resolved = resolved_until(@stations)
   (earliest, onset) = earliest_trigger(@stations)
 
   // Every trigger that begins before this has been judged.
-  now = min(settled, onset)
+  now = min(resolved, onset)
   @judged_until = proof_only(now)
   if edit @current is some(open) {
     if next_clip(edit open, edit @stations, now, @settings) is some(clip) { return clip }
@@ -238,10 +238,10 @@ pub fn Watch.next_report(edit self) -> Report? {
     }
   }
 
-  if onset + @settings.spread < settled { return @judge(earliest, onset) }
+  if onset + @settings.spread < resolved { return @judge(earliest, onset) }
 
   // Once the streams have ended, any trigger that was left would just have been judged.
-  prove if (old self).has_ended() { settled == end_of_time }
+  prove if (old self).has_ended() { resolved == end_of_time }
   prove if (old self).has_ended() {
     onset == end_of_time and every each in old @stations { each.triggers.is_empty() }
   }
@@ -251,14 +251,14 @@ pub fn Watch.next_report(edit self) -> Report? {
   none
 }
 
-// Every trigger that begins before this time has ended and been waited out, at every station.
-fn settled_until(stations: [Station]) -> Int {
-  claim result <= end_of_time and every each in stations { result <= each.settled_until() }
-  claim result == end_of_time or any each in stations { result == each.settled_until() }
+// Every trigger that begins before this time is resolved, at every station.
+fn resolved_until(stations: [Station]) -> Int {
+  claim result <= end_of_time and every each in stations { result <= each.resolved_until() }
+  claim result == end_of_time or any each in stations { result == each.resolved_until() }
 
-  var settled = end_of_time
-  for each in stations { settled = min(settled, each.settled_until()) }
-  settled
+  var resolved = end_of_time
+  for each in stations { resolved = min(resolved, each.resolved_until()) }
+  resolved
 }
 
 // The index of the station whose queued trigger is earliest, and its onset or else `end_of_time`.
@@ -331,7 +331,7 @@ fn next_clip(edit open: Event, edit stations: [Station], now: Int, settings: Set
 fn Watch.judge(edit self, index: Int, onset: Int) -> Report {
   proved require 0 <= index < @stations.size and @stations[index].next_onset() == onset
   proved require onset == @judged_until
-  proved require every each in @stations { onset + @settings.spread < each.settled_until() }
+  proved require every each in @stations { onset + @settings.spread < each.resolved_until() }
   claim (old self).is_right_verdict(result)
   claim if result is :event(_, from, sites) { is_agreed(old self, from, sites) }
   claim hands_out(old @stations, @stations, result) and has_same_input(old @stations, @stations)
@@ -353,7 +353,7 @@ fn Watch.judge(edit self, index: Int, onset: Int) -> Report {
 
   prove every start: Int {
     if start > @last_judged {
-      every each in @stations { each.is_waiting_from(start, onset) }
+      every each in @stations { each.is_queued_from(start, onset) }
     }
   }
 

@@ -117,7 +117,7 @@ spec fn is_same_clip(was: Event, open: Event, to: Int) -> Bool {
 }
 
 // Whether an onset falls in some agreement, or a lone trigger in none. Either way, every trigger
-// that could agree with it has to have ended.
+// that could agree with it has to be resolved.
 spec fn Watch.is_right_verdict(self, report: Report) -> Bool {
   match report {
     :onset(_, _, trigger) => @is_in_agreement(trigger) and @is_past_spread(trigger)
@@ -132,14 +132,14 @@ spec fn Watch.is_in_agreement(self, trigger: Trigger) -> Bool {
   }
 }
 
-// Whether every station is past a trigger's spread, and has no open or held trigger that began by
-// its end.
+// Whether every station is past a trigger's spread, and has no open or deferred trigger that began
+// by its end.
 spec fn Watch.is_past_spread(self, trigger: Trigger) -> Bool {
   until = trigger.onset + @settings.spread
   every each in @stations {
     each.known_until > until
       and not (each.detector.onset is some(open) and open <= until)
-      and not (each.detector.held is some(held) and held.onset <= until)
+      and not (each.detector.deferred is some(deferred) and deferred.onset <= until)
   }
 }
 
