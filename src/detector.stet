@@ -10,6 +10,15 @@ part detector_rules, detector_proofs
 // infinite ratio on a flat signal.
 const min_background = 1.0
 
+// The rules' multiples. The claims spell out their own numbers, so that a slip here is caught.
+const shorts_to_settle = 2         // after a short gap
+const shorts_of_doubt = 6          // after a short gap, in which a dip doesn't end a wait
+const shorts_to_stay_down = 5      // at or below `release`, before a doubtful wait ends
+const shorts_to_know_calm = 5      // of learning, before any shaking can be called strong
+const triggers_to_be_strong = 3.0  // over the calm background
+const settled_parts_per_long = 5   // one part of the learning has to be settled signal
+const fades_per_long = 2           // in each, the loudest shaking falls to about a third
+
 // A disturbance at one station, from `onset` until just before `end`. One that's briefer than
 // `shortest` is a crack, which is followed in just the same way, and then left out.
 pub data Trigger {
@@ -264,9 +273,12 @@ pub fn Detector.feed(edit self, sample: Sample) -> Trigger? {
     // The learning ends when it would have without the shaking.
     if is_settled and sample.time < @learned_at { @averaged += @period }
   } else {
-    // A background of less than five times `short` is too rough to call any shaking strong.
+    // At first the background is too rough to call any shaking strong.
     is_calm = is_settled and @waiting_since is none and ratio <= @settings.release
-    if is_calm and @averaged >= 5 * @settings.short { @calm_background = background }
+    if is_calm and @averaged >= shorts_to_know_calm * @settings.short {
+      @calm_background = background
+    }
+
     @learn(swing, is_settled)
     if @waiting_since is not none and @freeze_if_strong(shown * background) { return none }
   }
@@ -279,7 +291,7 @@ pub fn Detector.feed(edit self, sample: Sample) -> Trigger? {
 // This is what lasting shaking leaves as the background. Recent shaking may be in a dip just then,
 // and a long average would stay high after a quake that's fading, and hide its aftershocks.
 fn Detector.follow_loudest(edit self) {
-  faded = @shaking.loudest * (1.0 - F64(2 * @period) / F64(@settings.long))
+  faded = @shaking.loudest * (1.0 - F64(fades_per_long * @period) / F64(@settings.long))
   @shaking.loudest = max(faded, @recent)
 }
 
@@ -293,7 +305,7 @@ fn Detector.is_frozen(self) -> Bool {
 // can reach `trigger` by chance while the background is rough.
 fn Detector.freeze_if_strong(edit self, level: F64) -> Bool {
   calm = @calm_background else return false
-  if level < 3.0 * @settings.trigger * calm { return false }
+  if level < triggers_to_be_strong * @settings.trigger * calm { return false }
 
   @background = calm
   @shaking.is_strong = true
@@ -358,8 +370,8 @@ fn Detector.end_wait_if_due(
 // Whether shaking that's down to `release` can't be taken to be over yet. Soon after a gap, slow
 // waves read as quiet near a crest, since the level was taken afresh and nothing recent is kept.
 fn Detector.may_be_a_dip(self, now: Int) -> Bool {
-  is_after_gap = @is_frozen() and @heard_for(now) < 6 * @settings.short
-  (@shaking.is_strong or is_after_gap) and @shaking.down_for < 5 * @settings.short
+  is_after_gap = @is_frozen() and @heard_for(now) < shorts_of_doubt * @settings.short
+  (@shaking.is_strong or is_after_gap) and @shaking.down_for < shorts_to_stay_down * @settings.short
 }
 
 fn Detector.is_ringing_over(self, background: F64) -> Bool {
@@ -374,13 +386,13 @@ fn Detector.resume(edit self, sample: Sample) -> Trigger? {
   ended = @interrupt(sample.time)
   run_in_end = sample.time + @run_in
   if not @is_long_gap(sample.time) {
-    @settled_at = run_in_end + 2 * @settings.short
+    @settled_at = run_in_end + shorts_to_settle * @settings.short
     if @expected < @learned_at {
       left_to_learn = @learned_at - max(@expected, @resumed_at + @run_in)
       @learned_at = run_in_end + left_to_learn
 
       // A link that never lets it settle would leave it with no real background at all.
-      lacking = @settings.long / 5 - @averaged
+      lacking = @settings.long / settled_parts_per_long - @averaged
       if lacking > 0 { @learned_at = max(@learned_at, @settled_at + lacking) }
     }
   } else {
