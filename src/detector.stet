@@ -1,5 +1,6 @@
 // Finds the disturbances in one station's signal, by comparing a short average of its shaking with
-// a long one (STA/LTA).
+// a long one (STA/LTA). `feed` measures each sample, and then acts on it by what the station is
+// doing: listening, following a trigger or waiting shaking out.
 import ./band { Band, Filter }
 import ./sample { Sample, is_unbroken, max_time, start_of_time }
 import ./setup { Period, Settings }
@@ -27,11 +28,33 @@ pub data Trigger {
   waited: Int = 0,  // how long its shaking was waited out after that, if a short gap ended it
 }
 
-// What's known of the latest shaking to reach `trigger`.
-data Shaking {
-  is_strong: Bool = false,  // whether it began in the learning, and is too strong to be learned
-  down_for: Int = 0,  // how long a wait has had it down to `release` since it was at `trigger`
-  loudest: F64 = 0.0,  // the most that recent shaking has been, fading over half of `long`
+// What a station is doing about its shaking. Whether it has learned and settled goes by the time.
+type Activity =
+  | listening              // for shaking that reaches `trigger`
+  | triggered(onset: Int)  // by shaking that may yet turn out to be a crack
+  | waiting(Wait)          // for the end of shaking that can't have an onset, or a second one
+
+data Wait {
+  cause: Cause,
+  began: Int,                 // when its shaking reached `trigger`
+  down_for: Int = 0,          // its time at or below `release`, since it was last at `trigger`
+  deferred: Trigger? = none,  // the trigger that a gap ended, which is returned after the wait
+}
+
+// Why shaking is waited out.
+type Cause =
+  | learning  // It began in the learning, and is being learned as background.
+  | strong    // It began in the learning, but is too strong to learn, so the background is frozen.
+  | gap       // After the learning, a gap cut into it or came just before it. That freezes it too.
+
+// What one sample shows.
+data Reading {
+  time: Int,
+  is_settled: Bool,
+  size: F64,        // of its swing
+  background: F64,  // as it was before this sample, and at least `min_background`
+  ratio: F64,       // recent shaking over that
+  shown: F64,       // the same, but spread over a whole `short` if there has been less since a gap
 }
 
 pub type Detector {
@@ -44,15 +67,13 @@ pub type Detector {
   settled_at: Int,                             // when `recent` can be trusted after a short gap
   last_settled: Int = start_of_time,           // the time of the latest settled sample
   learned_at: Int,                             // when its learning ends, unless more is missing
-  pub readonly onset: Int? = none,             // of the trigger or crack that hasn't ended yet
-  pub readonly deferred: Trigger? = none,      // one that a gap ended, until that wait is over
-  waiting_since: Int? = none,                  // when the shaking that it's waiting out began
-  offset: F64 = 0.0,                           // what the signal swings around, if there's no band
-  recent: F64 = 0.0,
-  background: F64 = 0.0,
+  activity: Activity = :listening,
+  offset: F64 = 0.0,             // what the signal swings around, if there's no band
+  recent: F64 = 0.0,             // the short average of its shaking
+  background: F64 = 0.0,         // the long one
   averaged: Int = 0,             // how much settled signal has counted toward the background
   calm_background: F64? = none,  // the background before any shaking that has since raised it
-  shaking: Shaking = Shaking {},
+  loudest: F64 = 0.0,            // the most that `recent` has been in this shaking, slowly fading
   pub readonly fed: ProofOnly<List<Sample>> = proof_only([]),
   pub readonly found: ProofOnly<List<Trigger>> = proof_only([]),  // every trigger it has returned
 }
@@ -60,9 +81,8 @@ pub type Detector {
   claim (@filter is none) == (@run_in == 0) and @settled_at >= @resumed_at + @run_in
 
   // A trigger only begins once it has learned and settled.
-  claim if @onset is some(onset) { max(@learned_at, @settled_at) <= onset < @expected }
+  claim if @onset() is some(onset) { max(@learned_at, @settled_at) <= onset < @expected }
   claim max(@learned_at, @settled_at) >= @resumed_at + @run_in + unbroken_lead(@settings)
-  claim @onset is none or @waiting_since is none
   claim @resumed_at <= @expected and is_unbroken(@fed, @period, @resumed_at, @expected)
   claim is_unbroken(
     @fed,
@@ -75,9 +95,14 @@ pub type Detector {
 
   claim every trigger in @found { is_clear_of_gaps(trigger, @fed, @period, @run_in, @settings) }
 
+  // A wait is for a gap just if its shaking began after the learning.
+  claim if @activity is :waiting(wait) {
+    wait.began < @expected and (wait.cause is :gap) == (wait.began >= @learned_at)
+  }
+
   // A trigger is only deferred while its own shaking is waited out.
-  claim if @deferred is some(trigger) {
-    @waiting_since == trigger.onset
+  claim if @deferred() is some(trigger) {
+    @waiting_since() == trigger.onset
       and trigger.onset < trigger.end <= @expected
       and trigger.end - trigger.onset >= @settings.shortest
       and is_clear_of_gaps(trigger, @fed, @period, @run_in, @settings)
@@ -113,7 +138,7 @@ pub fn Detector.feed(edit self, sample: Sample) -> Trigger? {
       and @settled_at == old @settled_at
       and @learned_at == old @learned_at
   } else {
-    @resumed_at == sample.time and @onset is none
+    @resumed_at == sample.time and @onset() is none
   }
 
   claim @last_settled == if sample.time >= @settled_at { sample.time } else { old @last_settled }
@@ -128,13 +153,13 @@ pub fn Detector.feed(edit self, sample: Sample) -> Trigger? {
       identical(@background, old @background)
         and @settled_at == sample.time + @run_in + 2 * @settings.short
         and @learned_at == (old self).learned_after(missing, @settled_at)
-        and @waiting_since == if old @onset is none { old @waiting_since } else { old @onset }
-        and @deferred == (old self).deferred_in_gap()
+        and @waiting_since() == (old self).shaking_since()
+        and @deferred() == (old self).deferred_in_gap()
         and result is none
     } else {
       @settled_at == sample.time + @run_in
         and @learned_at == sample.time + @run_in + @settings.long
-        and @waiting_since is none
+        and @waiting_since() is none
         and is_waited_until(result, (old self).deferred_in_gap(), old @expected)
     }
   }
@@ -142,83 +167,85 @@ pub fn Detector.feed(edit self, sample: Sample) -> Trigger? {
   // Otherwise a trigger is returned just when it stops being open, or when the wait for its shaking
   // ends. A crack isn't returned.
   claim if sample.time == old @expected {
-    match old @onset {
-      some(onset) => @deferred is none
-        and if @onset is none {
+    match (old self).onset() {
+      some(onset) => @deferred() is none
+        and if @onset() is none {
           result == unless_crack(onset, old @expected, @settings)
         } else {
-          result is none and @onset == onset
+          result is none and @onset() == onset
         }
-      none => (@onset is none or @onset == sample.time)
-        and if @waiting_since is none {
-          is_waited_until(result, old @deferred, sample.time)
+      none => (@onset() is none or @onset() == sample.time)
+        and if @waiting_since() is none {
+          is_waited_until(result, (old self).deferred(), sample.time)
         } else {
-          result is none and @deferred == old @deferred
+          result is none and @deferred() == (old self).deferred()
         }
     }
   }
 
   // Shaking that's still going on at `longest` is never lost as a crack.
-  claim if old @onset is some(onset)
+  claim if (old self).onset() is some(onset)
       and @settings.shortest <= @settings.longest
       and old @expected >= onset + @settings.longest {
-    (result else @deferred) == Trigger { onset, end: old @expected }
+    (result else @deferred()) == Trigger { onset, end: old @expected }
   }
 
   // The run-in isn't shaking or settled signal, and neither begins nor ends a trigger or a wait.
   claim if sample.time == old @expected and sample.time < @resumed_at + @run_in {
     identical(self, Detector { ..old self, filter: @filter, expected: @expected, fed: @fed })
-      and @onset is none
+      and @onset() is none
   }
 
   // A trigger begins and ends just at the thresholds that were set.
   claim if sample.time == old @expected {
     level = @recent / max(old @background, 1.0)
-    (@onset is not none) == match old @onset {
+    (@onset() is not none) == match (old self).onset() {
       none => level >= @settings.trigger
         and sample.time >= max(@learned_at, @settled_at)
-        and old @waiting_since is none
+        and (old self).waiting_since() is none
       some(onset) => level > @settings.release and sample.time < onset + @settings.longest
     }
   }
 
   // An onset is only missed while learning or settling. Shaking is waited out until the station has
   // settled and its filter has stopped ringing, and then just until it has died away or has lasted
-  // too long.
+  // too long. No wait ends at the sample that shows it to be strong.
   claim if sample.time == old @expected and sample.time >= @resumed_at + @run_in {
-    level = @recent / max(old @background, 1.0)
+    background = max(old @background, 1.0)
+    level = @recent / background
     heard = sample.time - @resumed_at - if @run_in > @period { @run_in - @period } else { 0 }
     share = F64(min(heard, @settings.short)) / F64(@settings.short)
     shown = if sample.time < @settled_at { level * share } else { level }
-    match old @waiting_since {
-      none => if @onset is none and old @onset is none and shown >= @settings.trigger {
-        @waiting_since == sample.time
-      } else {
-        @waiting_since is none
-      }
-      some(began) => if sample.time < @settled_at
-          or @is_ringing_over(max(old @background, 1.0))
-          or @shaking.is_strong != old @shaking.is_strong
+    match old @activity {
+      :listening if @onset() is none and shown >= @settings.trigger =>
+        @waiting_since() == sample.time
+      :listening | :triggered(_) => @waiting_since() is none
+      :waiting(was) if was.cause is :learning and @is_strong() => @waiting_since() == was.began
+      :waiting(was) => {
+        down_for = time_down_after(was.down_for, shown, heard, @period, @settings)
+        goes_on = sample.time < @settled_at
+          or @is_ringing_over(background)
           or if level > @settings.release {
-            sample.time < max(began, @learned_at) + @settings.longest
+            sample.time < max(was.began, @learned_at) + @settings.longest
           } else {
-            (@shaking.is_strong or (began >= @learned_at and heard < 6 * @settings.short))
-              and @shaking.down_for < 5 * @settings.short
-          } {
-        @waiting_since == began
-      } else {
-        @waiting_since is none
+            (was.cause is :strong or (was.began >= @learned_at and heard < 6 * @settings.short))
+              and down_for < 5 * @settings.short
+          }
+
+        if goes_on {
+          @activity is :waiting(wait) and wait.began == was.began and wait.down_for == down_for
+        } else {
+          @activity is :listening
+        }
       }
     }
   }
 
   // The background is frozen from the first sample of a trigger or a crack to its last, and
   // likewise while it waits out shaking that began once it had learned, or was found to be strong.
-  claim if @onset is not none
-      or (@waiting_since is some(began) and began >= @learned_at)
-      or (@waiting_since is not none
-        and old @waiting_since is not none
-        and old @shaking.is_strong) {
+  claim if @onset() is not none
+      or (@waiting_since() is some(began) and began >= @learned_at)
+      or (@waiting_since() is not none and (old self).is_strong()) {
     identical(@background, old @background)
   }
 
@@ -229,96 +256,31 @@ pub fn Detector.feed(edit self, sample: Sample) -> Trigger? {
   filtered = if edit @filter is some(filter) { filter.pass(sample.value) } else { none }
   if sample.time < @resumed_at + @run_in { return none }
 
+  reading = @measure(sample, filtered)
+  match @activity {
+    :listening => {
+      @listen(reading)
+      none
+    }
+    :triggered(onset) => @follow_trigger(onset, reading)
+    :waiting(wait) => @follow_wait(wait, reading)
+  }
+}
+
+// Takes a sample into recent shaking. `filtered` is its value in the band, if there is one.
+fn Detector.measure(edit self, sample: Sample, filtered: F64?) -> Reading {
   short_weight = weight(@period, @settings.short, @heard_for(sample.time))
   swing = filtered else F64(sample.value) - @offset
   if filtered is none { @offset += swing * short_weight }
   @recent += (swing.abs() - @recent) * short_weight
+
   is_settled = sample.time >= @settled_at
-  if is_settled {
-    @last_settled = sample.time
-    @follow_loudest()
-  }
+  if is_settled { @last_settled = sample.time }
 
   background = max(@background, min_background)
   ratio = @recent / background
-  if @onset is some(onset) {
-    if ratio > @settings.release {
-      if sample.time - onset < @settings.longest { return none }
-
-      // Shaking that lasts this long is the new background, or the trigger might never end.
-      @background = @shaking.loudest
-    }
-
-    @onset = none
-    ended = try @trigger_of(onset, sample.time)
-    @found = proof_only(@found + [ended])
-    return ended
-  }
-
   shown = if is_settled { ratio } else { ratio * @share_of_short(sample.time) }
-  earlier_wait = @waiting_since
-  if earlier_wait is none and shown >= @settings.trigger {
-    @shaking = Shaking {}
-    if is_settled and sample.time >= @learned_at {
-      @onset = sample.time
-      return none
-    }
-
-    // As a trigger, this would be timed at the end of the learning or the settling, and so agree
-    // with other sites because of a gap.
-    @waiting_since = sample.time
-  }
-
-  if @is_frozen() {
-    // The learning ends when it would have without the shaking.
-    if is_settled and sample.time < @learned_at { @averaged += @period }
-  } else {
-    // At first the background is too rough to call any shaking strong.
-    is_calm = is_settled and @waiting_since is none and ratio <= @settings.release
-    if is_calm and @averaged >= shorts_to_know_calm * @settings.short {
-      @calm_background = background
-    }
-
-    @learn(swing, is_settled)
-    if @waiting_since is not none and @freeze_if_strong(shown * background) { return none }
-  }
-
-  began = try earlier_wait
-  @count_time_down(shown, sample.time)
-  if is_settled { @end_wait_if_due(began, sample.time, ratio, background) } else { none }
-}
-
-// This is what lasting shaking leaves as the background. Recent shaking may be in a dip just then,
-// and a long average would stay high after a quake that's fading, and hide its aftershocks.
-fn Detector.follow_loudest(edit self) {
-  faded = @shaking.loudest * (1.0 - F64(fades_per_long * @period) / F64(@settings.long))
-  @shaking.loudest = max(faded, @recent)
-}
-
-// Whether it's waiting out shaking that it doesn't learn.
-fn Detector.is_frozen(self) -> Bool {
-  @waiting_since is some(began) and (began >= @learned_at or @shaking.is_strong)
-}
-
-// A background that has learned part of some strong shaking is so high that a dip would end the
-// wait, and so low that the next rise would trigger. Weaker shaking is still learned, since noise
-// can reach `trigger` by chance while the background is rough.
-fn Detector.freeze_if_strong(edit self, level: F64) -> Bool {
-  calm = @calm_background else return false
-  if level < triggers_to_be_strong * @settings.trigger * calm { return false }
-
-  @background = calm
-  @shaking.is_strong = true
-  true
-}
-
-// Recent shaking reads too low to count until it has had a whole `short` since the last gap.
-fn Detector.count_time_down(edit self, ratio: F64, now: Int) {
-  if ratio >= @settings.trigger {
-    @shaking.down_for = 0
-  } else if ratio <= @settings.release and @heard_for(now) > @settings.short {
-    @shaking.down_for += @period
-  }
+  Reading { time: sample.time, is_settled, size: swing.abs(), background, ratio, shown }
 }
 
 // How much shaking has been measured since the last gap, with the sample at `now`. That leaves out
@@ -331,51 +293,158 @@ fn Detector.share_of_short(self, now: Int) -> F64 {
   F64(min(@heard_for(now), @settings.short)) / F64(@settings.short)
 }
 
-// A level that's taken afresh follows a slow swell too closely, so shaking can read low until the
-// station has settled. If that lowered the background, a run of short gaps would end in a trigger.
-fn Detector.learn(edit self, swing: F64, is_settled: Bool) {
-  if is_settled {
-    @averaged += @period
-    @background += (swing.abs() - @background) * weight(@period, @settings.long, @averaged)
-  } else if @recent > @background {
-    @background += (swing.abs() - @background) * (F64(@period) / F64(@settings.long))
+// Begins a trigger or a wait if the shaking has reached `trigger`, and otherwise learns.
+fn Detector.listen(edit self, reading: Reading) {
+  proved require @activity is :listening and @is_latest(reading)
+
+  if reading.shown >= @settings.trigger {
+    @begin_shaking(reading)
+  } else {
+    if @is_calm(reading) { @calm_background = reading.background }
+    @learn(reading)
   }
 }
 
-// Returns the trigger that was deferred for the wait, if that ends.
-fn Detector.end_wait_if_due(
-  edit self,
-  began: Int,
-  now: Int,
-  ratio: F64,
-  background: F64,
-) -> Trigger? {
-  proved require if @deferred is some(trigger) { trigger.end <= now <= @expected }
+// Whether later shaking can be measured against this background, to tell if it's strong. At first
+// the background is too rough for that.
+fn Detector.is_calm(self, reading: Reading) -> Bool {
+  reading.is_settled
+    and reading.ratio <= @settings.release
+    and @averaged >= shorts_to_know_calm * @settings.short
+}
 
-  // Very strong swell or hum rings past the run-in, and that can cancel shaking for a moment.
-  if @is_ringing_over(background) { return none }
+// Shaking in the learning or the settling is waited out. As a trigger, it would be timed at their
+// end, and so agree with other sites because of a gap.
+fn Detector.begin_shaking(edit self, reading: Reading) {
+  proved require @activity is :listening and @is_latest(reading)
 
-  if ratio > @settings.release {
-    if now < max(began, @learned_at) + @settings.longest { return none }
-    @background = @shaking.loudest
-  } else if @may_be_a_dip(now) {
-    return none
+  @loudest = 0.0
+  if reading.time < @learned_at {
+    cause = @learn_or_freeze(reading)
+    @activity = :waiting(Wait { cause, began: reading.time })
+  } else if not reading.is_settled {
+    @activity = :waiting(Wait { cause: :gap, began: reading.time })
+  } else {
+    @activity = :triggered(reading.time)
   }
+}
 
-  ended = @return_deferred(now)
-  @waiting_since = none
+// Returns the trigger if this sample ends it, unless it was a crack.
+fn Detector.follow_trigger(edit self, onset: Int, reading: Reading) -> Trigger? {
+  proved require @activity == :triggered(onset) and @is_latest(reading)
+
+  @follow_loudest(reading)
+  if reading.ratio > @settings.release and reading.time - onset < @settings.longest { return none }
+
+  @end_shaking(reading)
+  ended = @trigger_of(onset, reading.time)
+  @found = proof_only(@found + listed(ended))
   ended
 }
 
-// Whether shaking that's down to `release` can't be taken to be over yet. Soon after a gap, slow
-// waves read as quiet near a crest, since the level was taken afresh and nothing recent is kept.
-fn Detector.may_be_a_dip(self, now: Int) -> Bool {
-  is_after_gap = @is_frozen() and @heard_for(now) < shorts_of_doubt * @settings.short
-  (@shaking.is_strong or is_after_gap) and @shaking.down_for < shorts_to_stay_down * @settings.short
+// Returns the trigger that was deferred, if this sample ends the wait. This and `goes_on` are
+// inline, since a call for each sample would make a wait about 7% slower.
+inline fn Detector.follow_wait(edit self, was: Wait, reading: Reading) -> Trigger? {
+  proved require @activity == :waiting(was) and @is_latest(reading)
+
+  @follow_loudest(reading)
+  match was.cause {
+    :learning => if @learn_or_freeze(reading) is :strong {
+      @activity = :waiting(Wait { ..was, cause: :strong })
+      return none
+    }
+    // The learning ends when it would have without the shaking.
+    :strong => if reading.is_settled and reading.time < @learned_at { @averaged += @period }
+    :gap => {}
+  }
+
+  wait = Wait { ..was, down_for: @count_time_down(was.down_for, reading) }
+  if @goes_on(wait, reading) {
+    @activity = :waiting(wait)
+    return none
+  }
+
+  @end_shaking(reading)
+  ended = wait.trigger_at_end(reading.time)
+  @found = proof_only(@found + listed(ended))
+  ended
 }
 
+// Recent shaking reads too low to count until it has had a whole `short` since the last gap.
+fn Detector.count_time_down(self, so_far: Int, reading: Reading) -> Int {
+  if reading.shown >= @settings.trigger { return 0 }
+  is_down = reading.shown <= @settings.release and @heard_for(reading.time) > @settings.short
+  if is_down { so_far + @period } else { so_far }
+}
+
+inline fn Detector.goes_on(self, wait: Wait, reading: Reading) -> Bool {
+  if not reading.is_settled or @is_ringing_over(reading.background) { return true }
+
+  if reading.ratio > @settings.release {
+    reading.time < max(wait.began, @learned_at) + @settings.longest
+  } else {
+    @may_be_a_dip(wait.cause, reading.time)
+      and wait.down_for < shorts_to_stay_down * @settings.short
+  }
+}
+
+// Very strong swell or hum rings past the run-in, and that can cancel shaking for a moment.
 fn Detector.is_ringing_over(self, background: F64) -> Bool {
   @filter is some(filter) and filter.ringing() > max(@recent, background)
+}
+
+// Whether shaking that's down to `release` has to stay down before it's over. Soon after a gap,
+// slow waves read as quiet near a crest, since the level was taken afresh.
+fn Detector.may_be_a_dip(self, cause: Cause, now: Int) -> Bool {
+  match cause {
+    :learning => false
+    :strong => true
+    :gap => @heard_for(now) < shorts_of_doubt * @settings.short
+  }
+}
+
+// The deferred trigger, if any, for a wait that ends at `time`.
+fn Wait.trigger_at_end(self, time: Int) -> Trigger? {
+  @deferred.map(trigger => Trigger { ..trigger, waited: time - trigger.end })
+}
+
+// Shaking that's ended by `longest` is the new background, or it would just trigger again.
+fn Detector.end_shaking(edit self, reading: Reading) {
+  if reading.ratio > @settings.release { @background = @loudest }
+  @activity = :listening
+}
+
+// This is what lasting shaking leaves as the background. Recent shaking may be in a dip just then,
+// and a long average would stay high after a quake that's fading, and hide its aftershocks.
+fn Detector.follow_loudest(edit self, reading: Reading) {
+  if not reading.is_settled { return }
+  faded = @loudest * (1.0 - F64(fades_per_long * @period) / F64(@settings.long))
+  @loudest = max(faded, @recent)
+}
+
+// A level that's taken afresh follows a slow swell too closely, so shaking can read low until the
+// station has settled. If that lowered the background, a run of short gaps would end in a trigger.
+fn Detector.learn(edit self, reading: Reading) {
+  if reading.is_settled {
+    @averaged += @period
+    @background += (reading.size - @background) * weight(@period, @settings.long, @averaged)
+  } else if @recent > @background {
+    @background += (reading.size - @background) * (F64(@period) / F64(@settings.long))
+  }
+}
+
+// Learns shaking that began in the learning, but puts the calm background back if it's strong. One
+// that has learned part of some strong shaking is so high that a dip would end the wait, and so low
+// that the next rise would trigger. Weaker shaking is still learned, since noise can reach
+// `trigger` by chance while the background is rough.
+fn Detector.learn_or_freeze(edit self, reading: Reading) -> Cause {
+  @learn(reading)
+  calm = @calm_background else return :learning
+  level = reading.shown * reading.background
+  if level < triggers_to_be_strong * @settings.trigger * calm { return :learning }
+
+  @background = calm
+  :strong
 }
 
 // Takes the first sample after a gap. A sensor may come back from any gap with another offset, and
@@ -399,7 +468,7 @@ fn Detector.resume(edit self, sample: Sample) -> Trigger? {
     @settled_at = run_in_end
     if @run_in == 0 { @last_settled = sample.time }
     @learned_at = run_in_end + @settings.long
-    @waiting_since = none
+    @activity = :listening
     @background = 0.0
     @averaged = 0
     @calm_background = none
@@ -425,40 +494,42 @@ fn Detector.is_long_gap(self, time: Int) -> Bool {
 // The rest of its shaking is waited out, so that it doesn't get a second onset. The trigger is
 // deferred meanwhile, since its clip has to cover that wait, and is returned once the gap is long.
 pub fn Detector.interrupt(edit self, until: Int) -> Trigger? {
-  claim @onset is none and @found == old @found + listed(result)
+  claim @onset() is none and @found == old @found + listed(result)
   claim if until - @expected <= @settings.bridge
       and @last_settled >= until - @settings.long - @settings.bridge {
-    result is none and @deferred == (old self).deferred_in_gap()
+    result is none and @deferred() == (old self).deferred_in_gap()
   } else {
-    is_waited_until(result, (old self).deferred_in_gap(), @expected) and @deferred is none
+    is_waited_until(result, (old self).deferred_in_gap(), @expected) and @deferred() is none
   }
 
-  claim @waiting_since == if old @onset is none { old @waiting_since } else { old @onset }
+  claim @waiting_since() == (old self).shaking_since()
 
-  if @onset is some(onset) {
-    @deferred = @trigger_of(onset, @expected)
-    @waiting_since = onset
-    @onset = none
+  if @activity is :triggered(onset) {
+    deferred = @trigger_of(onset, @expected)
+    @activity = :waiting(Wait { cause: :gap, began: onset, deferred })
   }
 
-  if @is_long_gap(until) { @return_deferred(@expected) } else { none }
+  :waiting(wait) = @activity else return none
+  if not @is_long_gap(until) { return none }
+
+  ended = wait.trigger_at_end(@expected)
+  @activity = :waiting(Wait { ..wait, deferred: none })
+  @found = proof_only(@found + listed(ended))
+  ended
 }
 
 // The onset of the trigger or crack that's open, or of the trigger that's deferred.
-pub fn Detector.pending_onset(self) -> Int? { @onset else @deferred?.onset }
+pub fn Detector.pending_onset(self) -> Int? {
+  match @activity {
+    :listening => none
+    :triggered(onset) => onset
+    :waiting(wait) => wait.deferred?.onset
+  }
+}
 
 // Returns none if the shaking was a crack.
 fn Detector.trigger_of(self, onset: Int, end: Int) -> Trigger? {
   if end - onset < @settings.shortest { none } else { Trigger { onset, end } }
-}
-
-fn Detector.return_deferred(edit self, wait_end: Int) -> Trigger? {
-  proved require if @deferred is some(trigger) { trigger.end <= wait_end <= @expected }
-
-  trigger = try @deferred.take()
-  ended = Trigger { ..trigger, waited: wait_end - trigger.end }
-  @found = proof_only(@found + [ended])
-  ended
 }
 
 // One sample's share of a moving average. Until the window has filled, it's a plain mean, so that

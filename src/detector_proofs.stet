@@ -9,12 +9,19 @@ spec fn differ_by_cracks(all: Detector, sifted: Detector) -> Bool {
   identical(all, Detector {
     ..sifted,
     settings: Settings { ..sifted.settings, shortest: 0 },
-    deferred: all.deferred,
+    activity: all.activity,
     found: all.found,
   })
-    and sifted.deferred
-      == (if all.deferred is some(cut) and cut.end - cut.onset >= shortest { cut } else { none })
+    and sifted.activity == without_crack(all.activity, shortest)
     and sifted.found == all.found.filter(trigger => trigger.end - trigger.onset >= shortest)
+}
+
+spec fn without_crack(activity: Activity, shortest: Int) -> Activity {
+  match activity {
+    :waiting(wait) if wait.deferred is some(cut) and cut.end - cut.onset < shortest =>
+      :waiting(Wait { ..wait, deferred: none })
+    else => activity
+  }
 }
 
 pub proof fn start_alike(settings: Settings, period: Period, band: Band?) {

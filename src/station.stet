@@ -23,10 +23,11 @@ pub type Station {
 
   // A trigger is only open while no sample is missing.
   claim @detector.expected <= @known_until
-  claim @detector.onset is none or @detector.expected == @known_until
+  claim @detector.onset() is none or @detector.expected == @known_until
 
   // A silent station defers a trigger for no more than `bridge`.
-  claim @detector.deferred is none or @known_until <= @detector.expected + @detector.settings.bridge
+  claim @detector.deferred() is none
+    or @known_until <= @detector.expected + @detector.settings.bridge
 
 pub fn Station.new(info: StationInfo, settings: Settings, band: Band?) -> Station {
   Station { info, detector: Detector(settings, info.period, band) }

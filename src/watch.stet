@@ -213,8 +213,8 @@ pub fn Watch.next_report(edit self) -> Report? {
   claim if result is none and (old self).has_ended() {
     @current is none and every each in @stations {
       each.judged == each.detector.found
-        and each.detector.onset is none
-        and each.detector.deferred is none
+        and each.detector.onset() is none
+        and each.detector.deferred() is none
     }
   }
 

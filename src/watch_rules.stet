@@ -138,8 +138,8 @@ spec fn Watch.is_past_spread(self, trigger: Trigger) -> Bool {
   until = trigger.onset + @settings.spread
   every each in @stations {
     each.known_until > until
-      and not (each.detector.onset is some(open) and open <= until)
-      and not (each.detector.deferred is some(deferred) and deferred.onset <= until)
+      and not (each.detector.onset() is some(open) and open <= until)
+      and not (each.detector.deferred() is some(deferred) and deferred.onset <= until)
   }
 }
 
