@@ -207,12 +207,23 @@ test "names, rates and times at the very edge of their limits are taken" with sc
 
 const readme: [u8] = embed "../README.md"
 
+// The text in README.md between the first `before` and the next `after`.
+fn readme_between(before: Str, after: Str) -> Text {
+  text = readme.utf8_lossy()
+  rest = text.cut_text(before).1 else panic("README.md has no such part")
+  "{rest.cut_text(after).0}"
+}
+
+test "README.md's first example gets the reply that it shows" with scenarios {
+  with_server(() => {
+    expect send("a", readme_between("<<END\n", "END\n")) == readme_between("```text\n", "```")
+  })
+}
+
 test "the errors for unknown lines name every line in README.md's table, and no other"
     with scenarios {
-  text = readme.utf8_lossy()
-  rows = text.cut_text("| You send | Meaning |\n").1 else panic("no such table")
-  documented =
-    rows.cut_text("\n\n").0.lines().filter_map(row => row.strip_prefix("| `")?.cut('`').0)
+  rows = readme_between("| You send | Meaning |\n", "\n\n")
+  documented = rows.lines().filter_map(row => row.strip_prefix("| `")?.cut('`').0)
   with_server(() => {
     start_session("b")
     named = ["a", "b"].flat_map(connection => {
