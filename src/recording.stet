@@ -102,7 +102,7 @@ pub proof fn clipped_so_far(recording: Recording, from: Int, to: Int) {
   kept = recording.clipped + recording.held.items()
   since_later(kept, recording.added, recording.whole_from, from)
   between_of_since(kept, from, to)
-  between_of_since(recording.added, from, to)
+  between_of_since(recording.added, from, to)  // This is the other side of that equality.
 }
 
 proof fn between_of_since(samples: [Sample], from: Int, to: Int) {

@@ -69,6 +69,8 @@ pub fn Station.receive(edit self, start: Time, values: [i32]) -> Int fails Refus
     invariant @has_grown_from(old self)
     invariant @known_until <= max(old @known_until, start + i * period)
     invariant is_extended(old @held(), @held(), start, period, values[..i], ignored)
+
+    // Its history grows by the same samples as what it holds.
     invariant is_extended(old @accepted(), @accepted(), start, period, values[..i], ignored)
 
     @add(Sample { time: start + i * period, value: values[i] })
